@@ -1,0 +1,108 @@
+// What the player designs: a list of bends between the gate and the finish.
+// Places are in meters from the crater, with x to the right and y toward the foot of the hill.
+import json { Json }
+
+pub const gate_y = 18
+pub const finish_y = 156
+
+// Each bend is at least this much further down the hill than the one before it.
+pub const least_gap = 8
+
+pub const narrowest = 4
+pub const widest = 14
+pub type Width = Int where narrowest <= it <= widest
+
+// In degrees. A positive tilt leans into the bend, and a negative one leans out of it.
+pub const least_tilt = -10
+pub const most_tilt = 45
+pub type Tilt = Int where least_tilt <= it <= most_tilt
+
+pub type Across = Int where -76 <= it <= 76
+pub type Down = Int where gate_y + least_gap <= it <= finish_y - least_gap
+
+// The slope that may be carved fans out from the crater. This is half of its width.
+pub fn reach(y: Size) -> Int { min(y * 3 / 4, 76) }
+
+pub data Bend { x: Across, y: Down, width: Width = 8, tilt: Tilt = 0 } where x.abs() <= reach(y)
+pub Bend is Json
+
+// The bend that's nearest to a place, which may be off the slope.
+pub fn bend_near(x: Int, y: Int) -> Bend {
+  down = y.clamp(gate_y + least_gap, finish_y - least_gap)
+  Bend { x: x.clamp(-reach(down), reach(down)), y: down }
+}
+
+pub type Course { pub readonly bends: List<Bend> }
+  claim is_spaced(@bends)
+
+pub Course is Json
+
+fn is_spaced(bends: [Bend]) -> Bool {
+  claim result == every i in 1..bends.size { bends[i - 1].y + least_gap <= bends[i].y }
+
+  for i in 1..bends.size {
+    if bends[i - 1].y + least_gap > bends[i].y { return false }
+  }
+
+  true
+}
+
+// Returns none if the bends are out of order or too close together.
+pub fn Course.of(bends: [Bend]) -> Course? {
+  claim if result is some(course) { course.bends == bends } else { not is_spaced(bends) }
+
+  if is_spaced(bends) { Course { bends } } else { none }
+}
+
+// Returns the new bend's index, or none if there's no room for it.
+pub fn Course.add(edit self, bend: Bend) -> Int? {
+  claim if result is some(at) {
+    @bends == (old @bends)[..at] + [bend] + (old @bends)[at..]
+  } else {
+    identical(self, old self)
+  }
+
+  at = @bends.find_where(other => other.y > bend.y) else @bends.size
+  if not (@highest_y(at - 1) <= bend.y <= @lowest_y(at)) { return none }
+  @bends.insert(at, bend)
+  at
+}
+
+pub fn Course.remove(edit self, index: Size) {
+  require index < @bends.size
+  claim @bends == (old @bends)[..index] + (old @bends)[index + 1..]
+
+  _ = @bends.remove(index)
+}
+
+// Moves a bend as near to a place as the slope's edges and its neighbors allow.
+pub fn Course.move(edit self, index: Size, x: Int, y: Int) {
+  require index < @bends.size
+  claim @bends.size == old @bends.size
+  claim every i in 0..@bends.size { i == index or @bends[i] == (old @bends)[i] }
+
+  place = bend_near(x, y.clamp(@highest_y(index - 1), @lowest_y(index + 1)))
+  @bends[index] = Bend { ..@bends[index], x: place.x, y: place.y }
+}
+
+pub fn Course.shape(edit self, index: Size, width: Width, tilt: Tilt) {
+  require index < @bends.size
+
+  @bends[index] = Bend { ..@bends[index], width, tilt }
+}
+
+// The highest that a bend may be, if it follows the bend at `above`.
+fn Course.highest_y(self, above: Int) -> Int {
+  least_gap + if above < 0 { gate_y } else { @bends[above].y }
+}
+
+// The lowest that a bend may be, if it comes before the bend at `below`.
+fn Course.lowest_y(self, below: Size) -> Int {
+  (if below < @bends.size { @bends[below].y } else { finish_y }) - least_gap
+}
+
+// A course from rows of x, y, width and tilt that are known to be valid.
+pub fn laid_out(rows: [(Across, Down, Width, Tilt)]) -> Course {
+  bends = rows.map(((x, y, width, tilt)) => Bend { x, y, width, tilt })
+  Course.of(bends) else panic("the bends are too close together")
+}
