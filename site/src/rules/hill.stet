@@ -1,0 +1,50 @@
+// The volcanoes: their shape, and what lies on their slopes.
+import ./point { Point, ease, point }
+
+pub const crater_radius = 13.0
+
+// The cone is a little wider than it's deep.
+pub const cone_stretch = 1.2
+
+pub type Feature = boulder | lava | steam
+
+pub data Patch { feature: Feature, center: Point, radius: F64 }
+
+pub data Hill {
+  // The gradient eases from `top_slope` at the rim toward `foot_slope`.
+  top_slope: F64,
+  foot_slope: F64,
+  // How many meters of height are held back by a terrace halfway down.
+  terrace: F64 = 0.0,
+  patches: List<Patch> = [],
+}
+
+// How far a place is below the rim, in meters.
+pub fn Hill.drop(self, place: Point) -> F64 {
+  out = max((place.x / cone_stretch).hypot(place.y) - crater_radius, 0.0)
+  steepness = (@top_slope - @foot_slope) * 70.0 * (1.0 - (-out / 70.0).exp())
+  @foot_slope * out + steepness - @terrace * ease((out - 48.0) / 44.0)
+}
+
+// The boulder or the lava that's within `margin` of a place.
+pub fn Hill.obstacle_at(self, place: Point, margin: F64 = 0.0) -> Feature? {
+  @patches.first_where(patch => patch.feature != :steam and patch.covers(place, margin))?.feature
+}
+
+pub fn Hill.is_steamy(self, place: Point) -> Bool {
+  @patches.any(patch => patch.feature == :steam and patch.covers(place, 0.0))
+}
+
+fn Patch.covers(self, place: Point, margin: F64) -> Bool {
+  @center.distance_to(place) < @radius + margin
+}
+
+fn patch(feature: Feature, x: Int, y: Int, radius: Int) -> Patch {
+  Patch { feature, center: point(x, y), radius: F64(radius) }
+}
+
+pub const little_ember = Hill {
+  top_slope: 0.72,
+  foot_slope: 0.36,
+  patches: [patch(:boulder, 44, 84, 4), patch(:boulder, -46, 118, 5)],
+}
