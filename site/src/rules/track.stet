@@ -24,6 +24,7 @@ pub data Station {
 
 // There's a station, and a curve for the riders to see, at each meter.
 pub data Track { hill: Hill, stations: List<Station>, curves: List<Curve>, bend_count: Size }
+  where stations.size >= 2 and curves.size == stations.size
 
 // The gate, a bend or the finish.
 type Knot { half_width: F64, tilt: F64 }

@@ -1,0 +1,32 @@
+import ./course { Bend, laid_out }
+import ./hill { little_ember }
+import ./rider { queue }
+import ./track { survey }
+
+test "each of a row of identical riders is faster than the last" {
+  runs = send_down(List.filled(6, queue[9]), survey(little_ember, laid_out([]))).runs
+  for i in 1..runs.size { expect runs[i].top_speed() > runs[i - 1].top_speed() }
+}
+
+test "a rider gains nothing from a line that was packed on the other side of the course" {
+  track = survey(little_ember, laid_out([]))
+  (left, right) = (Rider { ..queue[9], line: -60 }, Rider { ..queue[9], line: 60 })
+  expect send_down([left, right], track).runs[1] == send_down([right], track).runs[0]
+}
+
+test "an empty queue leaves the ground loose" {
+  day = send_down([], survey(little_ember, laid_out([])))
+  expect day.runs.is_empty() and day.ground.loads.is_empty()
+}
+
+test "on any course, every run ends and no sled jumps" (bends: List<Bend>) {
+  var course = laid_out([])
+  for bend in bends { _ = course.add(bend) }
+  day = send_down(queue, survey(little_ember, course))
+  expect day.runs.map(run => run.rider.name) == queue.map(rider => rider.name)
+  for run in day.runs {
+    for i in 1..run.trail.size {
+      expect run.trail[i].place.distance_to(run.trail[i - 1].place) < 3.0
+    }
+  }
+}

@@ -1,0 +1,102 @@
+// One rider's trip from the gate to wherever it ends.
+import ./ground { Cell, Ground }
+import ./rider { Rider }
+import ./sled { Sled, at_gate, cell_at, ticks_per_second, wants_to_brake }
+import ./track { Track }
+
+// A sled that's slower than this, in meters a second, has stalled.
+const stall_speed = 0.6
+
+// Cornering is a thrill only beyond this multiple of gravity.
+const dull_cornering = 0.5
+
+pub type Spill = flew_off | slid_in | hit_boulder | hit_lava
+pub type Outcome = finished | stalled | spilled(Spill)
+
+// `trail` has the sled at each tick.
+pub data Run { rider: Rider, outcome: Outcome, trail: List<Sled>, thrill: Int } where trail.size > 0
+
+pub fn ride(rider: Rider, track: Track, ground: Ground) -> Run {
+  claim result.rider == rider
+
+  // The run ends at the first moment that it has an outcome, and that's the one that it's given.
+  claim outcome_of(result.trail[result.trail.size - 1], track) == result.outcome
+  claim every i in 0..result.trail.size - 1 { outcome_of(result.trail[i], track) is none }
+
+  // After pushing off, the rider brakes exactly when the braking rule says to.
+  claim every i in 1..result.trail.size {
+    moment = result.trail[i]
+    moment.is_braking == wants_to_brake(rider, track, moment.along, moment.speed)
+  }
+
+  var trail: List<Sled> = [at_gate(track, rider)]
+
+  // This ends, since a sled that hasn't stalled is always getting nearer to the finish.
+  loop {
+    invariant every i in 1..trail.size {
+      trail[i].is_braking == wants_to_brake(rider, track, trail[i].along, trail[i].speed)
+    }
+
+    now = trail[trail.size - 1]
+    if outcome_of(now, track) is some(outcome) {
+      return Run { rider, outcome, thrill: thrill_of(trail, track), trail }
+    }
+
+    trail.push(now.next(rider, track, ground))
+  }
+}
+
+// Returns none while the sled is still under way.
+fn outcome_of(sled: Sled, track: Track) -> Outcome? {
+  // Nobody is said to have finished unless they're at the bottom.
+  claim if result == some(Outcome.finished) { sled.along >= track.length() }
+
+  if spill_of(sled, track) is some(spill) { return :spilled(spill) }
+  if sled.along >= track.length() { return :finished }
+  if sled.speed >= stall_speed { none } else { :stalled }
+}
+
+fn spill_of(sled: Sled, track: Track) -> Spill? {
+  if track.hill.obstacle_at(sled.place) is some(feature) {
+    return if feature == :lava { :hit_lava } else { :hit_boulder }
+  }
+
+  station = track.stations[track.meter_at(sled.along)]
+  if sled.offset.abs() <= station.half_width { return none }
+  is_on_inside = sled.offset * station.tilt > 0.0 and sled.offset * station.curvature > 0.0
+  is_overbanked = sled.cornering(station).abs() < station.tilt.tan().abs()
+  if is_on_inside and is_overbanked { :slid_in } else { :flew_off }
+}
+
+// Each meter of hard cornering scores, and it scores more where the edges are close.
+fn thrill_of(trail: [Sled], track: Track) -> Int {
+  var total = 0.0
+  for sled in trail {
+    station = track.stations[track.meter_at(sled.along)]
+    excess = max(sled.cornering(station).abs() - dull_cornering, 0.0)
+    total += excess * sled.speed / F64(ticks_per_second) * (4.0 / station.half_width).sqrt()
+  }
+
+  total.round().to_int_clamped()
+}
+
+// The cells that the sled passed over.
+pub fn Run.crossed(self) -> Set<Cell> {
+  claim every cell: Cell { result.has(cell) == @has_crossed(cell) }
+
+  Set.of(@trail.map(sled => cell_at(sled.place)))
+}
+
+pub spec fn Run.has_crossed(self, cell: Cell) -> Bool {
+  any sled in @trail { cell_at(sled.place) == cell }
+}
+
+pub fn Run.last(self) -> Sled { @trail[@trail.size - 1] }
+
+pub fn Run.seconds(self) -> F64 { F64(@trail.size - 1) / F64(ticks_per_second) }
+
+pub fn Run.top_speed(self) -> F64 {
+  var top = 0.0
+  for sled in @trail { top = max(top, sled.speed) }
+  top
+}

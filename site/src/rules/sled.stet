@@ -1,0 +1,99 @@
+// The forces on one sled, over one tick. Units are meters and seconds.
+import ./braking { Speed }
+import ./ground { Cell, Ground, loose_friction }
+import ./point { Point, mix }
+import ./rider { Rider }
+import ./track { Station, Track }
+
+pub const ticks_per_second = 40
+const tick = 1.0 / F64(ticks_per_second)
+const gravity = 10.0
+const push_off_speed = 3.0
+
+// The air's force in newtons at 1 m/s. It's the same for everyone, so it slows a light rider most.
+const air_drag = 0.28
+
+// The share of a rider's steering effort that's lost from their speed.
+const steering_drag = 0.12
+
+pub data Sled {
+  along: F64 = 0.0,
+  // How far the sled is from the middle of the track, and how fast that's changing.
+  offset: F64 = 0.0,
+  drift: F64 = 0.0,
+  speed: F64 = push_off_speed,
+  place: Point,
+  // Whether the rider is braking at this moment.
+  is_braking: Bool = false,
+  is_skidding: Bool = false,
+}
+
+pub fn at_gate(track: Track, rider: Rider) -> Sled {
+  offset = track.stations[0].half_width * F64(rider.line) / 100.0
+  Sled { offset, place: track.place_at(0.0, offset) }
+}
+
+pub fn cell_at(place: Point) -> Cell {
+  Cell { x: place.x.round().to_int_clamped(), y: place.y.round().to_int_clamped() }
+}
+
+// How hard the sled is being turned, as a multiple of gravity.
+pub fn Sled.cornering(self, station: Station) -> F64 {
+  @speed * @speed * station.curvature / gravity
+}
+
+// What the rider decides from their speed and the track in front of them.
+pub fn wants_to_brake(rider: Rider, track: Track, along: F64, speed: F64) -> Bool {
+  felt: Speed = (speed * 10.0).to_int_clamped(0, 1000)
+  braking.should_brake(rider, felt, track.curves[track.meter_at(along)..])
+}
+
+// Where the sled is one tick later.
+pub fn Sled.next(self, rider: Rider, track: Track, ground: Ground) -> Sled {
+  claim result.is_braking == wants_to_brake(rider, track, result.along, result.speed)
+
+  station = track.stations[track.meter_at(@along)]
+  forces = @forces_across(rider, station)
+  slowing = @slowing(rider, forces, ground.friction(cell_at(@place)))
+  speed = max(@speed + (gravity * station.grade - slowing) * tick, 0.0)
+  drift = @drift + (forces.slide + forces.steering) * tick
+  (along, offset) = (@along + speed * tick, @offset + drift * tick)
+  Sled {
+    along,
+    offset,
+    drift,
+    speed,
+    place: track.place_at(along, offset),
+    is_braking: wants_to_brake(rider, track, along, speed),
+    is_skidding: forces.is_skidding,
+  }
+}
+
+// These are accelerations. `slide` is what's left of the turn's outward fling after the bank has
+// pulled the other way, and `pressure` is how hard the sled is pressed into the cinders.
+type Forces { slide: F64, steering: F64, pressure: F64, is_skidding: Bool }
+
+fn Sled.forces_across(self, rider: Rider, station: Station) -> Forces {
+  (sine, cosine) = (station.tilt.sin(), station.tilt.cos())
+  slide = gravity * (sine - @cornering(station) * cosine)
+  pressure = gravity * max(cosine + @cornering(station) * sine, 0.2)
+  grip = pressure * F64(rider.skill) / 100.0
+
+  // A rider steers for their own line, but lets a hard turn carry them part of the way up the bank.
+  line = F64(rider.line) / 100.0 + 0.4 * (slide / max(grip, 0.1)).clamp(-1.0, 1.0)
+  correction = 5.0 * (line * station.half_width - @offset) - 4.0 * @drift
+  steering = (correction - slide).clamp(-grip, grip)
+  Forces { slide, steering, pressure, is_skidding: slide.abs() > grip }
+}
+
+fn Sled.slowing(self, rider: Rider, forces: Forces, friction: Int) -> F64 {
+  runners = F64(friction) / 1_000_000.0 * forces.pressure + steering_drag * forces.steering.abs()
+  air = air_drag * @speed * @speed / F64(rider.weight)
+  runners + air + if @is_braking { heels(rider, friction) } else { 0.0 }
+}
+
+// Heels bite less on packed ground, and have more to stop under a heavy rider.
+fn heels(rider: Rider, friction: Int) -> F64 {
+  bite = mix(0.6, 1.0, F64(friction) / F64(loose_friction))
+  gravity * F64(rider.habit.force) / 100.0 * bite * (70.0 / F64(rider.weight)).sqrt()
+}
