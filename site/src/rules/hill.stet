@@ -48,3 +48,30 @@ pub const little_ember = Hill {
   foot_slope: 0.36,
   patches: [patch(:boulder, 44, 84, 4), patch(:boulder, -46, 118, 5)],
 }
+
+pub const giants_step = Hill {
+  top_slope: 0.9,
+  foot_slope: 0.5,
+  terrace: 11.5,
+  patches: [
+    patch(:boulder, 0, 58, 5),
+    patch(:boulder, -30, 88, 6),
+    patch(:boulder, 33, 96, 5),
+    patch(:boulder, 3, 124, 6),
+    patch(:boulder, -52, 130, 4),
+  ],
+}
+
+pub const old_smoky = Hill {
+  top_slope: 0.8,
+  foot_slope: 0.45,
+  patches: [
+    patch(:lava, -3, 62, 8),
+    patch(:lava, 38, 100, 10),
+    patch(:lava, -4, 124, 9),
+    patch(:lava, -50, 84, 7),
+    patch(:steam, 24, 60, 14),
+    patch(:steam, -28, 120, 16),
+    patch(:steam, -24, 58, 11),
+  ],
+}

@@ -37,7 +37,7 @@ pub data Rider {
 // The starting order. One beginner meets the course at its slowest, and the other near its fastest.
 table Guest | name_tag: Str | role: Role | weight: Kilograms | nerve: Nerve | sight: Sight
     | habit: Habit | skill: Pull | line: Int {
-  pip   | "Pip"   | :beginner  | 38  | 28  | 14 | :early  | 38 | 0
+  pip   | "Pip"   | :beginner  | 38  | 28  | 14 | :early  | 30 | 0
   hana  | "Hana"  | :regular   | 61  | 45  | 30 | :steady | 52 | 12
   oskar | "Oskar" | :regular   | 92  | 40  | 26 | :early  | 48 | -12
   nell  | "Nell"  | :regular   | 55  | 60  | 24 | :late   | 55 | 5
@@ -45,7 +45,7 @@ table Guest | name_tag: Str | role: Role | weight: Kilograms | nerve: Nerve | si
   greta | "Greta" | :regular   | 98  | 68  | 28 | :steady | 56 | 18
   kofi  | "Kofi"  | :regular   | 81  | 75  | 22 | :late   | 58 | -6
   yuki  | "Yuki"  | :regular   | 52  | 88  | 36 | :late   | 64 | 8
-  mo    | "Mo"    | :beginner  | 47  | 24  | 12 | :early  | 38 | 0
+  mo    | "Mo"    | :beginner  | 47  | 24  | 12 | :early  | 30 | 0
   bruno | "Bruno" | :daredevil | 128 | 125 | 30 | :late   | 60 | 0
 }
 

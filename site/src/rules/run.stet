@@ -7,6 +7,8 @@ import ./track { Track }
 // A sled that's slower than this, in meters a second, has stalled.
 const stall_speed = 0.6
 
+const half_a_sled = 0.5
+
 // Cornering is a thrill only beyond this multiple of gravity.
 const dull_cornering = 0.5
 
@@ -62,19 +64,20 @@ fn spill_of(sled: Sled, track: Track) -> Spill? {
   }
 
   station = track.stations[track.meter_at(sled.along)]
-  if sled.offset.abs() <= station.half_width { return none }
+  if sled.offset.abs() + half_a_sled <= station.half_width { return none }
   is_on_inside = sled.offset * station.tilt > 0.0 and sled.offset * station.curvature > 0.0
   is_overbanked = sled.cornering(station).abs() < station.tilt.tan().abs()
   if is_on_inside and is_overbanked { :slid_in } else { :flew_off }
 }
 
-// Each meter of hard cornering scores, and it scores more where the edges are close.
+// Hard cornering scores. It scores more the faster it's taken, and where the edges are close.
 fn thrill_of(trail: [Sled], track: Track) -> Int {
   var total = 0.0
   for sled in trail {
     station = track.stations[track.meter_at(sled.along)]
     excess = max(sled.cornering(station).abs() - dull_cornering, 0.0)
-    total += excess * sled.speed / F64(ticks_per_second) * (4.0 / station.half_width).sqrt()
+    closeness = (4.0 / station.half_width).cbrt()
+    total += excess * closeness * sled.speed * sled.speed / 15.0 / F64(ticks_per_second)
   }
 
   total.round().to_int_clamped()

@@ -16,9 +16,10 @@ fn slalom(width: Width, tilt: Tilt) -> Track {
 fn straight_down(hill: Hill) -> Track { survey(hill, laid_out([])) }
 
 // The slope pulls at 6 m/s² and friction holds back 2.4, while the air takes 0.28 v² / 200. Over
-// 138 m from 3 m/s, that gives v² = 2571 - 2562 e^(-0.386), so v is 28.8.
+// 138 m from 3 m/s, that gives v² = 2571 - 2562 e^(-0.386), so v is 28.8. A skill of 100 leaves out
+// the wobble, which would cost a little more.
 test "a straight run reaches the speed that the forces predict" {
-  run = ride(Rider { ..bruno, weight: 200 }, straight_down(ramp), Ground())
+  run = ride(Rider { ..bruno, weight: 200, skill: 100 }, straight_down(ramp), Ground())
   expect run.outcome == :finished and run.thrill == 0
   expect run.top_speed().is_near(28.8, 0.2)
 }
@@ -38,7 +39,11 @@ test "a boulder or lava spills a rider at its edge" {
   (feature, spill) = each((hill.Feature.boulder, Spill.hit_boulder), (:lava, :hit_lava))
   obstacle = Patch { feature, center: point(0, 70), radius: 5.0 }
   run = ride(pip, straight_down(Hill { ..ramp, patches: [obstacle] }), Ground())
-  expect run.outcome == :spilled(spill) and run.last().place.y.is_near(65.3, 0.3)
+  expect run.outcome == :spilled(spill)
+  just_before = run.trail[run.trail.size - 2].place
+  expect run.last().place.distance_to(obstacle.center)
+    < 5.0
+    <= just_before.distance_to(obstacle.center)
 }
 
 test "a flat bend throws the daredevil, and a banked one holds him" {

@@ -80,10 +80,18 @@ fn Sled.forces_across(self, rider: Rider, station: Station) -> Forces {
   grip = pressure * F64(rider.skill) / 100.0
 
   // A rider steers for their own line, but lets a hard turn carry them part of the way up the bank.
-  line = F64(rider.line) / 100.0 + 0.4 * (slide / max(grip, 0.1)).clamp(-1.0, 1.0)
-  correction = 5.0 * (line * station.half_width - @offset) - 4.0 * @drift
+  carried = min(0.3 * station.half_width, 0.9) * (slide / max(grip, 0.1)).clamp(-1.0, 1.0)
+  line = F64(rider.line) / 100.0 * station.half_width + carried + @wobble(rider)
+  correction = 5.0 * (line - @offset) - 4.5 * @drift
   steering = (correction - slide).clamp(-grip, grip)
   Forces { slide, steering, pressure, is_skidding: slide.abs() > grip }
+}
+
+// How many meters a rider strays from their line. It grows with speed, and most for the unskilled,
+// which is why a beginner needs more room in the afternoon.
+fn Sled.wobble(self, rider: Rider) -> F64 {
+  clumsiness = F64(max(66 - rider.skill, 0)) / 100.0
+  0.045 * clumsiness * @speed * @speed * (@along / 7.0 + F64(rider.weight)).sin()
 }
 
 fn Sled.slowing(self, rider: Rider, forces: Forces, friction: Int) -> F64 {
