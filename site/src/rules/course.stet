@@ -17,11 +17,11 @@ pub const least_tilt = -10
 pub const most_tilt = 45
 pub type Tilt = Int where least_tilt <= it <= most_tilt
 
-pub type Across = Int where -76 <= it <= 76
+pub type Across = Int where -60 <= it <= 60
 pub type Down = Int where gate_y + least_gap <= it <= finish_y - least_gap
 
 // The slope that may be carved fans out from the crater. This is half of its width.
-pub fn reach(y: Size) -> Int { min(y * 3 / 4, 76) }
+pub fn reach(y: Size) -> Int { min(y * 3 / 4, 60) }
 
 pub data Bend { x: Across, y: Down, width: Width = 8, tilt: Tilt = 0 } where x.abs() <= reach(y)
 pub Bend is Json

@@ -31,6 +31,6 @@ test "a bend that's moved stops at its neighbors and the edge, and keeps its sha
 test "saved text that breaks the rules isn't read" {
   expect json.try_decode<Course>(json.encode(zigzag())) == zigzag()
   expect json.try_decode<Course>(`{"bends":[{"x":0,"y":90},{"x":0,"y":40}]}`) is none
-  expect json.try_decode<Course>(`{"bends":[{"x":70,"y":30}]}`) is none
+  expect json.try_decode<Course>(`{"bends":[{"x":50,"y":30}]}`) is none
   expect json.try_decode<Course>(`{"bends":[{"x":0,"y":30,"width":0}]}`) is none
 }
