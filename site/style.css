@@ -2,4 +2,30 @@
 
 @palette { color: #ff8a3d; gray: warm }
 
-.game { max-width: 900px }
+:root {
+  --font-heading: "Iowan Old Style", Palatino, Georgia, "Liberation Serif", serif;
+  --font-size: 14px;
+  --ember: #ff9a52;
+  --good: #6fdc9c;
+  --bad: #ff7a85;
+  --slow: #8cc8ff;
+}
+
+body { background: #17110f }
+
+/* The picture is as large as the window's height allows, with the panel beside it. */
+.game {
+  display: grid;
+  grid-template-columns: minmax(0, max(480px, (100dvh - 136px) * 10 / 9)) minmax(360px, 460px);
+  justify-content: center;
+  align-items: start;
+  gap: 12px 20px;
+  padding: 12px 20px;
+}
+
+@media (max-width: 860px) {
+  .game {
+    grid-template-columns: minmax(0, 1fr);
+    padding: 12px;
+  }
+}

@@ -1,8 +1,9 @@
+import ./views/masthead { Masthead }
 import ./views/slope { Slope }
 
 view Page() {
   <main class="game dark">
-    <h1>"Banking the Cinder Run"</h1>
+    <Masthead/>
     <Slope/>
   </main>
 }

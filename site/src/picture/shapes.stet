@@ -54,7 +54,7 @@ pub fn tile(pen: Pen, spots: [Point], color: Str) {
   polygon(pen, spots, color)
   pen.close_path()
   pen.stroke_style = color
-  pen.line_width = 1
+  pen.line_width = 2.2
   pen.stroke()
 }
 

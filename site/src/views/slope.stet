@@ -1,10 +1,13 @@
 // The picture of the hill. It's a stack of canvases, so that each is painted only when it changes.
 import browser
+import ../picture/features
 import ../picture/light
+import ../picture/ribbon
 import ../picture/scenery
-import ../picture/shapes { Pen, fresh_pen }
+import ../picture/shapes { fresh_pen }
+import ../state/workshop
 
-// This changes whenever the canvases need a new size.
+// This changes whenever the canvases may need a new size.
 var layout = 0
 
 task watch_size {
@@ -15,16 +18,28 @@ task watch_size {
 }
 
 task paint_scenery {
-  restart on @layout
+  restart on @layout, workshop.volcano
 
   await next_draw()
-  scenery.draw(fresh_pen(document.element("canvas#morning")) else return, :ember, light.morning)
-  scenery.draw(fresh_pen(document.element("canvas#evening")) else return, :ember, light.evening)
+  morning = fresh_pen(document.element("canvas#morning")) else return
+  evening = fresh_pen(document.element("canvas#evening")) else return
+  scenery.draw(morning, workshop.volcano, light.morning)
+  scenery.draw(evening, workshop.volcano, light.evening)
+}
+
+task paint_course {
+  restart on @layout, workshop.volcano, workshop.course
+
+  await next_draw()
+  pen = fresh_pen(document.element("canvas#course")) else return
+  ribbon.draw(pen, workshop.camera, workshop.track)
+  features.draw(pen, workshop.camera)
 }
 
 pub view Slope() {
   <div class="slope">
-    <canvas id="morning" role="img" aria-label="The volcano"></canvas>
+    <canvas id="morning" aria-hidden="true"></canvas>
     <canvas id="evening" aria-hidden="true" style.opacity="0"></canvas>
+    <canvas id="course" role="img" aria-label="The course down {workshop.volcano.title}"></canvas>
   </div>
 }
