@@ -29,3 +29,25 @@ body { background: #17110f }
     padding: 12px;
   }
 }
+
+.column {
+  display: grid;
+  grid-template-columns: minmax(0, 1fr);
+  gap: 10px;
+}
+
+.panel {
+  display: grid;
+  grid-template-columns: minmax(0, 1fr);
+  gap: 6px;
+  padding: 10px 14px;
+  border: 1px solid #ffffff12;
+  border-radius: 14px;
+  outline: none;
+  background: #231a18;
+}
+
+.panel h2 { font-size: 1.1rem }
+.panel h2, .panel p { margin: 0 }
+.toolbar { display: flex }
+.cross-section { border-radius: 8px }

@@ -18,3 +18,12 @@ pub fn color_on(tab: BrowserTab, layer: Str, place: Point, volcano: Volcano = :e
   pixel = pixel_of(tab, place, volcano: volcano)
   tab.color_at(css("#{layer}"), pixel.x, pixel.y)
 }
+
+// Moves a slider and lets go of it.
+pub fn slide(tab: BrowserTab, label: Str, to: Int) {
+  tab.type(label, "{to}")
+  tab.press("enter")
+}
+
+// The selected bend's width and tilt.
+pub fn shape(tab: BrowserTab) -> List<Text> { tab.texts(css(".sliders output")) }

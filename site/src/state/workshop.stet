@@ -1,11 +1,71 @@
 // The volcano that's chosen, and the course that's being built on it.
+import extra/undo
 import ../picture/camera { Camera }
+import ../rules/course { Course }
 import ../rules/track { survey }
 import ../rules/volcano { Volcano }
 
 pub var volcano = Volcano.ember
-pub live course = @volcano.first_course()
+pub var kept = Volcano.ember.first_course()
+
+// A change that's still being made, as during a drag. It's one step to undo once it's kept.
+var draft: Course? = none
+var history = undo.History<Course>.new()
+var chosen_bend = 0
+
+pub live course = @draft else @kept
 pub live track = survey(@volcano.hill(), @course)
 pub live camera = Camera(@volcano.hill())
+pub live can_undo = @history.can_undo()
+pub live can_redo = @history.can_redo()
 
-pub fn visit(chosen: Volcano) { @volcano = chosen }
+// There's a selected bend whenever there are any.
+pub live selected: Int? = if @course.bends.is_empty() {
+  none
+} else {
+  min(@chosen_bend, @course.bends.size - 1)
+}
+
+pub fn visit(chosen: Volcano) {
+  if chosen == @volcano { return }
+  @volcano = chosen
+  @kept = chosen.first_course()
+  @draft = none
+  @history.clear()
+  @chosen_bend = 0
+}
+
+pub fn select(index: Size) { @chosen_bend = index }
+
+pub fn try_out(changed: Course) {
+  @draft = if changed == @kept { none } else { changed }
+}
+
+pub fn drop_draft() { @draft = none }
+
+pub fn keep_draft() {
+  changed = @draft.take() else return
+  @history.record(@kept)
+  @kept = changed
+}
+
+pub fn keep(changed: Course) {
+  try_out(changed)
+  keep_draft()
+}
+
+pub fn remove_selected() {
+  var changed = copy @course
+  changed.remove(@selected else return)
+  keep(changed)
+}
+
+pub fn step_back() {
+  @draft = none
+  @history.undo(edit @kept)
+}
+
+pub fn step_forward() {
+  @draft = none
+  @history.redo(edit @kept)
+}

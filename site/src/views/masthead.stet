@@ -1,5 +1,6 @@
 import ../rules/volcano { Volcano }
 import ../state/workshop
+import ./toolbar { Toolbar }
 
 pub view Masthead() {
   <header>
@@ -11,5 +12,6 @@ pub view Masthead() {
         </button>
       }
     </div>
+    <Toolbar/>
   </header>
 }

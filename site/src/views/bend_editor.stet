@@ -1,0 +1,69 @@
+// The width and the tilt of the selected bend.
+import icons { Icon }
+import ../rules/course { Bend, Tilt, Width, least_tilt, most_tilt, narrowest, widest }
+import ../state/workshop
+import ./cross_section { CrossSection }
+
+pub view BendEditor() {
+  <section class="panel" aria-label="Bends" tabindex="-1">
+    if workshop.selected is some(selected) {
+      <div class="bar">
+        <h2>"Bend"</h2>
+        for index in 0..workshop.course.bends.size {
+          <button
+            class="plain chip"
+            aria-label="Edit bend {index + 1}"
+            aria-pressed={index == selected}
+            on.click={workshop.select(index)}
+          >
+            "{index + 1}"
+          </button>
+        }
+        <button class="ghost small end" on.click={workshop.remove_selected()}>
+          <Icon name={icons.trash_2}/>"Remove"
+        </button>
+      </div>
+      <Sliders index={selected} bend={workshop.course.bends[selected]}/>
+    } else {
+      <h2>"No bends yet"</h2>
+    }
+    <p class="muted">"Drag on the slope to draw, click it to add a bend, or drag a number."</p>
+  </section>
+}
+
+view Sliders(index: Int, bend: Bend) {
+  fn reshape(width: Int, tilt: Int) {
+    var changed = copy workshop.course
+    changed.shape(index, Width.of(width) else return, Tilt.of(tilt) else return)
+    workshop.try_out(changed)
+  }
+
+  <div class="shape" on.change={workshop.keep_draft()} on.focusout={workshop.keep_draft()}>
+    <CrossSection
+      bend={bend}
+      is_high_on_left={workshop.track.stations[workshop.track.meter_of_bend(index)].curvature > 0.0}
+    />
+    <div class="sliders">
+      <label for="width">"Width"</label>
+      <input
+        id="width"
+        type="range"
+        min={narrowest}
+        max={widest}
+        value={Int(bend.width)}
+        on.input={reshape(value, bend.tilt)}
+      />
+      <output for="width">"{bend.width} m"</output>
+      <label for="tilt">"Tilt"</label>
+      <input
+        id="tilt"
+        type="range"
+        min={least_tilt}
+        max={most_tilt}
+        value={Int(bend.tilt)}
+        on.input={reshape(bend.width, value)}
+      />
+      <output for="tilt">"{bend.tilt}°"</output>
+    </div>
+  </div>
+}

@@ -1,0 +1,51 @@
+import test_tabs { css }
+import ../helpers { color_on, open_game, shape, slide }
+import ../rules/point { point }
+
+with test_tabs
+
+test "the sliders change the selected bend and no other, and the picture follows" {
+  tab = open_game()
+  tab.click("Edit bend 2")
+  expect shape(tab) == ["8 m", "18°"] and color_on(tab, "course", point(-9, 72)).a == 0
+  slide(tab, "Width", 14)
+  slide(tab, "Tilt", 40)
+  expect shape(tab) == ["14 m", "40°"] and color_on(tab, "course", point(-9, 72)).a == 255
+  expect tab.attribute(css(".cross-section g"), "transform") == "rotate(40)"
+  tab.click("Edit bend 1")
+  expect shape(tab) == ["8 m", "24°"]
+  expect tab.attribute(css(".cross-section g"), "transform") == "rotate(-24)"
+}
+
+test "each change is one step to undo and redo, and so is starting over" {
+  tab = open_game()
+  expect tab.is_disabled("Undo") and tab.is_disabled("Start over")
+  slide(tab, "Width", 5)
+  slide(tab, "Tilt", -10)
+  tab.click("Start over")
+  expect shape(tab) == ["8 m", "24°"]
+  tab.click("Undo")
+  expect shape(tab) == ["5 m", "-10°"]
+  tab.click("Undo")
+  expect shape(tab) == ["5 m", "24°"]
+  tab.click("Redo")
+  expect shape(tab) == ["5 m", "-10°"]
+}
+
+test "every bend can be removed, and brought back" {
+  tab = open_game()
+  tab.click("Edit bend 4")
+  tab.click("Remove")
+  expect shape(tab) == ["7 m", "6°"] and tab.count(css(".chip")) == 3
+  for _ in 0..3 { tab.click("Remove") }
+  expect tab.is_visible("No bends yet")
+  tab.click("Undo")
+  expect shape(tab) == ["8 m", "24°"]
+}
+
+test "Undo doesn't bring one volcano's course to another" {
+  tab = open_game()
+  slide(tab, "Width", 5)
+  tab.click("Old Smoky")
+  expect tab.is_disabled("Undo") and shape(tab) == ["9 m", "25°"]
+}
