@@ -1,6 +1,6 @@
 import test_tabs { BrowserTab, TestColor, css, open_tab }
 import ./picture/camera { Camera, picture_width }
-import ./rules/point { Point }
+import ./rules/point { Point, point }
 import ./rules/volcano { Volcano }
 
 pub fn open_game() -> BrowserTab {
@@ -27,3 +27,27 @@ pub fn slide(tab: BrowserTab, label: Str, to: Int) {
 
 // The selected bend's width and tilt.
 pub fn shape(tab: BrowserTab) -> List<Text> { tab.texts(css(".sliders output")) }
+
+pub fn point_to(tab: BrowserTab, x: Int, y: Int) {
+  pixel = pixel_of(tab, point(x, y))
+  tab.point_at(css(".slope"), pixel.x, pixel.y)
+}
+
+// Presses at the first place and moves through the rest, without letting go.
+pub fn drag_through(tab: BrowserTab, places: [(Int, Int)]) {
+  for i, (x, y) in places {
+    point_to(tab, x, y)
+    if i == 0 { tab.pointer_down() }
+  }
+}
+
+// Where on Little Ember each bend's handle is, to the nearest meter.
+pub fn handles(tab: BrowserTab) -> List<(Int, Int)> {
+  slope = tab.bounding_box(css(".slope"))
+  List.filled_by(tab.count(css(".handle")), i => {
+    box = tab.bounding_box("Bend {i + 1}")
+    middle = Point { x: box.x + box.width / 2.0 - slope.x, y: box.y + box.height / 2.0 - slope.y }
+    place = Camera(Volcano.ember.hill()).place_under(middle * (picture_width / slope.width))
+    (place.x.round().to_int_clamped(), place.y.round().to_int_clamped())
+  })
+}

@@ -23,7 +23,7 @@ pub type Down = Int where gate_y + least_gap <= it <= finish_y - least_gap
 // The slope that may be carved fans out from the crater. This is half of its width.
 pub fn reach(y: Size) -> Int { min(y * 3 / 4, 60) }
 
-pub data Bend { x: Across, y: Down, width: Width = 8, tilt: Tilt = 0 } where x.abs() <= reach(y)
+pub data Bend { x: Across, y: Down, width: Width = 8, tilt: Tilt = 20 } where x.abs() <= reach(y)
 pub Bend is Json
 
 // The bend that's nearest to a place, which may be off the slope.

@@ -1,7 +1,7 @@
 // The volcano that's chosen, and the course that's being built on it.
 import extra/undo
 import ../picture/camera { Camera }
-import ../rules/course { Course }
+import ../rules/course { Bend, Course }
 import ../rules/track { survey }
 import ../rules/volcano { Volcano }
 
@@ -52,6 +52,20 @@ pub fn keep_draft() {
 pub fn keep(changed: Course) {
   try_out(changed)
   keep_draft()
+}
+
+// Returns false if there's no room for it.
+pub fn add(bend: Bend) -> Bool {
+  var changed = copy @course
+  @chosen_bend = changed.add(bend) else return false
+  keep(changed)
+  true
+}
+
+pub fn nudge(index: Size, across: Int, down: Int) {
+  var changed = copy @course
+  changed.move(index, changed.bends[index].x + across, changed.bends[index].y + down)
+  keep(changed)
 }
 
 pub fn remove_selected() {

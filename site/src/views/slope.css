@@ -3,7 +3,11 @@
   aspect-ratio: 10 / 9;
   overflow: hidden;
   border-radius: 14px;
+  outline: none;
   background: #2b1c22;
+  cursor: crosshair;
+  touch-action: none;
+  user-select: none;
 }
 
 canvas {
