@@ -6,6 +6,7 @@ import ./state/workshop
 import ./views/bend_editor { BendEditor }
 import ./views/masthead { Masthead }
 import ./views/slope { Slope }
+import ./views/transport { Transport }
 
 type Shortcut = undo | redo | remove | cancel
 
@@ -30,7 +31,7 @@ view Page() {
 
   <main class="game dark" on.keydown={if @listener.press(event, commands) is some(id) { obey(id) }}>
     <Masthead/>
-    <div class="column"><Slope/></div>
+    <div class="column"><Slope/><Transport/></div>
     <div class="column"><BendEditor/></div>
     <Tooltips/>
     <ToastList/>

@@ -1,6 +1,9 @@
 import test_tabs { BrowserTab, TestColor, css, open_tab }
 import ./picture/camera { Camera, picture_width }
+import ./rules/day { Day, send_down }
 import ./rules/point { Point, point }
+import ./rules/rider { queue }
+import ./rules/track { survey }
 import ./rules/volcano { Volcano }
 
 pub fn open_game() -> BrowserTab {
@@ -51,3 +54,10 @@ pub fn handles(tab: BrowserTab) -> List<(Int, Int)> {
     (place.x.round().to_int_clamped(), place.y.round().to_int_clamped())
   })
 }
+
+// The day that the rules give for the first course on Little Ember.
+pub fn first_day() -> Day {
+  send_down(queue, survey(Volcano.ember.hill(), Volcano.ember.first_course()))
+}
+
+pub fn clock(tab: BrowserTab) -> Text { tab.texts(css(".clock")).join("") }

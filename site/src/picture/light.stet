@@ -29,6 +29,7 @@ pub const evening = Light {
   sea: rgb(0x7a4a78),
   sunshine: rgb(0xffc088),
   shade: rgb(0x543c78),
-  sun: Point { x: 895.0, y: 240.0 },
+  // It has just set, so that the fade never shows two suns.
+  sun: Point { x: 930.0, y: 328.0 },
   side: 1.0,
 }

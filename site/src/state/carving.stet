@@ -27,6 +27,14 @@ pub live stroke: List<Point> = if @gesture is some(it) and it.tool is :pencil {
   []
 }
 
+// A button that's let go in another window is never reported.
+task cancel_on_leaving {
+  loop {
+    await Window.wait_for(["blur"])
+    cancel()
+  }
+}
+
 // A second finger is ignored while the first is down.
 pub fn press(pointer: Int, spot: Point, held: Int?) {
   if @gesture is some(other) and other.pointer != pointer { return }

@@ -26,3 +26,6 @@
   background: var(--ember);
   color: #24140c;
 }
+
+/* The sleds pass under the handles. */
+.faint:not(:hover, :focus-visible) { opacity: 0.3 }

@@ -2,6 +2,7 @@
 import ../picture/camera { picture_height, picture_width }
 import ../rules/course { Bend }
 import ../rules/point { point }
+import ../state/replay
 import ../state/workshop
 
 pub view Handles(on.grab: Int) {
@@ -30,6 +31,7 @@ view Handle(index: Int, bend: Bend, on.grab) {
 
   <button
     class="plain handle"
+    class.faint={replay.is_current and not replay.is_over}
     aria-label="Bend {index + 1}"
     aria-pressed={workshop.selected == index}
     style.left="{100.0 * @spot.x / picture_width}%"

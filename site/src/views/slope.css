@@ -9,10 +9,3 @@
   touch-action: none;
   user-select: none;
 }
-
-canvas {
-  position: absolute;
-  inset: 0;
-  width: 100%;
-  height: 100%;
-}
