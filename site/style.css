@@ -49,5 +49,6 @@ body { background: #17110f }
 
 .panel h2 { font-size: 1.1rem }
 .panel h2, .panel p { margin: 0 }
+.picture { position: relative }
 .toolbar { display: flex }
 .cross-section { border-radius: 8px }

@@ -4,6 +4,7 @@ import widgets/tooltips { Tooltips }
 import ./state/carving
 import ./state/workshop
 import ./views/bend_editor { BendEditor }
+import ./views/legend { Legend }
 import ./views/masthead { Masthead }
 import ./views/slope { Slope }
 import ./views/transport { Transport }
@@ -31,7 +32,7 @@ view Page() {
 
   <main class="game dark" on.keydown={if @listener.press(event, commands) is some(id) { obey(id) }}>
     <Masthead/>
-    <div class="column"><Slope/><Transport/></div>
+    <div class="column"><div class="picture"><Slope/><Legend/></div><Transport/></div>
     <div class="column"><BendEditor/></div>
     <Tooltips/>
     <ToastList/>

@@ -5,3 +5,5 @@ canvas {
   height: 100%;
   transition: opacity 0.5s;
 }
+
+.outdated { opacity: 0.55 }

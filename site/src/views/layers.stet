@@ -7,9 +7,12 @@ import ../picture/ribbon
 import ../picture/scenery
 import ../picture/shapes { dashed_line, fresh_pen }
 import ../picture/sleds
+import ../picture/trails
+import ../rules/day { packed_by }
 import ../rules/point { ease }
 import ../state/carving
 import ../state/replay
+import ../state/viewing
 import ../state/workshop
 
 pub view Layers() {
@@ -39,8 +42,15 @@ pub view Layers() {
     paint_course()
   }
 
+  task keep_trails {
+    restart on @layout, workshop.volcano, replay.recording?.course, replay.ended, viewing.overlay
+
+    await next_draw()
+    paint_trails()
+  }
+
   task keep_sleds {
-    restart on @layout, replay.stages
+    restart on @layout, replay.stages, viewing.overlay
 
     await next_draw()
     paint_sleds()
@@ -49,6 +59,7 @@ pub view Layers() {
   <canvas id="morning" aria-hidden="true"></canvas>
   <canvas id="evening" aria-hidden="true" style.opacity={@dusk.round_to(2)}></canvas>
   <canvas id="course" role="img" aria-label="The course down {workshop.volcano.title}"></canvas>
+  <canvas id="trails" aria-hidden="true" class.outdated={replay.is_outdated}></canvas>
   <canvas id="sleds" aria-hidden="true"></canvas>
 }
 
@@ -66,9 +77,38 @@ fn paint_course() {
   dashed_line(pen, carving.stroke, "#ffffff", 3.0, 2.0, 8.0)
 }
 
+fn paint_trails() {
+  pen = fresh_pen(document.element("canvas#trails")) else return
+  shown = replay.recording else return
+  runs = shown.day.runs
+  ground = packed_by(replay.ended.map(position => runs[position]))
+  trails.draw_ground(
+    pen,
+    workshop.camera,
+    ground,
+    if viewing.overlay == :ground { 1.0 } else { 0.12 },
+  )
+  if viewing.overlay == :tracks {
+    for position in replay.ended {
+      run = runs[position]
+      trails.draw_line(pen, workshop.camera, run, run.trail.size - 1, color_of(position), 1.8)
+    }
+  }
+
+  trails.draw_mishaps(pen, workshop.camera, runs, replay.ended)
+}
+
 fn paint_sleds() {
   pen = fresh_pen(document.element("canvas#sleds")) else return
   shown = replay.recording else return
+  for position, stage in replay.stages {
+    :riding(tick) = stage else continue
+    run = shown.day.runs[position]
+    if viewing.overlay == :tracks {
+      trails.draw_line(pen, workshop.camera, run, tick, color_of(position), 1.8)
+    }
+  }
+
   for position, stage in reverse replay.stages {
     :riding(tick) = stage else continue
     run = shown.day.runs[position]

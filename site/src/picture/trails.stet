@@ -1,0 +1,87 @@
+// What a day leaves on the hill: packed ground, each rider's line, and where each run went wrong.
+import browser
+import ../rules/ground { Ground, friction_after, glazed_friction, loose_friction }
+import ../rules/point { Point, point }
+import ../rules/run { Run }
+import ./camera { Camera }
+import ./color { rgb }
+import ./hours { color_of }
+import ./labels { draw_tag, tag_height, unit }
+import ./shapes { Pen, dashed_line, disc, line, polygon }
+
+// Each packed cell is paler the faster it has become.
+pub fn draw_ground(pen: Pen, camera: Camera, ground: Ground, opacity: F64) {
+  for cell, load in ground.loads {
+    glaze = F64(loose_friction - friction_after(load)) / F64(loose_friction - glazed_friction)
+    corners = [(-0.5, -0.5), (0.5, -0.5), (0.5, 0.5), (-0.5, 0.5)].map(((x, y)) => {
+      camera.project(point(cell.x, cell.y) + Point { x, y })
+    })
+
+    polygon(pen, corners, rgb(0x4a4f78).toward(rgb(0xf2fbff), 1.25 * glaze).css(opacity: opacity))
+  }
+}
+
+// The line that a rider has taken, up to a tick.
+pub fn draw_line(pen: Pen, camera: Camera, run: Run, last_tick: Size, color: Str, width: F64) {
+  spots =
+    List.filled_by(last_tick / 4 + 2, i => camera.project(run.trail[min(4 * i, last_tick)].place))
+  line(pen, spots, color, width)
+}
+
+// Marks each stall and spill among the riders at these positions in the queue.
+pub fn draw_mishaps(pen: Pen, camera: Camera, runs: [Run], positions: [Int]) {
+  var taken = List<Point>()
+  for position in positions.sorted_by(i => runs[i].last().place.y.to_int_clamped()) {
+    run = runs[position]
+    if run.outcome == :finished { continue }
+    (spot, color) = (resting_spot(camera, run), color_of(position))
+    side = if run.last().place.x < 0.0 { -1.0 } else { 1.0 }
+    anchor = clear_of(taken, spot + Point { x: 48.0 * side }, tag_height(pen) + 2.0)
+    taken.push(anchor)
+
+    line(pen, [spot, anchor], "rgb(23 17 15 / 0.6)", 1.5)
+    if run.outcome == :stalled {
+      draw_stall(pen, spot, color)
+      draw_tag(pen, "{run.rider.name} stalled", anchor, side, color)
+    } else {
+      dashed_line(pen, [camera.project(run.last().place), spot], color, 2.0, 2.0, 5.0)
+      draw_spill(pen, spot, color)
+      draw_tag(pen, "{run.rider.name} spilled", anchor, side, color)
+    }
+  }
+}
+
+// A rider who leaves the course tumbles on for a third of a second.
+pub fn resting_spot(camera: Camera, run: Run) -> Point {
+  last = run.last().place
+  if run.outcome is not (:spilled(:flew_off) | :spilled(:slid_in)) { return camera.project(last) }
+  before = run.trail[max(run.trail.size - 2, 0)].place
+  camera.project(last + (last - before) * 13.0)
+}
+
+// Moves a tag down until it's under those near it.
+fn clear_of(taken: [Point], wanted: Point, spacing: F64) -> Point {
+  var y = wanted.y
+  for other in taken {
+    if (other.x - wanted.x).abs() < 7.0 * spacing { y = max(y, other.y + spacing) }
+  }
+
+  Point { ..wanted, y }
+}
+
+fn draw_stall(pen: Pen, spot: Point, color: Str) {
+  disc(pen, spot, 7.0 * unit(pen), color)
+  for x in [-2.0, 2.0] {
+    bar = [Point { x, y: -2.6 }, Point { x, y: 2.6 }]
+    line(pen, bar.map(end => spot + end * unit(pen)), "#17110f", 2.0 * unit(pen))
+  }
+}
+
+fn draw_spill(pen: Pen, spot: Point, color: Str) {
+  for (ink, width) in [("#17110f", 6.0), (color, 3.0)] {
+    for y in [-4.5, 4.5] {
+      arm = Point { x: 4.5, y } * unit(pen)
+      line(pen, [spot - arm, spot + arm], ink, width * unit(pen))
+    }
+  }
+}
