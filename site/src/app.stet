@@ -5,6 +5,7 @@ import ./state/carving
 import ./state/workshop
 import ./views/bend_editor { BendEditor }
 import ./views/legend { Legend }
+import ./views/logbook { Logbook }
 import ./views/masthead { Masthead }
 import ./views/slope { Slope }
 import ./views/transport { Transport }
@@ -33,7 +34,7 @@ view Page() {
   <main class="game dark" on.keydown={if @listener.press(event, commands) is some(id) { obey(id) }}>
     <Masthead/>
     <div class="column"><div class="picture"><Slope/><Legend/></div><Transport/></div>
-    <div class="column"><BendEditor/></div>
+    <div class="column"><BendEditor/><section class="panel"><Logbook/></section></div>
     <Tooltips/>
     <ToastList/>
   </main>

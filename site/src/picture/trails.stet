@@ -3,7 +3,7 @@ import browser
 import ../rules/ground { Ground, friction_after, glazed_friction, loose_friction }
 import ../rules/point { Point, point }
 import ../rules/run { Run }
-import ./camera { Camera }
+import ./camera { Camera, picture_height, picture_width }
 import ./color { rgb }
 import ./hours { color_of }
 import ./labels { draw_tag, tag_height, unit }
@@ -26,6 +26,19 @@ pub fn draw_line(pen: Pen, camera: Camera, run: Run, last_tick: Size, color: Str
   spots =
     List.filled_by(last_tick / 4 + 2, i => camera.project(run.trail[min(4 * i, last_tick)].place))
   line(pen, spots, color, width)
+}
+
+// One rider's line, with all the rest dimmed. It has a white bead wherever they braked.
+pub fn draw_spotlight(pen: Pen, camera: Camera, run: Run, color: Str) {
+  pen.global_composite_operation = :destination_out
+  pen.fill_style = "rgb(0 0 0 / 0.75)"
+  pen.fill_rect(0, 0, picture_width, picture_height)
+  pen.global_composite_operation = :source_over
+
+  draw_line(pen, camera, run, run.trail.size - 1, color, 4.5)
+  for tick, sled in run.trail {
+    if sled.is_braking and tick % 3 == 0 { disc(pen, camera.project(sled.place), 3.4, "#ffffff") }
+  }
 }
 
 // Marks each stall and spill among the riders at these positions in the queue.

@@ -33,6 +33,8 @@ pub live stages: List<Stage> = List.filled_by(queue.size, position => {
   stage_of(shown.day.runs[position], shown.timetable.starts[position], @now)
 })
 
+pub live started = @stages.count(stage => stage is not :waiting)
+
 // The positions in the queue of the riders whose runs are over.
 pub live ended: List<Int> = List.filled_by(queue.size, i => i).filter(i => @stages[i] is :ended)
 

@@ -8,3 +8,10 @@ pub table Overlay | label: Str {
 pub var overlay = Overlay.tracks
 
 pub fn show(chosen: Overlay) { @overlay = chosen }
+
+// The position in the queue of the rider whose line is picked out from the rest.
+pub var spotlight: Int? = none
+
+pub fn toggle_spotlight(position: Int) {
+  @spotlight = if @spotlight == position { none } else { position }
+}

@@ -43,7 +43,12 @@ pub view Layers() {
   }
 
   task keep_trails {
-    restart on @layout, workshop.volcano, replay.recording?.course, replay.ended, viewing.overlay
+    restart on @layout,
+      workshop.volcano,
+      replay.recording?.course,
+      replay.ended,
+      viewing.overlay,
+      viewing.spotlight
 
     await next_draw()
     paint_trails()
@@ -93,6 +98,10 @@ fn paint_trails() {
       run = runs[position]
       trails.draw_line(pen, workshop.camera, run, run.trail.size - 1, color_of(position), 1.8)
     }
+  }
+
+  if viewing.spotlight is some(position) and replay.ended.has(position) {
+    trails.draw_spotlight(pen, workshop.camera, runs[position], color_of(position))
   }
 
   trails.draw_mishaps(pen, workshop.camera, runs, replay.ended)

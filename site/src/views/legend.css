@@ -23,6 +23,13 @@ p {
   border-radius: 3px;
 }
 
+.bead {
+  width: 7px;
+  height: 7px;
+  border-radius: 50%;
+  background: #fff;
+}
+
 .hours { background: linear-gradient(90deg, #6cb8ff, #52e6c5, #c8ee62, #ffb640, #ff4f7b) }
 .glaze { background: linear-gradient(90deg, #2e262d, #4a4f78, #f2fbff) }
 

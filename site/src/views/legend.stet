@@ -1,4 +1,5 @@
 // Chooses what's laid over the course, and says how to read it.
+import ../rules/rider { queue }
 import ../state/replay
 import ../state/viewing { Overlay }
 
@@ -19,6 +20,9 @@ pub view Legend() {
       match viewing.overlay {
         :tracks => <p>"Morning"<span class="ramp hours"></span>"Evening"</p>
         :ground => <p>"Loose"<span class="ramp glaze"></span>"Fast"</p>
+      }
+      if viewing.spotlight is some(position) and replay.ended.has(position) {
+        <p><span class="bead"></span>"Where {queue[position].name} braked"</p>
       }
     </div>
   }

@@ -1,0 +1,47 @@
+.logbook {
+  border: 0;
+  background: none;
+  font-size: 13px;
+}
+
+.logbook :global(table) { background: none }
+
+.logbook :global(:is(th, td)) {
+  height: auto;
+  padding: 2px 4px;
+  background: none;
+  white-space: nowrap;
+}
+
+.logbook :global(th) { font-size: 11.5px }
+.logbook :global(tr:has([aria-pressed="true"])) { background: #ffffff1a }
+
+.rider {
+  display: grid;
+  grid-template-columns: 9px auto;
+  align-items: center;
+  gap: 0 7px;
+  line-height: 1.15;
+}
+
+.rider i { color: var(--ember) }
+
+.rider small {
+  grid-column: 2;
+  color: var(--muted-foreground);
+  font-size: 11px;
+}
+
+.dot {
+  width: 9px;
+  height: 9px;
+  border-radius: 50%;
+}
+
+.result {
+  display: inline-block;
+  min-width: 8.2em;
+}
+
+.mishap { color: var(--bad) }
+.cell-start { color: var(--muted-foreground) }

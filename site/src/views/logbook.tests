@@ -1,0 +1,62 @@
+import test_tabs { css }
+import ../helpers { color_on, first_day, open_game, slide }
+
+with test_tabs
+
+const names: List<Text> = [
+  "Pip", "Hana", "Oskar", "Nell", "Dev", "Greta", "Kofi", "Yuki", "Mo", "Bruno",
+]
+
+test "the queue is listed before anyone goes" {
+  tab = open_game()
+  expect tab.texts(css(".rider b")) == names
+  expect tab.texts(css(".result")) == List.filled(10, "Waiting")
+  expect tab.texts(css(".rider small"))[9] == "128 kg, fearless, brakes late"
+  expect tab.texts(css(".cell-start"))[9] == "17:00"
+}
+
+test "a whole day records each rider once, in starting order, however often it's watched" {
+  tab = open_game()
+  tab.click("Skip to sunset")
+  tab.click("Watch again")
+  tab.click("Skip to sunset")
+  expect tab.texts(css(".rider b")) == names
+  expect tab.texts(css(".result")) == [
+    "Finished in 33.5 s", "Finished in 22.9 s", "Finished in 23.3 s", "Finished in 19.6 s",
+    "Finished in 20.1 s", "Spilled at bend 3", "Spilled at bend 3", "Spilled at bend 3",
+    "Finished in 27.3 s", "Spilled at bend 2",
+  ]
+
+  // Pip's best is 8.9 m/s, and Bruno's is 16.1.
+  speeds = tab.texts(css(".cell-speed"))
+  expect speeds[0] == "32" and speeds[9] == "58"
+  expect tab.texts(css(".cell-thrill")) == first_day().runs.map(run => "{run.thrill}")
+}
+
+test "no result is given away before its run ends" {
+  tab = open_game()
+  tab.click("Send the riders")
+  slide(tab, "Time of day", 100)
+  expect tab.texts(css(".result"))[..2] == ["On the way…", "Waiting"]
+  expect tab.texts(css(".cell-speed")).all(speed => speed.is_empty())
+}
+
+test "a day that's cut short by an edit still records everyone" {
+  tab = open_game()
+  tab.click("Send the riders")
+  slide(tab, "Tilt", 45)
+  expect tab.texts(css(".result"))[9] == "Spilled at bend 2"
+}
+
+test "picking out a rider shows where they braked, until they're picked again" {
+  tab = open_game()
+  tab.click("Skip to sunset")
+  trail = first_day().runs[8].trail
+  braking = List.filled_by(trail.size / 3, i => trail[3 * i]).first_where(sled => sled.is_braking)
+    else panic("Mo never brakes")
+  tab.click("Pick out Mo")
+  bead = color_on(tab, "trails", braking.place)
+  expect min(bead.r, min(bead.g, bead.b)) == 255 and tab.is_visible("Where Mo braked")
+  tab.click("Pick out Mo")
+  expect color_on(tab, "trails", braking.place) != bead and not tab.is_visible("Where Mo braked")
+}
