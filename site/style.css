@@ -6,9 +6,8 @@
   --font-heading: "Iowan Old Style", Palatino, Georgia, "Liberation Serif", serif;
   --font-size: 14px;
   --ember: #ff9a52;
-  --good: #6fdc9c;
+  --gold: #ffd24d;
   --bad: #ff7a85;
-  --slow: #8cc8ff;
 }
 
 body { background: #17110f }

@@ -1,0 +1,75 @@
+// The day's three goals, and a word on how it went.
+import icons { Icon }
+import ../rules/advice { Advice, advise }
+import ../rules/goals { Goal, Verdict, is_won }
+import ../rules/rider { queue }
+import ../rules/volcano { Volcano }
+import ../state/replay
+import ../state/workshop
+
+pub view Scoreboard() {
+  <section class="panel" aria-label="Goals">
+    <ul>
+      for goal in Goal.all { <GoalCard goal={goal} verdict={verdict_on(goal)}/> }
+    </ul>
+    <p class="remark" role="status"><Remark/></p>
+  </section>
+}
+
+fn verdict_on(goal: Goal) -> Verdict {
+  shown = replay.recording else return :open
+  if replay.is_outdated { return :open }
+  ended = replay.ended.map(position => shown.day.runs[position])
+  goal.judge(queue, ended, shown.volcano.thrill_wanted)
+}
+
+view GoalCard(goal: Goal, verdict: Verdict) {
+  <li class="goal goal-{verdict.name}">
+    <Icon name={if verdict == :missed { icons.x } else { icons.star }}/>
+    <span>
+      match goal {
+        :beginners => "Both beginners finish"
+        :daredevil => "Bruno finishes with {workshop.volcano.thrill_wanted} thrill"
+        :everyone => "Bonus: all ten riders finish"
+      }
+    </span>
+    <span class="sr-only verdict">{verdict.name}</span>
+  </li>
+}
+
+view Remark() {
+  if replay.recording is some(shown) and replay.is_over {
+    wanted = shown.volcano.thrill_wanted
+    <Review advice={advise(shown.day, wanted)} is_won={is_won(shown.day.runs, wanted)}/>
+  } else if replay.is_current {
+    "Every sled packs its line for the next. The light on the course is what each rider can see ahead."
+  } else {
+    "{workshop.volcano.warning} Every sled packs its line, so a safe morning run turns wild by afternoon."
+  }
+}
+
+view Review(advice: Advice?, is_won: Bool) {
+  if replay.is_outdated {
+    <b>"Before your change: "</b>
+  } else if is_won {
+    <b class="won">"{workshop.volcano.title} is yours! "</b>
+  }
+
+  {advice?.text else "A perfect day. How much more thrill can you find?"}
+  if replay.is_current {
+    if is_won and Volcano.all.get(Int(workshop.volcano) + 1) is some(next) {
+      " "<button class="link" on.click={workshop.visit(next)}>"On to {next.title}"</button>
+    } else if advice?.bend is some(bend) {
+      " "
+      <button
+        class="link"
+        on.click={
+          workshop.select(bend)
+          Window.focus("tilt")
+        }
+      >
+        "Fix bend {bend + 1}"
+      </button>
+    }
+  }
+}
