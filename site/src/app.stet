@@ -5,8 +5,8 @@ import ./state/carving
 import ./state/workshop
 import ./views/bend_editor { BendEditor }
 import ./views/legend { Legend }
-import ./views/logbook { Logbook }
 import ./views/masthead { Masthead }
+import ./views/records { Records }
 import ./views/scoreboard { Scoreboard }
 import ./views/slope { Slope }
 import ./views/transport { Transport }
@@ -35,7 +35,7 @@ view Page() {
   <main class="game dark" on.keydown={if @listener.press(event, commands) is some(id) { obey(id) }}>
     <Masthead/>
     <div class="column"><div class="picture"><Slope/><Legend/></div><Transport/></div>
-    <div class="column"><Scoreboard/><BendEditor/><section class="panel"><Logbook/></section></div>
+    <div class="column"><Scoreboard/><BendEditor/><Records/></div>
     <Tooltips/>
     <ToastList/>
   </main>

@@ -1,0 +1,39 @@
+svg { width: 100% }
+
+text {
+  fill: var(--muted-foreground);
+  font-size: 11px;
+}
+
+text.bend {
+  fill: var(--foreground);
+  font-weight: 700;
+}
+
+.grid { stroke: #ffffff1c }
+
+.curve {
+  fill: none;
+  stroke-width: 1.7;
+  stroke-linejoin: round;
+  stroke-linecap: round;
+  transition: opacity 0.2s;
+}
+
+.mishap { stroke-width: 2.6 }
+.dimmed { opacity: 0.16 }
+
+.key {
+  display: flex;
+  flex-wrap: wrap;
+  justify-content: center;
+}
+
+.key button {
+  padding: 3px 5px;
+  border-radius: 6px;
+  font-size: 12px;
+  font-weight: 600;
+}
+
+.key [aria-pressed="true"] { background: #ffffff22 }
