@@ -1,6 +1,7 @@
 // The latest day on the hill. It's worked out in full when the hill opens, and then played back.
 import ../rules/course { Course }
 import ../rules/day { Day, send_down }
+import ../rules/progress { earned_by }
 import ../rules/rider { queue }
 import ../rules/sled { ticks_per_second }
 import ../rules/timetable { Stage, Timetable, schedule, stage_of }
@@ -56,6 +57,14 @@ task play {
     last_frame = frame
     @playhead += seconds * F64(ticks_per_second * @pace)
   }
+}
+
+task award_stars {
+  run while @is_over
+  restart on @recording?.course
+
+  shown = @recording else return
+  workshop.award(shown.volcano, earned_by(shown.day.runs, shown.volcano))
 }
 
 // Starts a day on freshly raked cinders.

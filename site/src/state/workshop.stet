@@ -1,12 +1,18 @@
 // The volcano that's chosen, and the course that's being built on it.
+import storage
 import extra/undo
 import ../picture/camera { Camera }
 import ../rules/course { Bend, Course }
+import ../rules/progress { Best, Progress }
 import ../rules/track { survey }
 import ../rules/volcano { Volcano }
 
-pub var volcano = Volcano.ember
-pub var kept = Volcano.ember.first_course()
+// Undo would erase another tab's work, so its history ends when that tab saves.
+live saved = storage.slot("cinder-run", Progress {}, on.outside_change: forget_history())
+
+pub var volcano = @saved.value.last_visited
+pub live progress = @saved.value
+pub live kept = @progress.course_on(@volcano)
 
 // A change that's still being made, as during a drag. It's one step to undo once it's kept.
 var draft: Course? = none
@@ -29,10 +35,23 @@ pub live selected: Int? = if @course.bends.is_empty() {
 pub fn visit(chosen: Volcano) {
   if chosen == @volcano { return }
   @volcano = chosen
-  @kept = chosen.first_course()
+  @saved.change(it => it.last_visited = chosen)
+  @chosen_bend = 0
+  forget_history()
+}
+
+fn forget_history() {
   @draft = none
   @history.clear()
-  @chosen_bend = 0
+}
+
+fn save(changed: Course) {
+  here = @volcano
+  @saved.change(it => it.courses[here] = changed)
+}
+
+pub fn award(where_earned: Volcano, earned: Best) {
+  @saved.change(it => it.award(where_earned, earned))
 }
 
 pub fn select(index: Size) { @chosen_bend = index }
@@ -46,7 +65,7 @@ pub fn drop_draft() { @draft = none }
 pub fn keep_draft() {
   changed = @draft.take() else return
   @history.record(@kept)
-  @kept = changed
+  save(changed)
 }
 
 pub fn keep(changed: Course) {
@@ -76,10 +95,12 @@ pub fn remove_selected() {
 
 pub fn step_back() {
   @draft = none
-  @history.undo(edit @kept)
+  var earlier = copy @kept
+  if @history.undo(edit earlier) { save(earlier) }
 }
 
 pub fn step_forward() {
   @draft = none
-  @history.redo(edit @kept)
+  var later = copy @kept
+  if @history.redo(edit later) { save(later) }
 }

@@ -13,3 +13,10 @@ h1 {
 }
 
 h1 em { color: var(--ember) }
+
+.stars {
+  color: #ffffff2e;
+  font-size: 11px;
+}
+
+.earned { color: var(--gold) }

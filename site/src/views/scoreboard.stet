@@ -55,7 +55,8 @@ view Review(advice: Advice?, is_won: Bool) {
     <b class="won">"{workshop.volcano.title} is yours! "</b>
   }
 
-  {advice?.text else "A perfect day. How much more thrill can you find?"}
+  best = workshop.progress.best_on(workshop.volcano).thrill
+  {advice?.text else "A perfect day. Bruno's record here is {best} thrill."}
   if replay.is_current {
     if is_won and Volcano.all.get(Int(workshop.volcano) + 1) is some(next) {
       " "<button class="link" on.click={workshop.visit(next)}>"On to {next.title}"</button>

@@ -1,0 +1,58 @@
+import test_tabs { BrowserTab, css }
+import ../helpers { bank_the_bends, open_game, shape, slide }
+
+with test_tabs
+
+fn stars_shown(tab: BrowserTab) -> List<Int> {
+  tab.texts(css(".earned")).map(it => it.char_count())
+}
+
+test "each volcano keeps its own course, and the page reopens where it was" {
+  tab = open_game()
+  slide(tab, "Width", 5)
+  tab.click("Old Smoky")
+  slide(tab, "Tilt", 40)
+  tab.reload()
+  expect shape(tab) == ["9 m", "40°"]
+  tab.click("Little Ember")
+  expect shape(tab) == ["5 m", "24°"]
+}
+
+test "stars are earned when the day ends, and a worse day doesn't take them back" {
+  tab = open_game()
+  bank_the_bends(tab)
+  tab.click("Send the riders")
+  expect stars_shown(tab) == [0, 0, 0]
+  tab.click("Skip to sunset")
+  expect stars_shown(tab) == [3, 0, 0] and tab.has_text(css(".remark"), "record here is 84 thrill")
+  tab.click("Start over")
+  tab.click("Skip to sunset")
+  tab.reload()
+  expect stars_shown(tab) == [3, 0, 0]
+}
+
+test "a second day that's skipped straight after the first earns its stars too" {
+  tab = open_game()
+  tab.click("Skip to sunset")
+  expect stars_shown(tab) == [1, 0, 0]
+  bank_the_bends(tab)
+  tab.click("Skip to sunset")
+  expect stars_shown(tab) == [3, 0, 0]
+}
+
+test "two tabs share a course, and one's Undo can't erase the other's work" {
+  (one, other) = (open_game(), open_game())
+  slide(one, "Width", 5)
+  slide(other, "Tilt", 40)
+  expect shape(one) == ["5 m", "40°"] and one.is_disabled("Undo")
+}
+
+test "the game can be played when what was saved is damaged, or nothing more can be" {
+  tab = open_game()
+  tab.store(:local, "cinder-run", `{"courses":[["ember",{"bends":[{"x":999,"y":40}]}]]}`)
+  tab.reload()
+  expect shape(tab) == ["8 m", "24°"]
+  tab.set_storage_full(true)
+  slide(tab, "Width", 5)
+  expect shape(tab) == ["5 m", "24°"]
+}
