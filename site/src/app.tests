@@ -29,3 +29,15 @@ test "each volcano has its own obstacles" {
   expect color_on(tab, "course", point(38, 106), volcano: :step).a == 0
   expect color_on(tab, "course", point(-30, 88), volcano: :step).a == 255
 }
+
+test "the keys send and skip, but do nothing behind the help" {
+  tab = open_game()
+  tab.click("How to play")
+  tab.press("delete")
+  tab.click("Got it")
+  expect tab.count(css(".handle")) == 4
+  tab.press("p")
+  expect tab.is_visible("Pause")
+  tab.press("s")
+  expect tab.is_visible("18:00")
+}

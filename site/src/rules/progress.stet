@@ -26,7 +26,10 @@ pub fn Progress.award(edit self, volcano: Volcano, earned: Best) {
   claim every other: Volcano { other == volcano or @best_on(other) == old @best_on(other) }
 
   best = @best_on(volcano)
-  @bests[volcano] = Best { stars: max(best.stars, earned.stars), thrill: max(best.thrill, earned.thrill) }
+  @bests[volcano] = Best {
+    stars: max(best.stars, earned.stars),
+    thrill: max(best.thrill, earned.thrill),
+  }
 }
 
 pub fn earned_by(runs: [Run], volcano: Volcano) -> Best {

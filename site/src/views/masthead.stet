@@ -7,7 +7,11 @@ pub view Masthead() {
     <h1>"Banking the " <em>"Cinder Run"</em></h1>
     <div class="segmented" role="group" aria-label="Volcano">
       for volcano in Volcano.all {
-        <button aria-label={volcano.title} aria-pressed={volcano == workshop.volcano} on.click={workshop.visit(volcano)}>
+        <button
+          aria-label={volcano.title}
+          aria-pressed={volcano == workshop.volcano}
+          on.click={workshop.visit(volcano)}
+        >
           {volcano.title}
           <Stars count={workshop.progress.best_on(volcano).stars}/>
         </button>

@@ -5,15 +5,21 @@ import ./logbook { Logbook }
 import ./speed_chart { SpeedChart }
 
 table Sheet | label: Str {
-  riders | "Riders"
-  speeds | "Speeds"
+  riders    | "Riders"
+  speeds    | "Speeds"
 }
 
 pub view Records() {
   var sheet = Sheet.riders
 
   <section class="panel records" aria-label="The day's record">
-    <tabs.Tabs id="records" aria-label="Record" items={Sheet.all} selected={@sheet} on.select={@sheet = value}>
+    <tabs.Tabs
+      id="records"
+      aria-label="Record"
+      items={Sheet.all}
+      selected={@sheet}
+      on.select={@sheet = value}
+    >
       view label(tab) { {tab.label} }
     </tabs.Tabs>
     if replay.is_outdated { <span class="badge warning">"Before your change"</span> }

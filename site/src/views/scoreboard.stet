@@ -56,6 +56,7 @@ view Review(advice: Advice?, is_won: Bool) {
   }
 
   best = workshop.progress.best_on(workshop.volcano).thrill
+
   {advice?.text else "A perfect day. Bruno's record here is {best} thrill."}
   if replay.is_current {
     if is_won and Volcano.all.get(Int(workshop.volcano) + 1) is some(next) {

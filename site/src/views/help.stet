@@ -1,0 +1,33 @@
+import widgets/dialog { Dialog }
+import widgets/shortcuts
+import ../state/commands { commands }
+
+pub view HelpDialog(on.close) {
+  <Dialog aria-label="How to play" on.close={on.close()}>
+    <div class="stack">
+      <h2 tabindex="-1" autofocus>"How to play"</h2>
+      <p>
+        "Carve one run that brings the timid beginners, Pip and Mo, to the bottom, and still thrills Bruno, the heavy daredevil who goes last."
+      </p>
+      <ul>
+        <li>
+          <b>"Sleds pack the cinders. "</b>
+          "Pip has loose, slow ground. By Bruno's turn the line is fast. Each day starts freshly raked."
+        </li>
+        <li>
+          <b>"Tilt holds a fast sled. "</b>"But a slow one slides off the inside of a steep bank."
+        </li>
+        <li>
+          <b>"Width forgives a skid. "</b>"But it's less of a thrill, and spreads the packing out."
+        </li>
+        <li><b>"Long crossings are flat. "</b>"They slow everyone, and Pip may stall on one."</li>
+        <li><b>"Riders brake by their own nerve, "</b>"and only for what they can see ahead."</li>
+      </ul>
+      <p class="muted">
+        "The arrow keys move a bend whose number has the focus, and Shift moves it further."
+      </p>
+      <shortcuts.Sheet commands={commands}/>
+      <button class="primary" on.click={on.close()}>"Got it"</button>
+    </div>
+  </Dialog>
+}
