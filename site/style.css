@@ -10,16 +10,22 @@
   --bad: #ff7a85;
 }
 
-body { background: #17110f }
-
 /* The picture is as large as the window's height allows, with the panel beside it. */
 .game {
   display: grid;
-  grid-template-columns: minmax(0, max(480px, (100dvh - 136px) * 10 / 9)) minmax(360px, 460px);
+  grid-template-columns: minmax(0, max(480px, (100dvh - 136px) * 10 / 9)) clamp(360px, 36vw, 460px);
   justify-content: center;
   align-items: start;
   gap: 12px 20px;
   padding: 12px 20px;
+}
+
+/* The hill stays in view while a short window scrolls through the riders. */
+@media (min-width: 861px) {
+  .hillside {
+    position: sticky;
+    top: 12px;
+  }
 }
 
 @media (max-width: 860px) {

@@ -41,3 +41,13 @@ test "the keys send and skip, but do nothing behind the help" {
   tab.press("s")
   expect tab.is_visible("18:00")
 }
+
+test "the page fits a phone and a small laptop, at the end of a day" {
+  tab = open_game()
+  tab.click("Skip to sunset")
+  for width in [360, 900] {
+    tab.resize(width, 700)
+    expect not tab.overflows_horizontally(css("html"))
+    expect not tab.overflows_horizontally(css(".logbook"))
+  }
+}

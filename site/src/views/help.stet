@@ -3,7 +3,7 @@ import widgets/shortcuts
 import ../state/commands { commands }
 
 pub view HelpDialog(on.close) {
-  <Dialog aria-label="How to play" on.close={on.close()}>
+  <Dialog aria-label="How to play" style.width="40rem" on.close={on.close()}>
     <div class="stack">
       <h2 tabindex="-1" autofocus>"How to play"</h2>
       <p>

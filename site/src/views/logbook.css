@@ -8,7 +8,8 @@
 
 .logbook :global(:is(th, td)) {
   height: auto;
-  padding: 2px 4px;
+  padding: 3px 4px !important;
+  vertical-align: middle;
   background: none;
   white-space: nowrap;
 }
@@ -22,6 +23,7 @@
   align-items: center;
   gap: 0 7px;
   line-height: 1.15;
+  white-space: nowrap;
 }
 
 .rider i { color: var(--ember) }
@@ -30,6 +32,7 @@
   grid-column: 2;
   color: var(--muted-foreground);
   font-size: 11px;
+  white-space: normal;
 }
 
 .dot {
@@ -39,9 +42,20 @@
 }
 
 .result {
-  display: inline-block;
-  min-width: 8.2em;
+  display: block;
+  width: 8.6em;
+  line-height: 1.15;
 }
 
 .mishap { color: var(--bad) }
 .cell-start { color: var(--muted-foreground) }
+
+@container (max-width: 420px) {
+  .logbook :global(:is(th, td):first-child) { display: none }
+  .logbook :global(th) { white-space: normal }
+
+  .result {
+    width: 5.6em;
+    white-space: normal;
+  }
+}

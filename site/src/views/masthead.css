@@ -7,7 +7,7 @@ header {
 }
 
 h1 {
-  margin-inline-end: auto;
+  margin: 0 auto 0 0;
   font-size: 1.55rem;
   letter-spacing: 0;
 }
@@ -20,3 +20,25 @@ h1 em { color: var(--ember) }
 }
 
 .earned { color: var(--gold) }
+
+@media (max-width: 860px) {
+  header { gap: 8px 0 }
+  h1 { font-size: clamp(1.05rem, 4vw, 1.55rem) }
+
+  .segmented {
+    order: 1;
+    width: 100%;
+  }
+
+  .segmented button {
+    flex: 1;
+    flex-wrap: wrap;
+    gap: 0 6px;
+    height: auto;
+    padding: 3px 6px;
+  }
+}
+
+@media (max-width: 520px) {
+  .stars { width: 100% }
+}

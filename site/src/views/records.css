@@ -1,5 +1,6 @@
 .records {
   position: relative;
+  container-type: inline-size;
   padding-top: 2px;
 }
 

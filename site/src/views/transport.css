@@ -24,3 +24,8 @@ input {
   width: auto;
   min-width: 0;
 }
+
+@media (max-width: 520px) {
+  .primary { flex: 1 0 50% }
+  .clock, input, .pace { order: 1 }
+}
