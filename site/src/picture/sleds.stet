@@ -3,11 +3,15 @@ import browser
 import ../rules/braking { can_see }
 import ../rules/point { Point }
 import ../rules/run { Run }
+import ../rules/sled { ticks_per_second }
 import ../rules/track { Track }
 import ./camera { Camera }
 import ./labels { draw_tag }
 import ./ribbon { edge }
 import ./shapes { Pen, at_angle, disc, line, oval, polygon, scatter }
+import ./trails { resting_spot }
+
+const tumble_ticks = ticks_per_second
 
 pub fn draw(pen: Pen, camera: Camera, track: Track, run: Run, tick: Size, color: Str) {
   sled = run.trail[tick]
@@ -18,15 +22,38 @@ pub fn draw(pen: Pen, camera: Camera, track: Track, run: Run, tick: Size, color:
   draw_dust(pen, camera, run, tick)
   draw_rider(pen, spot, heading, F64(run.rider.weight), color)
   side = if sled.place.x < 0.0 { -1.0 } else { 1.0 }
-  note = if sled.is_skidding { " skids" } else if sled.is_braking { " brakes" } else { "" }
+  note = if sled.is_skidding { " skids" } else if is_dabbing(run, tick) { " brakes" } else { "" }
   draw_tag(pen, "{run.rider.name}{note}", spot + Point { x: 42.0 * side, y: -6.0 }, side, color)
+}
+
+// Riders brake in quick dabs. Showing each one would flicker, so a dab counts for a moment after.
+fn is_dabbing(run: Run, tick: Size) -> Bool {
+  run.trail[max(tick - 12, 0)..=tick].any(sled => sled.is_braking)
+}
+
+// A rider who has just spilled rolls to their resting spot in a cloud of dust.
+pub fn draw_tumble(pen: Pen, camera: Camera, track: Track, run: Run, ticks_since: Int, color: Str) {
+  if run.outcome is not :spilled(_) or ticks_since >= tumble_ticks { return }
+  age = F64(ticks_since) / F64(tumble_ticks)
+  (from, to) = (camera.project(run.last().place), resting_spot(camera, track, run))
+  dust = "rgb(240 215 190 / {(0.55 * (1.0 - age)).to_fixed(2)})"
+  for puff in 0..9 {
+    disc(pen, from.toward(to, age) + at_angle(0.7 * F64(puff), 30.0 * age * scatter(puff)), 5.0 + 12.0 * age, dust)
+  }
+
+  spot = from.toward(to, age) - Point { y: 110.0 * age * (1.0 - age) }
+  pen.save()
+  pen.translate(spot.x, spot.y)
+  pen.rotate(9.0 * age)
+  draw_rider(pen, Point {}, to - from + Point { y: 1.0 }, F64(run.rider.weight), color)
+  pen.restore()
 }
 
 // Lights up as much of the course as the rider can see, in red while they brake for it.
 fn draw_gaze(pen: Pen, camera: Camera, track: Track, run: Run, tick: Size) {
   sled = run.trail[tick]
   here = track.meter_at(sled.along)
-  tint = if sled.is_braking { "255 70 70" } else { "255 244 220" }
+  tint = if is_dabbing(run, tick) { "255 70 70" } else { "255 244 220" }
   for meters in 1..=min(run.rider.sight, track.curves.size - 1 - here) {
     if not can_see(run.rider, meters, track.curves[here + meters]) { continue }
     (near, far) = (track.stations[here + meters - 1], track.stations[here + meters])

@@ -1,8 +1,10 @@
 // What a day leaves on the hill: packed ground, each rider's line, and where each run went wrong.
 import browser
+import ../rules/day { Day }
 import ../rules/ground { Ground, friction_after, glazed_friction, loose_friction }
 import ../rules/point { Point, point }
 import ../rules/run { Run }
+import ../rules/track { Track }
 import ./camera { Camera, picture_height, picture_width }
 import ./color { rgb }
 import ./hours { color_of }
@@ -42,12 +44,12 @@ pub fn draw_spotlight(pen: Pen, camera: Camera, run: Run, color: Str) {
 }
 
 // Marks each stall and spill among the riders at these positions in the queue.
-pub fn draw_mishaps(pen: Pen, camera: Camera, runs: [Run], positions: [Int]) {
+pub fn draw_mishaps(pen: Pen, camera: Camera, day: Day, positions: [Int]) {
   var taken = List<Point>()
-  for position in positions.sorted_by(i => runs[i].last().place.y.to_int_clamped()) {
-    run = runs[position]
+  for position in positions.sorted_by(i => day.runs[i].last().place.y.to_int_clamped()) {
+    run = day.runs[position]
     if run.outcome == :finished { continue }
-    (spot, color) = (resting_spot(camera, run), color_of(position))
+    (spot, color) = (resting_spot(camera, day.track, run), color_of(position))
     side = if run.last().place.x < 0.0 { -1.0 } else { 1.0 }
     anchor = clear_of(taken, spot + Point { x: 48.0 * side }, tag_height(pen) + 2.0)
     taken.push(anchor)
@@ -64,12 +66,16 @@ pub fn draw_mishaps(pen: Pen, camera: Camera, runs: [Run], positions: [Int]) {
   }
 }
 
-// A rider who leaves the course tumbles on for a third of a second.
-pub fn resting_spot(camera: Camera, run: Run) -> Point {
-  last = run.last().place
-  if run.outcome is not (:spilled(:flew_off) | :spilled(:slid_in)) { return camera.project(last) }
-  before = run.trail[max(run.trail.size - 2, 0)].place
-  camera.project(last + (last - before) * 13.0)
+// A rider who leaves the course tumbles on a little way, and out from its edge.
+pub fn resting_spot(camera: Camera, track: Track, run: Run) -> Point {
+  last = run.last()
+  if run.outcome is not (:spilled(:flew_off) | :spilled(:slid_in)) {
+    return camera.project(last.place)
+  }
+
+  heading = track.stations[track.meter_at(last.along)].heading
+  tumble = heading * (0.4 * last.speed) + heading.sideways() * (3.5 * last.offset.sign())
+  camera.project(last.place + tumble)
 }
 
 // Moves a tag down until it's under those near it.

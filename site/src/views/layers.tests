@@ -3,7 +3,7 @@ import ../helpers { color_on, first_day, open_game, slide }
 import ../picture/camera { Camera, picture_width }
 import ../picture/trails { resting_spot }
 import ../rules/ground { Cell }
-import ../rules/point { point }
+import ../rules/point { Point, point }
 import ../rules/volcano { Volcano }
 
 with test_tabs
@@ -44,7 +44,7 @@ test "the daredevil's line and his spill are in his color" {
   expect on_line.r > 200 and on_line.g < 110
 
   zoom = tab.bounding_box(css(".slope")).width / picture_width
-  cross = resting_spot(Camera(Volcano.ember.hill()), bruno) * zoom
+  cross = resting_spot(Camera(Volcano.ember.hill()), first_day().track, bruno) * zoom
   expect tab.color_at(css("#trails"), cross.x, cross.y)
     == TestColor { r: 255, g: 79, b: 123, a: 255 }
 }
@@ -59,4 +59,16 @@ test "a day's tracks fade when the course changes, and stay on their own volcano
   expect tab.count(css(".outdated")) == 0
   tab.click("Old Smoky")
   expect cell_color(tab, Cell { x: 0, y: 20 }).a == 0
+}
+
+test "the queue at the gate empties, and the six who finish gather at the bottom" {
+  tab = open_game()
+  (last_in_queue, third_on_left, fourth_on_right) =
+    (Point { x: -24.5, y: 14.0 }, Point { x: -14.0, y: 157.0 }, Point { x: 17.0, y: 157.0 })
+  expect color_on(tab, "sleds", last_in_queue).a == 255
+  expect color_on(tab, "sleds", third_on_left).a == 0
+  tab.click("Skip to sunset")
+  expect color_on(tab, "sleds", last_in_queue).a == 0
+  expect color_on(tab, "sleds", third_on_left).a == 255
+  expect color_on(tab, "sleds", fourth_on_right).a == 0
 }

@@ -4,6 +4,7 @@ import ../rules/point { Point }
 import ../state/carving
 import ./handles { Handles }
 import ./layers { Layers }
+import ./plume { Plume }
 
 pub view Slope() {
   // A handle hears a press just before the slope does.
@@ -23,6 +24,7 @@ pub view Slope() {
     on.pointercancel={carving.cancel()}
   >
     <Layers/>
+    <Plume/>
     <Handles on.grab={@grabbed = value}/>
   </div>
 }
