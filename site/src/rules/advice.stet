@@ -8,7 +8,8 @@ import ./track { Track }
 // Beyond this many degrees, more tilt would only trade one spill for another.
 const steep_tilt = 34.0
 
-pub data Advice { text: Text, bend: Size? = none }
+// `needs_moving` says that the fault is in where the bend is, and not in its width or tilt.
+pub data Advice { text: Text, bend: Size? = none, needs_moving: Bool = false }
 
 // Explains the first run that spoiled a goal, taking the goals in order of importance.
 // It's none after a perfect day.
@@ -17,7 +18,8 @@ pub fn advise(day: Day, thrill_wanted: Int) -> Advice? {
     run = day.runs.first_where(run => goal.is_spoiled_by(run, thrill_wanted)) else continue
     if run.outcome == :finished { return Advice { text: too_tame(run, thrill_wanted) } }
     bend = trouble_spot(run, day.track)
-    return Advice { text: mishap(run, day.track, bend), bend }
+    needs_moving = run.outcome is :stalled | :spilled(:hit_boulder) | :spilled(:hit_lava)
+    return Advice { text: mishap(run, day.track, bend), bend, needs_moving }
   }
 
   none

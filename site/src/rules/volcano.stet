@@ -3,10 +3,10 @@ import json { Json }
 import ./course { Course, laid_out }
 import ./hill { Hill }
 
-pub table Volcano | title: Str     | thrill_wanted: Int | warning: Str {
-  ember           | "Little Ember" | 70                 | "A kind, even cone to learn on."
-  step            | "Giant's Step" | 100                | "Carry speed over the flat terrace, and mind the boulders."
-  smoky           | "Old Smoky"    | 130                | "Riders can't see a bend in the steam until it's too late."
+pub table Volcano | title: Str | thrill_wanted: Int {
+  ember | "Little Ember" | 70
+  step | "Giant's Step" | 100
+  smoky | "Old Smoky" | 130
 }
 
 pub Volcano is Json

@@ -30,6 +30,7 @@ view Handle(index: Int, bend: Bend, on.grab) {
   }
 
   <button
+    id="bend-{index}"
     class="plain handle"
     class.faint={replay.is_current and not replay.is_over}
     aria-label="Bend {index + 1}"

@@ -44,7 +44,7 @@ view Remark() {
   } else if replay.is_current {
     "Every sled packs its line for the next. The light on the course is what each rider can see ahead."
   } else {
-    "{workshop.volcano.warning} Every sled packs its line, so a safe morning run turns wild by afternoon."
+    {briefing(workshop.volcano)}
   }
 }
 
@@ -62,16 +62,25 @@ view Review(advice: Advice?, is_won: Bool) {
     if is_won and Volcano.all.get(Int(workshop.volcano) + 1) is some(next) {
       " "<button class="link" on.click={workshop.visit(next)}>"On to {next.title}"</button>
     } else if advice?.bend is some(bend) {
-      " "
-      <button
-        class="link"
-        on.click={
-          workshop.select(bend)
-          Window.focus("tilt")
-        }
-      >
-        "Fix bend {bend + 1}"
-      </button>
+      " "<FixButton bend={bend} needs_moving={advice?.needs_moving else false}/>
     }
   }
+}
+
+// Selects the bend, and takes the focus to the control that can cure it.
+view FixButton(bend: Int, needs_moving: Bool) {
+  fn go_to_bend() {
+    workshop.select(bend)
+    Window.focus(if needs_moving { "bend-{bend}" } else { "tilt" })
+  }
+
+  <button class="link" on.click={go_to_bend()}>
+    if needs_moving { "Move bend {bend + 1}" } else { "Fix bend {bend + 1}" }
+  </button>
+}
+
+table briefing(volcano: Volcano) -> Str {
+  :ember => "Thrill Bruno the daredevil, and still bring two timid beginners down. Send the riders to see what needs fixing."
+  :step  => "Pip needs speed to cross the flat terrace, and Bruno has too much. Mind the boulders."
+  :smoky => "It's steep, there's lava, and riders can't see a bend in the steam until it's too late to brake."
 }

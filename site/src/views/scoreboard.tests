@@ -32,3 +32,13 @@ test "banking the first course wins the hill, and leads to the next" {
   expect verdicts(tab) == ["open", "open", "open"]
   expect tab.is_visible("Bruno finishes with 100 thrill")
 }
+
+test "a stall leads to the bend's handle, since no slider would cure it" {
+  tab = open_game()
+  tab.click("Giant's Step")
+  expect tab.has_text(css(".remark"), "flat terrace")
+  tab.click("Skip to sunset")
+  expect tab.texts(css(".result"))[0] == "Stalled at bend 2"
+  tab.click("Move bend 2")
+  expect tab.is_focused("Bend 2")
+}
