@@ -51,3 +51,8 @@ test "the page fits a phone and a small laptop, at the end of a day" {
     expect not tab.overflows_horizontally(css(".logbook"))
   }
 }
+
+test "no run of clicks and keys makes the page fail" {
+  set_time_limit(180s)
+  open_game().run_random_steps(40)
+}

@@ -38,7 +38,12 @@ pub fn draw_tumble(pen: Pen, camera: Camera, track: Track, run: Run, ticks_since
   (from, to) = (camera.project(run.last().place), resting_spot(camera, track, run))
   dust = "rgb(240 215 190 / {(0.55 * (1.0 - age)).to_fixed(2)})"
   for puff in 0..9 {
-    disc(pen, from.toward(to, age) + at_angle(0.7 * F64(puff), 30.0 * age * scatter(puff)), 5.0 + 12.0 * age, dust)
+    disc(
+      pen,
+      from.toward(to, age) + at_angle(0.7 * F64(puff), 30.0 * age * scatter(puff)),
+      5.0 + 12.0 * age,
+      dust,
+    )
   }
 
   spot = from.toward(to, age) - Point { y: 110.0 * age * (1.0 - age) }

@@ -30,3 +30,10 @@ test "on any course, every run ends and no sled jumps" (bends: List<Bend>) {
     }
   }
 }
+
+test "each rider meets the ground that all the earlier ones left" {
+  day = send_down(queue, survey(little_ember, laid_out([(15, 60, 8, 20), (-15, 110, 8, 20)])))
+  for i, run in day.runs {
+    expect run == ride(queue[i], day.track, packed_by(day.runs[..i]))
+  }
+}

@@ -67,3 +67,21 @@ test "a timid rider brakes for the first bend, and is slower through it than a f
   expect timid.any(sled => sled.is_braking) and not fearless.any(sled => sled.is_braking)
   expect timid[timid.size - 1].speed + 3.0 < fearless[fearless.size - 1].speed
 }
+
+test "a rider's brakes follow the bends in front of the sled, at its speed" {
+  (rider, track) = (queue[each(0, 4, 8)], slalom(8, 15))
+  trail = ride(rider, track, Ground()).trail
+  expect trail.any(sled => sled.is_braking)
+  for sled in trail[1..] {
+    // This is the rule again, in meters and seconds. Rounding may tip a case that's very close.
+    var excess = -F64.infinity()
+    for meters in 0..=rider.sight {
+      curve = track.curves.get(sled.along.floor().to_int_clamped() + meters) else break
+      dared = F64(rider.nerve) / 10.0 * (1.0 + F64(curve.lean) / 100.0) * F64(curve.radius) / 10.0
+      shed = 2.0 * F64(rider.habit.planned) / 10.0 * F64(meters)
+      excess = max(excess, sled.speed - (dared + shed).sqrt())
+    }
+
+    if excess > 0.1 or excess < 0.0 { expect sled.is_braking == (excess > 0.0) }
+  }
+}

@@ -105,3 +105,15 @@ fn heels(rider: Rider, friction: Int) -> F64 {
   bite = mix(0.6, 1.0, F64(friction) / F64(loose_friction))
   gravity * F64(rider.habit.force) / 100.0 * bite * (70.0 / F64(rider.weight)).sqrt()
 }
+
+// Packing anywhere but under a sled makes no difference to it.
+pub proof fn feels_only_its_own_cell(
+  sled: Sled,
+  rider: Rider,
+  track: Track,
+  one: Ground,
+  other: Ground,
+) {
+  require one.load(cell_at(sled.place)) == other.load(cell_at(sled.place))
+  claim identical(sled.next(rider, track, one), sled.next(rider, track, other))
+}

@@ -3,10 +3,10 @@ import json { Json }
 import ./course { Course, laid_out }
 import ./hill { Hill }
 
-pub table Volcano | title: Str | thrill_wanted: Int {
-  ember | "Little Ember" | 70
-  step | "Giant's Step" | 100
-  smoky | "Old Smoky" | 130
+pub table Volcano | title: Str     | thrill_wanted: Int {
+  ember           | "Little Ember" | 70
+  step            | "Giant's Step" | 100
+  smoky           | "Old Smoky"    | 130
 }
 
 pub Volcano is Json

@@ -46,7 +46,14 @@ pub fn paint_trails() {
   if viewing.overlay == :tracks {
     for position in replay.ended {
       run = runs[position]
-      trails.draw_line(pen, workshop.camera, run, run.trail.size - 1, color_of(position), line_width)
+      trails.draw_line(
+        pen,
+        workshop.camera,
+        run,
+        run.trail.size - 1,
+        color_of(position),
+        line_width,
+      )
     }
   }
 
@@ -61,7 +68,13 @@ pub fn paint_sleds() {
   pen = fresh_pen(document.element("canvas#sleds")) else return
   first_waiting = if replay.is_current { replay.started } else { 0 }
   for position in first_waiting..queue.size {
-    crowd.draw_waiting(pen, workshop.camera, queue[position], position - first_waiting, color_of(position))
+    crowd.draw_waiting(
+      pen,
+      workshop.camera,
+      queue[position],
+      position - first_waiting,
+      color_of(position),
+    )
   }
 
   if replay.recording is some(shown) and replay.is_current {
@@ -88,11 +101,25 @@ fn paint_riding(pen: Pen, shown: Recording) {
   for position, stage in replay.stages {
     :riding(tick) = stage else continue
     if viewing.overlay == :ground { break }
-    trails.draw_line(pen, workshop.camera, shown.day.runs[position], tick, color_of(position), line_width)
+    trails.draw_line(
+      pen,
+      workshop.camera,
+      shown.day.runs[position],
+      tick,
+      color_of(position),
+      line_width,
+    )
   }
 
   for position, stage in reverse replay.stages {
     :riding(tick) = stage else continue
-    sleds.draw(pen, workshop.camera, shown.day.track, shown.day.runs[position], tick, color_of(position))
+    sleds.draw(
+      pen,
+      workshop.camera,
+      shown.day.track,
+      shown.day.runs[position],
+      tick,
+      color_of(position),
+    )
   }
 }
