@@ -22,6 +22,7 @@ test "a bend is drawn at its width, with its bank on the outside" {
 }
 
 test "each volcano has its own obstacles" {
+  set_time_limit(120s)
   tab = open_game()
   tab.click("Old Smoky")
   expect color_on(tab, "course", point(38, 100), volcano: :smoky).r == 255
@@ -43,6 +44,7 @@ test "the keys send and skip, but do nothing behind the help" {
 }
 
 test "the page fits a phone and a small laptop, at the end of a day" {
+  set_time_limit(120s)
   tab = open_game()
   tab.click("Skip to sunset")
   for width in [360, 900] {

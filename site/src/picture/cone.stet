@@ -4,7 +4,7 @@ import math { pi }
 import ../rules/course { reach }
 import ../rules/hill { cone_stretch, crater_radius }
 import ../rules/point { Point, ease }
-import ./camera { Camera, foreshortening, scale, summit }
+import ./camera { Camera, foreshortening, picture_height, picture_width, scale, summit }
 import ./color { Color, rgb }
 import ./light { Light }
 import ./shapes { Pen, at_angle, glow, line, oval, polygon, scatter, tile }
@@ -46,14 +46,22 @@ fn corner(ring: Int, spoke: Int) -> Point {
 fn draw_facets(pen: Pen, camera: Camera, light: Light, cinders: Color, ring: Int, spoke: Int) {
   (upper, lower) = (corner(ring, spoke), corner(ring + 1, spoke + 1))
   for half, third in [corner(ring + 1, spoke), corner(ring, spoke + 1)] {
+    spots = [upper, lower, third].map(place => camera.project(place))
+    if is_out_of_frame(spots) { continue }
+
     middle = (upper + lower + third) * (1.0 / 3.0)
     grain = scatter(ring * 2 + half, spoke) - 0.5
     gully = scatter((spoke + ring / 5 + 100) / 2, 7) - 0.5
     sunlight = facing_sun(camera, light, middle) + 0.09 * grain + 0.13 * gully
     color =
       ground_color(cinders, middle, grain).lit_by(light.shade.toward(light.sunshine, sunlight))
-    tile(pen, [upper, lower, third].map(place => camera.project(place)), color.css())
+    tile(pen, spots, color.css())
   }
+}
+
+fn is_out_of_frame(spots: [Point]) -> Bool {
+  spots.all(spot => spot.x < 0.0 or spot.x > picture_width)
+    or spots.all(spot => spot.y > picture_height)
 }
 
 // How squarely the sun falls on a place, from about 0 to 1.

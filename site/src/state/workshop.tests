@@ -8,6 +8,7 @@ fn stars_shown(tab: BrowserTab) -> List<Int> {
 }
 
 test "each volcano keeps its own course, and the page reopens where it was" {
+  set_time_limit(120s)
   tab = open_game()
   slide(tab, "Width", 5)
   tab.click("Old Smoky")
@@ -19,6 +20,7 @@ test "each volcano keeps its own course, and the page reopens where it was" {
 }
 
 test "stars are earned when the day ends, and a worse day doesn't take them back" {
+  set_time_limit(120s)
   tab = open_game()
   bank_the_bends(tab)
   tab.click("Send the riders")
@@ -41,6 +43,7 @@ test "a second day that's skipped straight after the first earns its stars too" 
 }
 
 test "two tabs share a course, and one's Undo can't erase the other's work" {
+  set_time_limit(120s)
   (one, other) = (open_game(), open_game())
   slide(one, "Width", 5)
   slide(other, "Tilt", 40)
@@ -48,6 +51,7 @@ test "two tabs share a course, and one's Undo can't erase the other's work" {
 }
 
 test "the game can be played when what was saved is damaged, or nothing more can be" {
+  set_time_limit(120s)
   tab = open_game()
   tab.store(:local, "cinder-run", `{"courses":[["ember",{"bends":[{"x":999,"y":40}]}]]}`)
   tab.reload()

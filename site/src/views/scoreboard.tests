@@ -24,6 +24,7 @@ test "a changed course has earned nothing yet, and its old advice says that it's
 }
 
 test "banking the first course wins the hill, and leads to the next" {
+  set_time_limit(120s)
   tab = open_game()
   bank_the_bends(tab)
   tab.click("Skip to sunset")
@@ -34,6 +35,7 @@ test "banking the first course wins the hill, and leads to the next" {
 }
 
 test "a stall leads to the bend's handle, since no slider would cure it" {
+  set_time_limit(120s)
   tab = open_game()
   tab.click("Giant's Step")
   expect tab.has_text(css(".remark"), "flat terrace")

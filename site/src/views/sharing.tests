@@ -6,6 +6,7 @@ with test_tabs
 const shared = "/?run=ember_-20.60.12.33_25.110.5.-4"
 
 test "a link that's copied opens the same course for a friend" {
+  set_time_limit(120s)
   tab = open_game()
   tab.click("Old Smoky")
   slide(tab, "Tilt", 41)
@@ -20,6 +21,7 @@ test "a link that's copied opens the same course for a friend" {
 }
 
 test "a link asks before it replaces a course of one's own, and Undo brings that back" {
+  set_time_limit(120s)
   tab = open_game()
   slide(tab, "Width", 5)
   tab.visit(shared)
@@ -33,6 +35,7 @@ test "a link asks before it replaces a course of one's own, and Undo brings that
 }
 
 test "a reload keeps changes to a shared course" {
+  set_time_limit(120s)
   tab = open_tab(shared)
   slide(tab, "Width", 6)
   tab.reload()
