@@ -55,3 +55,13 @@ test "changing the course ends the day, and the next starts from the morning" {
   tab.click("Send the riders")
   expect tab.value("Time of day") == "0"
 }
+
+test "the course is lit for the 14 m that Pip can see, and no further" {
+  tab = open_game()
+  day = first_day()
+  along = day.runs[0].trail[300].along
+  tab.click("Send the riders")
+  slide(tab, "Time of day", 300)
+  expect color_on(tab, "sleds", day.track.place_at(along + 12.0, 0.0)).a > 0
+  expect color_on(tab, "sleds", day.track.place_at(along + 16.0, 0.0)).a == 0
+}
