@@ -1,4 +1,4 @@
-import test_tabs { BrowserTab, css }
+import test_tabs { BrowserTab, css, open_tab, wait }
 import ../helpers { bank_the_bends, open_game, shape, slide }
 
 with test_tabs
@@ -41,6 +41,31 @@ test "a stall leads to the bend's handle, since no slider would cure it" {
   expect tab.has_text(css(".remark"), "flat terrace")
   tab.click("Skip to sunset")
   expect tab.texts(css(".result"))[0] == "Stalled at bend 2"
+  tab.click("Move bend 2")
+  expect tab.is_focused("Bend 2")
+}
+
+// The advice has a second in which to show.
+fn at_sunset(code: Str) -> BrowserTab {
+  tab = open_tab("/?run={code}")
+  tab.set_frame_rate(10)
+  tab.click("Skip to sunset")
+  wait(1s)
+  tab
+}
+
+test "a spill that only widening cures leads to the width" {
+  set_time_limit(120s)
+  tab = at_sunset("step_22.58.5.31_-12.108.5.26")
+  expect tab.has_text(css(".remark"), "Widen it.")
+  tab.click("Fix bend 2")
+  expect shape(tab) == ["5 m", "26°"] and tab.is_focused("Width")
+}
+
+test "a spill that neither slider cures leads to the bend's handle" {
+  set_time_limit(120s)
+  tab = at_sunset("ember_-12.38.10.14_7.60.7.17_-8.81.5.13_17.104.11.22_-14.132.6.23")
+  expect tab.has_text(css(".remark"), "Move the bend.")
   tab.click("Move bend 2")
   expect tab.is_focused("Bend 2")
 }
