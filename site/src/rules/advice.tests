@@ -1,12 +1,18 @@
-import ./course { Course, Tilt, laid_out }
-import ./day { send_down }
+import random
+import ./course { Course, Tilt, Width, laid_out }
+import ./day { Day, send_down }
 import ./link { code_for, read_code }
+import ./report { trouble_spot }
 import ./rider { queue }
 import ./track { survey }
 import ./volcano { Volcano }
 
+fn day_on(volcano: Volcano, course: Course) -> Day {
+  send_down(queue, survey(volcano.hill(), course))
+}
+
 fn advice_for(volcano: Volcano, course: Course) -> Advice? {
-  advise(send_down(queue, survey(volcano.hill(), course)), volcano.thrill_wanted)
+  advise(day_on(volcano, course), volcano.thrill_wanted)
 }
 
 fn says(volcano: Volcano, course: Course, words: Str) -> Bool {
@@ -78,4 +84,67 @@ test "tilting isn't mentioned where no tilt is a cure" {
 test "a bend that neither slider can cure is to be moved" {
   code = "ember_-12.38.10.14_7.60.7.17_-8.81.5.13_17.104.11.22_-14.132.6.23"
   expect suggestion(code, "Bruno", 2) == "Move the bend."
+}
+
+// A day whose advice has to explain why the rider at `position` went off an edge at `bend`.
+type Case { volcano: Volcano, course: Course, day: Day, position: Size, bend: Size }
+
+// Draws slaloms of two to five bends, until one of them makes a Case.
+fn drawn_case(seed: u64) -> Case {
+  var dice = random.new(seed)
+  loop {
+    (volcano, count) = (Volcano.all[dice.below(3)], 2 + dice.below(4))
+    var code = "{volcano.name}", side = 2 * dice.below(2) - 1
+    for i in 1..=count {
+      side = -side
+      (x, y) = (side * (4 + dice.below(20)), 14 + i * 138 / (count + 1) + dice.below(9))
+      code.add("_{x}.{y}.{4 + dice.below(11)}.{dice.below(56) - 10}")
+    }
+
+    (_, course) = read_code(code) else continue
+    day = day_on(volcano, course)
+    advice = advice_for(volcano, course) else continue
+    bend = advice.bend else continue
+    position = queue.find_where(rider => advice.text.starts_with(rider.name)) else panic("nobody")
+    if day.runs[position].outcome is :spilled(:flew_off) | :spilled(:slid_in) {
+      return Case { volcano, course, day, position, bend }
+    }
+  }
+}
+
+// Does what a player would: sets the bend's sliders, and sends everyone down again.
+fn Case.is_cured_by(self, width: Width, tilt: Tilt) -> Bool {
+  var changed = copy @course
+  changed.shape(@bend, width, tilt)
+  day = day_on(@volcano, changed)
+  (before, after) = (@day.runs[@position], day.runs[@position])
+  if after.outcome == :finished { return true }
+  spills_there = after.outcome is :spilled(_) and trouble_spot(after, day.track) == @bend
+  after.last().along > before.last().along and not spills_there
+}
+
+test "the advice for going off an edge agrees with trying every setting" (seed: u64) {
+  set_time_limit(120s)
+  case = drawn_case(seed)
+  bend = case.course.bends[case.bend]
+  tilts = List.filled_by(56, i => i - 10).filter(tilt => case.is_cured_by(bend.width, tilt))
+  widths = List.filled_by(11, i => i + 4).filter(width => width > bend.width)
+  can_widen = widths.any(width => case.is_cured_by(width, bend.tilt))
+  nearest = tilts.min_by(tilt => ((tilt - bend.tilt).abs(), tilt))
+
+  advice = advice_for(case.volcano, case.course) else panic("there's no advice")
+  words = advice.text.lower_ascii()
+  is_in_steam = case.volcano.hill()
+    .is_steamy(case.day.track.stations[case.day.track.meter_of_bend(case.bend)].place)
+
+  if is_in_steam and case.day.runs[case.position].outcome == :spilled(:flew_off) {
+    expect words.ends_with("steam hides it, so move it or make it gentler.")
+    expect advice.needs_moving == (nearest is none)
+  } else {
+    expect words.contains("tilt it less") == (nearest is some(tilt) and tilt < bend.tilt)
+    expect words.contains("tilt it more") == (nearest is some(tilt) and tilt > bend.tilt)
+    expect words.contains("widen") == can_widen
+    expect words.contains("move") == (nearest is none and not can_widen)
+    expect advice.needs_moving == (nearest is none and not can_widen)
+  }
 }
