@@ -58,6 +58,26 @@ that the test for winning a hill asks just what's said above, and that an award 
 best. The forces on a sled, the thrill score, the goal cards, the advice, links, gestures and all
 that's drawn are only tested. So is the fact that each volcano can be won with three stars.
 
+## The advice
+
+The advice is about the first rider who spoiled a goal, taking the beginners first, then Bruno, then
+the rest. If that rider went off an edge, the game runs the day again with other settings of the
+named bend's sliders. A setting is a *cure* if, with nothing else changed, the rider gets further
+down the course and doesn't spill at that bend.
+
+- If some tilt is a cure, it says "Tilt it more" or "Tilt it less", toward the cure that's nearest
+  to the present tilt. On a tie, it says less.
+- It mentions widening when some greater width is a cure, and not otherwise.
+- If there's no such tilt or width, it says to move the bend. It never suggests narrowing, even if
+  only that would be a cure.
+- The button after it goes to the control that's suggested first. On a day that wins a hill, the
+  button to the next hill takes its place.
+- A rider who flies off a bend in steam gets "Steam hides it, so move it or make it gentler." That
+  button goes to Tilt if some tilt is a cure, and otherwise to the bend's number, to move it.
+
+The trials run in a worker, from the moment that the riders are sent. If sunset comes first, the
+line reads "Working out what would help…" until they're over.
+
 ## What the brief left open
 
 - Every day starts on freshly raked cinders, and nothing is random. The same course always gives the

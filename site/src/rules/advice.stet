@@ -1,28 +1,35 @@
 // What to tell the player about a day that's over.
+import ./course { Course }
+import ./cure { Fall, Tilting }
 import ./day { Day }
 import ./goals { Goal }
 import ./report { kilometers_an_hour, trouble_spot }
 import ./run { Run }
-import ./track { Track }
 
-// Beyond this many degrees, more tilt would only trade one spill for another.
-const steep_tilt = 34.0
+// What a player changes a bend with. Its handle moves it.
+pub type Control = handle | tilt | width
 
-// `needs_moving` says that the fault is in where the bend is, and not in its width or tilt.
-pub data Advice { text: Text, bend: Size? = none, needs_moving: Bool = false }
+// `control` is where the button after the advice leads.
+pub data Advice { text: Text, bend: Size? = none, control: Control = :handle }
 
-// Explains the first run that spoiled a goal, taking the goals in order of importance.
-// It's none after a perfect day.
-pub fn advise(day: Day, thrill_wanted: Int) -> Advice? {
+// The advice on a fall takes dozens of trial days to work out, so it's left to `advise_on`.
+pub type Finding = perfect | plain(Advice) | fall(Fall)
+
+// Looks at the first run that spoiled a goal, taking the goals in order of importance.
+pub fn examine(day: Day, course: Course, thrill_wanted: Int) -> Finding {
   for goal in Goal.all {
-    run = day.runs.first_where(run => goal.is_spoiled_by(run, thrill_wanted)) else continue
-    if run.outcome == :finished { return Advice { text: too_tame(run, thrill_wanted) } }
+    position = day.runs.find_where(run => goal.is_spoiled_by(run, thrill_wanted)) else continue
+    run = day.runs[position]
+    if run.outcome == :finished { return :plain(Advice { text: too_tame(run, thrill_wanted) }) }
     bend = trouble_spot(run, day.track)
-    needs_moving = run.outcome is :stalled | :spilled(:hit_boulder) | :spilled(:hit_lava)
-    return Advice { text: mishap(run, day.track, bend), bend, needs_moving }
+    if run.outcome is :spilled(:flew_off) | :spilled(:slid_in) and bend is some(index) {
+      return :fall(Fall { run, earlier: day.riders[..position], track: day.track, course, index })
+    }
+
+    return :plain(Advice { text: mishap(run, bend), bend })
   }
 
-  none
+  :perfect
 }
 
 fn too_tame(run: Run, thrill_wanted: Int) -> Text {
@@ -30,24 +37,58 @@ fn too_tame(run: Run, thrill_wanted: Int) -> Text {
     + "It comes from fast, hard cornering, and more so on a narrow bend."
 }
 
-fn mishap(run: Run, track: Track, bend: Size?) -> Text {
+// A run that went off an edge only comes here if the course has no bends, and so no bank.
+fn mishap(run: Run, bend: Size?) -> Text {
   name = run.rider.name
   place = if bend is some(index) { "bend {index + 1}" } else { "the straight" }
   match run.outcome {
-    :spilled(:flew_off) => {
-      speed = kilometers_an_hour(run.last().speed)
-      "{name} flew off {place} at {speed} km/h. {cure_for_flying(track, bend)}"
-    }
-    :spilled(:slid_in) => "{name} was too slow for the bank at {place}, and slid off the inside. Tilt it less, or widen it."
+    :spilled(:flew_off) | :spilled(:slid_in) =>
+      "{name} flew off {place} at {last_speed(run)}. Add a bend to slow things down."
     :spilled(:hit_boulder) => "{name} hit a boulder near {place}. Steer the course round it."
     :spilled(:hit_lava) => "{name} bailed out at the lava near {place}. Steer the course round it."
     else => "{name} ran out of speed near {place}. Point that stretch more steeply downhill."
   }
 }
 
-fn cure_for_flying(track: Track, bend: Size?) -> Str {
-  apex = track.meter_of_bend(bend else return "Add a bend to slow things down.")
-  if track.curves[apex].is_in_steam { return "Steam hides it, so move it or make it gentler." }
-  is_steep = track.stations[apex].tilt.abs().to_degrees() > steep_tilt
-  if is_steep { "Widen it, or make it gentler." } else { "Tilt it more, or widen it." }
+fn last_speed(run: Run) -> Text { "{kilometers_an_hour(run.last().speed)} km/h" }
+
+pub fn advise_on(fall: Fall) -> Advice {
+  tilting = fall.tilting_that_cures()
+  if is_hidden_by_steam(fall) {
+    text = "{account(fall, :neither)} Steam hides it, so move it or make it gentler."
+    return Advice {
+      text,
+      bend: fall.index,
+      control: if tilting == :neither { :handle } else { :tilt },
+    }
+  }
+
+  (words, control) = remedy(tilting, fall.is_cured_by_widening())
+  Advice { text: "{account(fall, tilting)} {words}", bend: fall.index, control }
+}
+
+fn is_hidden_by_steam(fall: Fall) -> Bool {
+  apex = fall.track.meter_of_bend(fall.index)
+  fall.run.outcome == :spilled(:flew_off) and fall.track.curves[apex].is_in_steam
+}
+
+// Flying off sounds like too little tilt, and sliding in like too much, so neither is said where
+// the cure is the other way.
+fn account(fall: Fall, tilting: Tilting) -> Text {
+  (name, place) = (fall.run.rider.name, "bend {fall.index + 1}")
+  match (fall.run.outcome, tilting) {
+    (:spilled(:flew_off), :more | :neither) => "{name} flew off {place} at {last_speed(fall.run)}."
+    (:spilled(:slid_in), :less | :neither) =>
+      "{name} was too slow for the bank at {place}, and slid off the inside."
+    else => "{name} went over the edge of {place} at {last_speed(fall.run)}."
+  }
+}
+
+table remedy(tilting: Tilting, can_widen: Bool) -> (Str, Control) {
+  :less    | false => ("Tilt it less.", :tilt)
+  :less    | true  => ("Tilt it less, or widen it.", :tilt)
+  :more    | false => ("Tilt it more.", :tilt)
+  :more    | true  => ("Tilt it more, or widen it.", :tilt)
+  :neither | true  => ("Widen it.", :width)
+  :neither | false => ("Move the bend.", :handle)
 }

@@ -12,7 +12,11 @@ fn day_on(volcano: Volcano, course: Course) -> Day {
 }
 
 fn advice_for(volcano: Volcano, course: Course) -> Advice? {
-  advise(day_on(volcano, course), volcano.thrill_wanted)
+  match examine(day_on(volcano, course), course, volcano.thrill_wanted) {
+    :perfect => none
+    :plain(advice) => advice
+    :fall(fall) => advise_on(fall)
+  }
 }
 
 fn says(volcano: Volcano, course: Course, words: Str) -> Bool {
@@ -49,10 +53,12 @@ test "a bend in steam is blamed on the steam" {
     == "Pip flew off bend 1 at 25 km/h. Steam hides it, so move it or make it gentler."
 }
 
-fn words_for(code: Str) -> Text {
+fn advice_at(code: Str) -> Advice? {
   (volcano, course) = read_code(code) else panic("the link is damaged")
-  advice_for(volcano, course)?.text else "nothing"
+  advice_for(volcano, course)
 }
+
+fn words_for(code: Str) -> Text { advice_at(code)?.text else "nothing" }
 
 // The words that follow the sentence about what happened, which has to name this rider and bend.
 fn suggestion(code: Str, name: Str, bend: Int) -> Text {
@@ -84,6 +90,39 @@ test "tilting isn't mentioned where no tilt is a cure" {
 test "a bend that neither slider can cure is to be moved" {
   code = "ember_-12.38.10.14_7.60.7.17_-8.81.5.13_17.104.11.22_-14.132.6.23"
   expect suggestion(code, "Bruno", 2) == "Move the bend."
+}
+
+test "with cures on both sides, the nearer one wins, and less on a tie" {
+  // At 26°, the nearest cures are 19° and 30°.
+  expect suggestion("ember_19.62.4.11_-16.106.10.26", "Pip", 2) == "Tilt it more."
+
+  // At 29°, they're 23° and 35°.
+  expect suggestion("step_-21.48.6.3_6.85.14.26_-6.117.7.29", "Pip", 3) == "Tilt it less."
+}
+
+test "a cure is found at the far end of the slider" {
+  // At -10°, the only cure is 45°.
+  code = "step_12.42.14.-10_-16.71.12.19_15.96.7.-8_-18.127.5.23"
+  expect suggestion(code, "Pip", 1) == "Tilt it more."
+}
+
+test "the sentence about what happened doesn't point away from the cure" {
+  expect words_for("ember_-9.65.5.14_8.105.8.32")
+    == "Mo went over the edge of bend 2 at 47 km/h. Tilt it less."
+  expect words_for("step_14.64.4.33_-6.108.8.1")
+    == "Pip was too slow for the bank at bend 1, and slid off the inside. Tilt it less, or widen it."
+
+  // Mo slides off the inside here, and yet needs more tilt.
+  expect words_for("step_16.60.11.18_-6.114.12.-1").starts_with("Mo went over the edge of bend 2")
+}
+
+test "steam's advice leads to the tilt only if some tilt is a cure" {
+  expect advice_at("smoky_24.60.5.0_-14.92.8.20_20.128.8.15")?.control == :tilt
+  expect advice_at("smoky_8.68.8.36_-20.106.4.30") == Advice {
+    text: "Pip flew off bend 2 at 35 km/h. Steam hides it, so move it or make it gentler.",
+    bend: 1,
+    control: :handle,
+  }
 }
 
 // A day whose advice has to explain why the rider at `position` went off an edge at `bend`.
@@ -139,12 +178,13 @@ test "the advice for going off an edge agrees with trying every setting" (seed: 
 
   if is_in_steam and case.day.runs[case.position].outcome == :spilled(:flew_off) {
     expect words.ends_with("steam hides it, so move it or make it gentler.")
-    expect advice.needs_moving == (nearest is none)
+    expect advice.control == if nearest is none { :handle } else { :tilt }
   } else {
     expect words.contains("tilt it less") == (nearest is some(tilt) and tilt < bend.tilt)
     expect words.contains("tilt it more") == (nearest is some(tilt) and tilt > bend.tilt)
     expect words.contains("widen") == can_widen
     expect words.contains("move") == (nearest is none and not can_widen)
-    expect advice.needs_moving == (nearest is none and not can_widen)
+    expect advice.control
+      == if nearest is not none { :tilt } else if can_widen { :width } else { :handle }
   }
 }

@@ -1,9 +1,10 @@
 // The day's three goals, and a word on how it went.
 import icons { Icon }
-import ../rules/advice { Advice, advise }
+import ../rules/advice { Advice, Control }
 import ../rules/goals { Goal, Verdict, is_won }
 import ../rules/rider { queue }
 import ../rules/volcano { Volcano }
+import ../state/advising
 import ../state/replay
 import ../state/workshop
 
@@ -39,8 +40,7 @@ view GoalCard(goal: Goal, verdict: Verdict) {
 
 view Remark() {
   if replay.recording is some(shown) and replay.is_over {
-    wanted = shown.volcano.thrill_wanted
-    <Review advice={advise(shown.day, wanted)} is_won={is_won(shown.day.runs, wanted)}/>
+    <Review is_won={is_won(shown.day.runs, shown.volcano.thrill_wanted)}/>
   } else if replay.is_current {
     "Every sled packs its line for the next. The light on the course is what each rider can see ahead."
   } else {
@@ -48,7 +48,7 @@ view Remark() {
   }
 }
 
-view Review(advice: Advice?, is_won: Bool) {
+view Review(is_won: Bool) {
   if replay.is_outdated {
     <b>"Before your change: "</b>
   } else if is_won {
@@ -56,26 +56,31 @@ view Review(advice: Advice?, is_won: Bool) {
   }
 
   best = workshop.progress.best_on(workshop.volcano).thrill
+  advice = advising.current
 
   {advice?.text else "A perfect day. Bruno's record here is {best} thrill."}
   if replay.is_current {
     if is_won and Volcano.all.get(Int(workshop.volcano) + 1) is some(next) {
       " "<button class="link" on.click={workshop.visit(next)}>"On to {next.title}"</button>
     } else if advice?.bend is some(bend) {
-      " "<FixButton bend={bend} needs_moving={advice?.needs_moving else false}/>
+      " "<FixButton bend={bend} control={advice?.control else :handle}/>
     }
   }
 }
 
 // Selects the bend, and takes the focus to the control that can cure it.
-view FixButton(bend: Int, needs_moving: Bool) {
+view FixButton(bend: Int, control: Control) {
   fn go_to_bend() {
     workshop.select(bend)
-    Window.focus(if needs_moving { "bend-{bend}" } else { "tilt" })
+    Window.focus(match control {
+      :handle => "bend-{bend}"
+      :tilt => "tilt"
+      :width => "width"
+    })
   }
 
   <button class="link" on.click={go_to_bend()}>
-    if needs_moving { "Move bend {bend + 1}" } else { "Fix bend {bend + 1}" }
+    if control == :handle { "Move bend {bend + 1}" } else { "Fix bend {bend + 1}" }
   </button>
 }
 

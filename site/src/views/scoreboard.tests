@@ -10,6 +10,7 @@ test "the first day says what went wrong, and leads to the bend at fault" {
   expect verdicts(tab) == ["open", "open", "open"]
   tab.click("Skip to sunset")
   expect verdicts(tab) == ["met", "missed", "missed"]
+  wait(1s)
   expect tab.has_text(css(".remark"), "Bruno flew off bend 2")
   tab.click("Fix bend 2")
   expect shape(tab) == ["8 m", "18°"] and tab.is_focused("Tilt")
@@ -19,6 +20,7 @@ test "a changed course has earned nothing yet, and its old advice says that it's
   tab = open_game()
   tab.click("Skip to sunset")
   slide(tab, "Tilt", 30)
+  wait(1s)
   expect verdicts(tab) == ["open", "open", "open"]
   expect tab.has_text(css(".remark"), "Before your change: Bruno flew off")
 }
@@ -68,4 +70,45 @@ test "a spill that neither slider cures leads to the bend's handle" {
   expect tab.has_text(css(".remark"), "Move the bend.")
   tab.click("Move bend 2")
   expect tab.is_focused("Bend 2")
+}
+
+test "a bank that's too steep leads to the tilt, and less of it cures the spill" {
+  set_time_limit(120s)
+  tab = at_sunset("ember_-9.65.5.14_8.105.8.32")
+  expect tab.texts(css(".remark"))
+    == ["Mo went over the edge of bend 2 at 47 km/h. Tilt it less. Fix bend 2"]
+  tab.click("Fix bend 2")
+  expect shape(tab) == ["8 m", "32°"] and tab.is_focused("Tilt")
+  slide(tab, "Tilt", 30)
+  tab.click("Skip to sunset")
+  expect tab.texts(css(".result"))[8].starts_with("Finished")
+}
+
+test "while the advice is worked out, neither an earlier day's nor a perfect day is shown" {
+  set_time_limit(120s)
+  tab = at_sunset("ember_-9.65.5.14_8.105.8.32")
+  tab.click("Fix bend 2")
+  slide(tab, "Tilt", -10)
+  tab.click("Skip to sunset")
+  expect tab.texts(css(".remark")) == ["Working out what would help…"]
+  wait(1s)
+  expect tab.has_text(css(".remark"), "Tilt it more")
+}
+
+test "a day that's sent while another's advice is worked out gets its own advice" {
+  set_time_limit(120s)
+  tab = open_tab("/?run=ember_-9.65.5.14_8.105.8.32")
+  tab.set_frame_rate(10)
+  tab.click("Skip to sunset")
+  always(
+    () => not tab.has_text(css(".remark"), "Tilt it less"),
+    () => {
+      tab.click("Edit bend 2")
+      slide(tab, "Tilt", -10)
+      tab.click("Skip to sunset")
+      wait(1s)
+    },
+  )
+
+  expect tab.has_text(css(".remark"), "Tilt it more")
 }
