@@ -1,3 +1,4 @@
+import site
 import widgets/dialog { ConfirmDialog }
 import widgets/shortcuts
 import widgets/toasts { ToastList }
@@ -11,6 +12,8 @@ import ./views/scoreboard { Scoreboard }
 import ./views/sharing
 import ./views/slope { Slope }
 import ./views/transport { Transport }
+
+const config = site.Config { wasm: ["site/src/rules/trials"] }
 
 task arrive { sharing.open_link() }
 

@@ -23,7 +23,8 @@ pub fn examine(day: Day, course: Course, thrill_wanted: Int) -> Finding {
     if run.outcome == :finished { return :plain(Advice { text: too_tame(run, thrill_wanted) }) }
     bend = trouble_spot(run, day.track)
     if run.outcome is :spilled(:flew_off) | :spilled(:slid_in) and bend is some(index) {
-      return :fall(Fall { run, earlier: day.riders[..position], track: day.track, course, index })
+      earlier = day.riders[..position]
+      return :fall(Fall { run, earlier, track: day.track, bends: course.bends, index })
     }
 
     return :plain(Advice { text: mishap(run, bend), bend })

@@ -6,16 +6,17 @@ import ./rider { Rider }
 import ./run { Run }
 import ./track { Track, survey }
 
-// A run that went off an edge at the course's bend `index`. `earlier` has the riders who packed the
-// ground for it, and those who came later make no difference.
-pub data Fall { run: Run, earlier: List<Rider>, track: Track, course: Course, index: Size }
-  where index < course.bends.size
+// A run that went off an edge at `bends[index]`. `earlier` has the riders who packed the ground for
+// it, and those who came later make no difference. The bends are a course's, since a Course itself
+// can't be passed to Wasm.
+pub data Fall { run: Run, earlier: List<Rider>, track: Track, bends: List<Bend>, index: Size }
+  where index < bends.size
 
-pub fn Fall.bend(self) -> Bend { @course.bends[@index] }
+pub fn Fall.bend(self) -> Bend { @bends[@index] }
 
 // Whether, with the bend shaped like this, the rider gets further and doesn't spill there.
 pub fn Fall.is_cured_by(self, width: Width, tilt: Tilt) -> Bool {
-  var changed = copy @course
+  var changed = Course.of(@bends) else panic("the bends are too close together")
   changed.shape(@index, width, tilt)
   day = send_down(@earlier + [@run.rider], survey(@track.hill, changed))
   retry = day.runs[@earlier.size]

@@ -2,6 +2,7 @@
 import worker
 import ../rules/advice { Advice, Finding, advise_on, examine }
 import ../rules/cure { Fall }
+import ../rules/trials
 import ./replay
 
 live finding: Finding? = replay.recording.map(shown => {
@@ -25,6 +26,6 @@ task try_the_sliders {
   some(:fall(fall)) = @finding else return
 
   // If no worker can be loaded, the page has to pause and do the work itself.
-  found = await worker.run(() => advise_on(fall)) else advise_on(fall)
+  found = await worker.run(() => trials.advise_on(fall)) else advise_on(fall)
   @worked_out = (fall, found)
 }

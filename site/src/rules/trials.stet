@@ -1,0 +1,6 @@
+// This module is built as Wasm, which runs trial days about three times as fast. Only a worker may
+// call it, or the page would have to download it before starting.
+import ./advice { Advice }
+import ./cure { Fall }
+
+export fn advise_on(fall: Fall) -> Advice { advice.advise_on(fall) }
