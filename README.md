@@ -55,8 +55,8 @@ Courses and stars are saved in the browser, and Share gives a link to a course.
 
 It's also proved that a course's bends are always in order down the hill and at least 8 m apart,
 that the test for winning a hill asks just what's said above, and that an award never lowers a saved
-best. The forces on a sled, the thrill score, the goal cards, the advice, links, gestures and all
-that's drawn are only tested. So is the fact that each volcano can be won with three stars.
+best. The forces on a sled, the thrill score, the goal cards, links, gestures and all that's drawn
+are only tested. So is the fact that each volcano can be won with three stars.
 
 ## The advice
 
@@ -77,6 +77,18 @@ down the course and doesn't spill at that bend.
 
 The trials run in a worker, from the moment that the riders are sent. If sunset comes first, the
 line reads "Working out what would help…" until they're over.
+
+**Advice never sends you to a slider that can't cure the spill that way.**
+
+- Proved, taking each trial's verdict as given: the search over tilts finds the way to the nearest
+  cure, less on a tie, and finds none only if no other tilt is a cure. The search over widths
+  succeeds just when a greater width is a cure. The advice picks Tilt for its button just when some
+  tilt is a cure, and Width only if a greater width is.
+- Only tested: that a trial judges a cure rightly, the words, the choice of rider and bend, and that
+  the button moves the focus. One test compares the advice on drawn slaloms with running the whole
+  day at every setting.
+- Measured by hand: on the slowest course that a search found, the advice showed about 0.3 s after a
+  click on "Skip to sunset".
 
 ## What the brief left open
 

@@ -54,6 +54,11 @@ fn mishap(run: Run, bend: Size?) -> Text {
 fn last_speed(run: Run) -> Text { "{kilometers_an_hour(run.last().speed)} km/h" }
 
 pub fn advise_on(fall: Fall) -> Advice {
+  // The button never leads to a slider that can't cure the spill.
+  claim (result.control == :tilt) == fall.has_curing_tilt()
+  claim if result.control == :width { fall.is_cured_by_widening() }
+  claim result.bend == some(fall.index)
+
   tilting = fall.tilting_that_cures()
   if is_hidden_by_steam(fall) {
     text = "{account(fall, :neither)} Steam hides it, so move it or make it gentler."

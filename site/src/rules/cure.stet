@@ -6,6 +6,8 @@ import ./rider { Rider }
 import ./run { Run }
 import ./track { Track, survey }
 
+const tilt_span = most_tilt - least_tilt
+
 // A run that went off an edge at `bends[index]`. `earlier` has the riders who packed the ground for
 // it, and those who came later make no difference. The bends are a course's, since a Course itself
 // can't be passed to Wasm.
@@ -26,20 +28,46 @@ pub fn Fall.is_cured_by(self, width: Width, tilt: Tilt) -> Bool {
   retry.outcome == :finished or retry.last().along > @run.last().along
 }
 
+// `change` is in degrees from the present tilt.
+pub fn Fall.is_cured_by_tilting(self, change: Int) -> Bool {
+  Tilt.of(@bend().tilt + change) is some(tilt) and @is_cured_by(@bend().width, tilt)
+}
+
+pub spec fn Fall.has_curing_tilt(self) -> Bool {
+  any tilt: Tilt {
+    tilt != @bend().tilt and @is_cured_by_tilting(tilt - @bend().tilt)
+  }
+}
+
 pub type Tilting = less | more | neither
 
 // The way to the cure that's nearest to the present tilt. On a tie, it's less.
 pub fn Fall.tilting_that_cures(self) -> Tilting {
-  Bend { width, tilt, .. } = @bend()
-  for gap in 1..=most_tilt - least_tilt {
-    if Tilt.of(tilt - gap) is some(less) and @is_cured_by(width, less) { return :less }
-    if Tilt.of(tilt + gap) is some(more) and @is_cured_by(width, more) { return :more }
+  claim (result == :neither) == not @has_curing_tilt()
+
+  claim if result == :less {
+    any gap in 1..=tilt_span {
+      @is_cured_by_tilting(-gap) and every nearer in 1..gap { not @is_cured_by_tilting(nearer) }
+    }
+  }
+
+  claim if result == :more {
+    any gap in 1..=tilt_span {
+      @is_cured_by_tilting(gap) and every as_near in 1..=gap { not @is_cured_by_tilting(-as_near) }
+    }
+  }
+
+  for gap in 1..=tilt_span {
+    if @is_cured_by_tilting(-gap) { return :less }
+    if @is_cured_by_tilting(gap) { return :more }
   }
 
   :neither
 }
 
 pub fn Fall.is_cured_by_widening(self) -> Bool {
+  claim result == any wider: Width { wider > @bend().width and @is_cured_by(wider, @bend().tilt) }
+
   Bend { width, tilt, .. } = @bend()
   for wider in width + 1..=widest {
     if @is_cured_by(wider, tilt) { return true }
