@@ -1,7 +1,7 @@
 // One rider's trip from the gate to wherever it ends.
 import ./ground { Cell, Ground }
 import ./rider { Rider }
-import ./sled { Sled, at_gate, cell_at, ticks_per_second, wants_to_brake }
+import ./sled { Sled, at_gate, cell_at, feels_only_its_own_cell, ticks_per_second, wants_to_brake }
 import ./track { Track }
 
 // A sled that's slower than this, in meters a second, has stalled.
@@ -19,7 +19,7 @@ pub type Outcome = finished | stalled | spilled(Spill)
 pub data Run { rider: Rider, outcome: Outcome, trail: List<Sled>, thrill: Int } where trail.size > 0
 
 pub fn ride(rider: Rider, track: Track, ground: Ground) -> Run {
-  claim result.rider == rider
+  claim result.rider == rider and result.is_ride_on(track, ground)
 
   // The run ends at the first moment that it has an outcome, and that's the one that it's given.
   claim outcome_of(result.trail[result.trail.size - 1], track) == result.outcome
@@ -46,6 +46,18 @@ pub fn ride(rider: Rider, track: Track, ground: Ground) -> Run {
 
     trail.push(now.next(rider, track, ground))
   }
+}
+
+// The run starts at the gate, each tick follows from the last on this track and this ground, and it
+// stops at its first outcome. That leaves only one run for each rider, as `rides_agree` shows.
+pub spec fn Run.is_ride_on(self, track: Track, ground: Ground) -> Bool {
+  identical(@trail[0], at_gate(track, @rider))
+    and (every i in 1..@trail.size {
+      identical(@trail[i], @trail[i - 1].next(@rider, track, ground))
+        and outcome_of(@trail[i - 1], track) is none
+    })
+    and outcome_of(@last(), track) == @outcome
+    and @thrill == thrill_of(@trail, track)
 }
 
 // Returns none while the sled is still under way.
@@ -102,4 +114,32 @@ pub fn Run.top_speed(self) -> F64 {
   var top = 0.0
   for sled in @trail { top = max(top, sled.speed) }
   top
+}
+
+// Packing anywhere but on a run's own line makes no difference to it.
+pub proof fn feels_only_its_own_line(run: Run, track: Track, one: Ground, other: Ground) {
+  require run.is_ride_on(track, one)
+  require every cell: Cell {
+    if run.has_crossed(cell) { one.load(cell) == other.load(cell) }
+  }
+
+  claim run.is_ride_on(track, other)
+
+  prove every sled in run.trail {
+    identical(sled.next(run.rider, track, one), sled.next(run.rider, track, other))
+  } by {
+    feels_only_its_own_cell(sled, run.rider, track, one, other)
+  }
+}
+
+// Nothing but the rider, the track and the ground decides a run.
+pub proof fn rides_agree(one: Run, other: Run, track: Track, ground: Ground) {
+  require one.rider == other.rider, one.is_ride_on(track, ground), other.is_ride_on(track, ground)
+  claim identical(one, other)
+
+  prove every i in 0..min(one.trail.size, other.trail.size) {
+    identical(one.trail[i], other.trail[i])
+  }
+
+  prove one.trail.size == other.trail.size
 }
