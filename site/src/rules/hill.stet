@@ -26,6 +26,12 @@ pub fn Hill.drop(self, place: Point) -> F64 {
   @foot_slope * out + steepness - @terrace * ease((out - 48.0) / 44.0)
 }
 
+pub spec fn Hill.has(self, feature: Feature, place: Point) -> Bool {
+  any patch in @patches {
+    patch.feature == feature and patch.center.distance_to(place) < patch.radius
+  }
+}
+
 // The boulder or the lava that's within `margin` of a place.
 pub fn Hill.obstacle_at(self, place: Point, margin: F64 = 0.0) -> Feature? {
   @patches.first_where(patch => patch.feature != :steam and patch.covers(place, margin))?.feature

@@ -62,12 +62,39 @@ pub spec fn Run.is_ride_on(self, track: Track, ground: Ground) -> Bool {
 
 // Returns none while the sled is still under way.
 fn outcome_of(sled: Sled, track: Track) -> Outcome? {
-  // Nobody is said to have finished unless they're at the bottom.
-  claim if result == some(Outcome.finished) { sled.along >= track.length() }
+  // A rider has spilled just when they've hit something or gone over an edge, even at the bottom.
+  spec is_on_course = not has_hit_something(sled, track) and is_between_edges(sled, track)
+  claim (result is some(:spilled(_))) == not is_on_course
+
+  // Anyone else has finished if they're at the bottom, and has stalled if they're too slow above
+  // it.
+  spec is_at_bottom = sled.along >= F64(track.stations.size - 1)
+  claim (result == some(Outcome.finished)) == (is_on_course and is_at_bottom)
+  claim (result == some(Outcome.stalled))
+    == (is_on_course and not is_at_bottom and not (sled.speed >= 0.6))
+
+  // A spill is blamed only on what's there.
+  claim match result {
+    some(:spilled(:hit_boulder)) => track.hill.has(:boulder, sled.place)
+    some(:spilled(:hit_lava)) => track.hill.has(:lava, sled.place)
+    some(:spilled(:flew_off)) => not has_hit_something(sled, track)
+    some(:spilled(:slid_in)) => not has_hit_something(sled, track)
+      and sled.offset * track.stations[track.meter_at(sled.along)].curvature > 0.0
+    else => true
+  }
 
   if spill_of(sled, track) is some(spill) { return :spilled(spill) }
   if sled.along >= track.length() { return :finished }
   if sled.speed >= stall_speed { none } else { :stalled }
+}
+
+spec fn has_hit_something(sled: Sled, track: Track) -> Bool {
+  track.hill.has(:boulder, sled.place) or track.hill.has(:lava, sled.place)
+}
+
+// A sled is a meter wide.
+spec fn is_between_edges(sled: Sled, track: Track) -> Bool {
+  sled.offset.abs() + 0.5 <= track.stations[track.meter_at(sled.along)].half_width
 }
 
 fn spill_of(sled: Sled, track: Track) -> Spill? {

@@ -96,6 +96,8 @@ pub fn Track.length(self) -> F64 { F64(@stations.size - 1) }
 
 // The meter of the track that a sled is on when it has come this far.
 pub fn Track.meter_at(self, along: F64) -> Size {
+  claim if 0.0 <= along <= 1e9 { result == min(Int(along), @stations.size - 1) }
+
   along.floor().to_int_clamped(0, @stations.size - 1)
 }
 
