@@ -2,6 +2,7 @@ import ./course { Bend, laid_out }
 import ./hill { little_ember }
 import ./rider { queue }
 import ./track { survey }
+import ./volcano { Volcano }
 
 test "each of a row of identical riders is faster than the last" {
   runs = send_down(List.filled(6, queue[9]), survey(little_ember, laid_out([]))).runs
@@ -19,10 +20,10 @@ test "an empty queue leaves the ground loose" {
   expect day.runs.is_empty() and day.ground.loads.is_empty()
 }
 
-test "on any course, every run ends and no sled jumps" (bends: List<Bend>) {
+test "on any course, every run ends and no sled jumps" (volcano: Volcano, bends: List<Bend>) {
   var course = laid_out([])
   for bend in bends { _ = course.add(bend) }
-  day = send_down(queue, survey(little_ember, course))
+  day = send_down(queue, survey(volcano.hill(), course))
   expect day.runs.map(run => run.rider.name) == queue.map(rider => rider.name)
   for run in day.runs {
     for i in 1..run.trail.size {

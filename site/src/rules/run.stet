@@ -31,10 +31,15 @@ pub fn ride(rider: Rider, track: Track, ground: Ground) -> Run {
     moment.is_braking == wants_to_brake(rider, track, moment.along, moment.speed)
   }
 
-  var trail: List<Sled> = [at_gate(track, rider)]
+  // Every run ends, since a sled that hasn't stalled gains a meter in 70 ticks at most.
+  claim terminates
+  claim result.trail.size <= 70 * track.stations.size
 
-  // This ends, since a sled that hasn't stalled is always getting nearer to the finish.
+  var trail: List<Sled> = [at_gate(track, rider)]
   loop {
+    decreases 70 * track.stations.size - trail.size
+    invariant trail.size <= 70 * track.stations.size
+    invariant is_making_headway(trail[trail.size - 1], trail.size - 1)
     invariant every i in 1..trail.size {
       trail[i].is_braking == wants_to_brake(rider, track, trail[i].along, trail[i].speed)
     }
@@ -44,8 +49,20 @@ pub fn ride(rider: Rider, track: Track, ground: Ground) -> Run {
       return Run { rider, outcome, thrill: thrill_of(trail, track), trail }
     }
 
+    proof keeps_making_headway(now, trail.size - 1, rider, track, ground)
     trail.push(now.next(rider, track, ground))
   }
+}
+
+// Unless it has just stalled, the sled has covered nearly as much as it would at the stall speed.
+spec fn is_making_headway(sled: Sled, ticks: Int) -> Bool {
+  if sled.speed >= stall_speed { F64(ticks) * 0.0145 <= sled.along }
+}
+
+proof fn keeps_making_headway(now: Sled, ticks: Size, rider: Rider, track: Track, ground: Ground) {
+  require is_making_headway(now, ticks), outcome_of(now, track) is none
+  claim ticks < 69 * track.stations.size
+  claim is_making_headway(now.next(rider, track, ground), ticks + 1)
 }
 
 // The run starts at the gate, each tick follows from the last on this track and this ground, and it

@@ -3,7 +3,7 @@ import ./braking { Speed }
 import ./ground { Cell, Ground, loose_friction }
 import ./point { Point, mix }
 import ./rider { Rider }
-import ./track { Station, Track }
+import ./track { Station, Track, longest_track }
 
 pub const ticks_per_second = 40
 const tick = 1.0 / F64(ticks_per_second)
@@ -51,6 +51,9 @@ pub fn wants_to_brake(rider: Rider, track: Track, along: F64, speed: F64) -> Boo
 // Where the sled is one tick later.
 pub fn Sled.next(self, rider: Rider, track: Track, ground: Ground) -> Sled {
   claim result.is_braking == wants_to_brake(rider, track, result.along, result.speed)
+
+  // A sled that hasn't stalled has moved on down the track.
+  claim if 0.0 <= @along <= F64(longest_track) and result.speed >= 0.6 { result.along >= @along + 0.0149 }
 
   station = track.stations[track.meter_at(@along)]
   forces = @forces_across(rider, station)

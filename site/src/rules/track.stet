@@ -22,9 +22,13 @@ pub data Station {
   progress: F64,
 }
 
+// In meters. It's several times the length of the longest course that fits on a hill, and the proof
+// that every run ends needs some such limit, since a step can be lost in rounding a huge distance.
+pub const longest_track = 10_000
+
 // There's a station, and a curve for the riders to see, at each meter.
 pub data Track { hill: Hill, stations: List<Station>, curves: List<Curve>, bend_count: Size }
-  where stations.size >= 2 and curves.size == stations.size
+  where 2 <= stations.size <= longest_track and curves.size == stations.size
 
 // The gate, a bend or the finish.
 type Knot { half_width: F64, tilt: F64 }

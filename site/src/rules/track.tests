@@ -1,4 +1,4 @@
-import ./course { Bend, laid_out }
+import ./course { Bend, bend_near, laid_out }
 import ./hill { Patch }
 
 const ramp = Hill { top_slope: 0.75, foot_slope: 0.75 }
@@ -45,4 +45,15 @@ test "any course heads down the hill all the way from the gate to the finish" (b
   expect stations[stations.size - 1].place.distance_to(point(0, finish_y)) <= 1.01
   for i in 1..stations.size { expect stations[i - 1].place.y < stations[i].place.y }
   expect stations.all(station => station.curvature.is_finite() and station.grade.is_finite())
+}
+
+test "a course that swings from edge to edge at every chance is well within the longest track" {
+  var course = laid_out([]), side = each(-60, 60)
+  for y in 26..=148 by 8 {
+    _ = course.add(bend_near(side, y))
+    side = -side
+  }
+
+  expect course.bends.size == 16
+  expect 1500.0 < survey(ramp, course).length() < F64(longest_track) / 5.0
 }
