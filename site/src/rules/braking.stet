@@ -29,11 +29,21 @@ fn is_alarming(rider: Rider, speed: Speed, meters_away: Int, curve: Curve) -> Bo
   100 * speed * speed > dared + shed_on_the_way
 }
 
+// The braking rule, kept apart from the two functions above so that it checks them. A rider brakes
+// for a curve that they can see, if it would pull harder than their nerve allows on its bank, even
+// after slowing at their planned rate.
+pub spec fn is_startled_by(rider: Rider, speed: Int, meters_away: Int, curve: Curve) -> Bool {
+  range = if curve.is_in_steam { min(rider.sight, 4) } else { rider.sight }
+
+  // With gravity at 10 m/s², a pull in percent is a speed's square over a radius, both in tenths.
+  arriving_squared = speed * speed - 20 * rider.habit.planned * meters_away
+  meters_away <= range and 100 * arriving_squared > rider.nerve * (100 + curve.lean) * curve.radius
+}
+
 // `ahead` has a curve for each meter of the course, starting under the sled.
 pub fn should_brake(rider: Rider, speed: Speed, ahead: [Curve]) -> Bool {
-  claim result == any meters in 0..ahead.size {
-    can_see(rider, meters, ahead[meters]) and is_alarming(rider, speed, meters, ahead[meters])
-  }
+  claim result
+    == any meters in 0..ahead.size { is_startled_by(rider, speed, meters, ahead[meters]) }
 
   for meters in 0..min(ahead.size, rider.sight + 1) {
     curve = ahead[meters]

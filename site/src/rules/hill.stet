@@ -38,6 +38,8 @@ pub fn Hill.obstacle_at(self, place: Point, margin: F64 = 0.0) -> Feature? {
 }
 
 pub fn Hill.is_steamy(self, place: Point) -> Bool {
+  claim result == @has(:steam, place)
+
   @patches.any(patch => patch.feature == :steam and patch.covers(place, 0.0))
 }
 

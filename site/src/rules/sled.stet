@@ -1,5 +1,5 @@
 // The forces on one sled, over one tick. Units are meters and seconds.
-import ./braking { Speed }
+import ./braking { Speed, is_startled_by }
 import ./ground { Cell, Ground, loose_friction }
 import ./point { Point, mix }
 import ./rider { Rider }
@@ -44,6 +44,14 @@ pub fn Sled.cornering(self, station: Station) -> F64 {
 
 // What the rider decides from their speed and the track in front of them.
 pub fn wants_to_brake(rider: Rider, track: Track, along: F64, speed: F64) -> Bool {
+  // The view starts at the meter that the sled is on, and runs down the track from there.
+  claim if 0.0 <= along <= track.length() and 0.0 <= speed <= 100.0 {
+    (here, tenths) = (Int(along), Int(speed * 10.0))
+    result == any meter in here..track.curves.size {
+      is_startled_by(rider, tenths, meter - here, track.curves[meter])
+    }
+  }
+
   felt: Speed = (speed * 10.0).to_int_clamped(0, 1000)
   braking.should_brake(rider, felt, track.curves[track.meter_at(along)..])
 }
@@ -53,7 +61,9 @@ pub fn Sled.next(self, rider: Rider, track: Track, ground: Ground) -> Sled {
   claim result.is_braking == wants_to_brake(rider, track, result.along, result.speed)
 
   // A sled that hasn't stalled has moved on down the track.
-  claim if 0.0 <= @along <= F64(longest_track) and result.speed >= 0.6 { result.along >= @along + 0.0149 }
+  claim if 0.0 <= @along <= F64(longest_track) and result.speed >= 0.6 {
+    result.along >= @along + 0.0149
+  }
 
   station = track.stations[track.meter_at(@along)]
   forces = @forces_across(rider, station)

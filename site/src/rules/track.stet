@@ -34,6 +34,11 @@ pub data Track { hill: Hill, stations: List<Station>, curves: List<Curve>, bend_
 type Knot { half_width: F64, tilt: F64 }
 
 pub fn survey(hill: Hill, course: Course) -> Track {
+  claim identical(result.hill, hill) and result.bend_count == course.bends.size
+
+  // What riders see at each meter is the track that's at that meter.
+  claim every meter, station in result.stations { result.curves[meter] == curve_at(hill, station) }
+
   places =
     [point(0, gate_y)] + course.bends.map(bend => point(bend.x, bend.y)) + [point(0, finish_y)]
 
@@ -87,6 +92,8 @@ fn curvature_of(line: [Sample], meter: Size) -> F64 {
 }
 
 fn curve_at(hill: Hill, station: Station) -> Curve {
+  claim result.is_in_steam == hill.has(:steam, station.place)
+
   radius = (10.0 / station.curvature.abs()).to_int_clamped(1, straight)
   lean = (100.0 * station.tilt.tan() * station.curvature.sign()).round().to_int_clamped(-99, 100)
   Curve {

@@ -30,6 +30,27 @@ test "a wider bend looks gentler" {
   expect 49 <= wide.curves[apex].radius - narrow.curves[apex].radius <= 51
 }
 
+// The radius of the circle through three places.
+fn radius_through(a: Point, b: Point, c: Point) -> F64 {
+  twice_area = (b - a).sideways().dot(c - a).abs()
+  a.distance_to(b) * b.distance_to(c) * c.distance_to(a) / (2.0 * twice_area)
+}
+
+test "a bend looks as tight as the circle that its outer edge follows" {
+  (x, width) = (each(-40, -25, 25, 40), each(4, 9, 14))
+  track = survey(ramp, laid_out([(x, 87, width, 0)]))
+  apex = track.meter_of_bend(0)
+  around = [apex - 4, apex, apex + 4].map(meter => track.stations[meter].place)
+  expected = radius_through(around[0], around[1], around[2]) + F64(width) / 2.0
+  expect (F64(track.curves[apex].radius) / 10.0).is_near(expected, 0.03 * expected)
+}
+
+test "a bend looks banked in or out as its tilt is, whichever way it turns" {
+  (x, (tilt, lean)) = (each(-30, 30), each((-10, -18), (0, 0), (20, 36)))
+  track = survey(ramp, laid_out([(x, 87, 8, tilt)]))
+  expect track.curves[track.meter_of_bend(0)].lean == lean
+}
+
 test "the part of a track that's in steam is marked" {
   vent = Patch { feature: :steam, center: point(0, 68), radius: 10.5 }
   track = survey(Hill { ..ramp, patches: [vent] }, laid_out([]))
