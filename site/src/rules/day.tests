@@ -25,6 +25,10 @@ test "on any course, every run ends and no sled jumps" (volcano: Volcano, bends:
   for bend in bends { _ = course.add(bend) }
   day = send_down(queue, survey(volcano.hill(), course))
   expect day.runs.map(run => run.rider.name) == queue.map(rider => rider.name)
+
+  // The proofs about brakes and packed ground are for slopes and speeds like these.
+  expect day.track.stations.all(station => station.grade.abs() <= 1.0)
+  expect day.runs.all(run => run.top_speed() < 100.0)
   for run in day.runs {
     for i in 1..run.trail.size {
       expect run.trail[i].place.distance_to(run.trail[i - 1].place) < 3.0

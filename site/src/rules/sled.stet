@@ -5,6 +5,8 @@ import ./point { Point, mix }
 import ./rider { Rider }
 import ./track { Station, Track, longest_track }
 
+part proofs/sled
+
 pub const ticks_per_second = 40
 const tick = 1.0 / F64(ticks_per_second)
 const gravity = 10.0
@@ -68,7 +70,7 @@ pub fn Sled.next(self, rider: Rider, track: Track, ground: Ground) -> Sled {
   station = track.stations[track.meter_at(@along)]
   forces = @forces_across(rider, station)
   slowing = @slowing(rider, forces, ground.friction(cell_at(@place)))
-  speed = max(@speed + (gravity * station.grade - slowing) * tick, 0.0)
+  speed = speed_after(@speed, station.grade, slowing)
   drift = @drift + (forces.slide + forces.steering) * tick
   (along, offset) = (@along + speed * tick, @offset + drift * tick)
   Sled {
@@ -82,11 +84,18 @@ pub fn Sled.next(self, rider: Rider, track: Track, ground: Ground) -> Sled {
   }
 }
 
+fn speed_after(speed: F64, grade: F64, slowing: F64) -> F64 {
+  max(speed + (gravity * grade - slowing) * tick, 0.0)
+}
+
 // These are accelerations. `slide` is what's left of the turn's outward fling after the bank has
 // pulled the other way, and `pressure` is how hard the sled is pressed into the cinders.
 type Forces { slide: F64, steering: F64, pressure: F64, is_skidding: Bool }
 
 fn Sled.forces_across(self, rider: Rider, station: Station) -> Forces {
+  // Not even a bend that leans out can lift a sled off the ground.
+  claim not (result.pressure < 1.9)
+
   (sine, cosine) = (station.tilt.sin(), station.tilt.cos())
   slide = gravity * (sine - @cornering(station) * cosine)
   pressure = gravity * max(cosine + @cornering(station) * sine, 0.2)
@@ -129,4 +138,48 @@ pub proof fn feels_only_its_own_cell(
 ) {
   require one.load(cell_at(sled.place)) == other.load(cell_at(sled.place))
   claim identical(sled.next(rider, track, one), sled.next(rider, track, other))
+}
+
+// The sled is going at up to 360 km/h on a real slope, and won't stall in the next tick.
+spec fn Sled.keeps_going(self, rider: Rider, track: Track, ground: Ground) -> Bool {
+  0.0 <= @speed <= 100.0
+    and track.stations[track.meter_at(@along)].grade.abs() <= 1.0
+    and @next(rider, track, ground).speed >= 0.6
+}
+
+// Each tick of braking takes at least 4 cm/s from a sled, whoever rides it, on any ground.
+pub proof fn braking_slows_a_sled(coasting: Sled, rider: Rider, track: Track, ground: Ground) {
+  require not coasting.is_braking, coasting.keeps_going(rider, track, ground)
+  claim Sled { ..coasting, is_braking: true }.next(rider, track, ground).speed + 0.04
+    <= coasting.next(rider, track, ground).speed
+
+  station = track.stations[track.meter_at(coasting.along)]
+  forces = coasting.forces_across(rider, station)
+  prove identical(Sled { ..coasting, is_braking: true }.forces_across(rider, station), forces)
+  heels_take_speed(coasting, rider, station.grade, forces, ground.friction(cell_at(coasting.place)))
+}
+
+// A sled is faster after a tick on ground that has less friction, whether or not it's braking.
+pub proof fn packing_speeds_a_sled(
+  sled: Sled,
+  rider: Rider,
+  track: Track,
+  loose: Ground,
+  packed: Ground,
+) {
+  require sled.keeps_going(rider, track, loose)
+  require packed.friction(cell_at(sled.place)) < loose.friction(cell_at(sled.place))
+  claim sled.next(rider, track, packed).speed > sled.next(rider, track, loose).speed
+
+  station = track.stations[track.meter_at(sled.along)]
+  (forces, cell) = (sled.forces_across(rider, station), cell_at(sled.place))
+  (less, more) = (packed.friction(cell), loose.friction(cell))
+  slowing_is_bounded(sled.speed, station.grade, sled.slowing(rider, forces, more))
+  less_friction_slows_less(sled, rider, forces, less, more)
+  less_slowing_is_faster(
+    sled.speed,
+    station.grade,
+    sled.slowing(rider, forces, less),
+    sled.slowing(rider, forces, more),
+  )
 }
