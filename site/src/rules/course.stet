@@ -37,6 +37,12 @@ pub type Course { pub readonly bends: List<Bend> }
 
 pub Course is Json
 
+// Any two bends are in order and at least 8 m apart, and not just those that are neighbors.
+pub proof fn bends_keep_apart(course: Course, upper: Size, lower: Size) {
+  require upper < lower < course.bends.size
+  claim course.bends[upper].y + 8 <= course.bends[lower].y
+}
+
 fn is_spaced(bends: [Bend]) -> Bool {
   claim result == every i in 1..bends.size { bends[i - 1].y + least_gap <= bends[i].y }
 
@@ -62,6 +68,8 @@ pub fn Course.add(edit self, bend: Bend) -> Int? {
     identical(self, old self)
   }
 
+  claim (result is none) == any other in old @bends { other.y - 8 < bend.y < other.y + 8 }
+
   at = @bends.find_where(other => other.y > bend.y) else @bends.size
   if not (@highest_y(at - 1) <= bend.y <= @lowest_y(at)) { return none }
   @bends.insert(at, bend)
@@ -80,6 +88,16 @@ pub fn Course.move(edit self, index: Size, x: Int, y: Int) {
   require index < @bends.size
   claim @bends.size == old @bends.size
   claim every i in 0..@bends.size { i == index or @bends[i] == (old @bends)[i] }
+  claim @bends[index].width == (old @bends)[index].width
+  claim @bends[index].tilt == (old @bends)[index].tilt
+
+  // If the place is on the slope and there's room there, that's where it goes.
+  claim if 26 <= y <= 148
+      and -reach(y) <= x <= reach(y)
+      and (index == 0 or @bends[index - 1].y + 8 <= y)
+      and (index == @bends.size - 1 or y + 8 <= @bends[index + 1].y) {
+    @bends[index].x == x and @bends[index].y == y
+  }
 
   place = bend_near(x, y.clamp(@highest_y(index - 1), @lowest_y(index + 1)))
   @bends[index] = Bend { ..@bends[index], x: place.x, y: place.y }
@@ -87,8 +105,21 @@ pub fn Course.move(edit self, index: Size, x: Int, y: Int) {
 
 pub fn Course.shape(edit self, index: Size, width: Width, tilt: Tilt) {
   require index < @bends.size
+  claim is_reshaped(@bends, old @bends, index, width, tilt)
 
   @bends[index] = Bend { ..@bends[index], width, tilt }
+}
+
+// One bend has this width and tilt, and stays where it was. No other bend is changed.
+pub spec fn is_reshaped(after: [Bend], before: [Bend], index: Int, width: Int, tilt: Int) -> Bool {
+  after.size == before.size and every i, bend in after {
+    was = before[i]
+    if i == index {
+      (bend.x, bend.y) == (was.x, was.y) and bend.width == width and bend.tilt == tilt
+    } else {
+      bend == was
+    }
+  }
 }
 
 // The highest that a bend may be, if it follows the bend at `above`.
