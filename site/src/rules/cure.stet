@@ -1,6 +1,6 @@
 // Finds what would cure a spill, by running the day again with one of the bend's sliders changed.
-import ./course { Bend, Course, Tilt, Width, least_tilt, most_tilt, widest }
-import ./day { send_down }
+import ./course { Bend, Course, Tilt, Width, is_reshaped, least_tilt, most_tilt, widest }
+import ./day { Day, later_riders_change_nothing, send_down }
 import ./report { trouble_spot }
 import ./rider { Rider }
 import ./run { Run }
@@ -18,14 +18,53 @@ pub fn Fall.bend(self) -> Bend { @bends[@index] }
 
 // Whether, with the bend shaped like this, the rider gets further and doesn't spill there.
 pub fn Fall.is_cured_by(self, width: Width, tilt: Tilt) -> Bool {
+  // The verdict is what the player would see, on setting the sliders and sending everyone again.
+  claim every course: Course {
+    every seen: Day {
+      if @is_retried_on(seen, course, width, tilt) { result == @is_cured_on(seen) }
+    }
+  }
+
   var changed = Course.of(@bends) else panic("the bends are too close together")
   changed.shape(@index, width, tilt)
   day = send_down(@earlier + [@run.rider], survey(@track.hill, changed))
+  prove every course: Course {
+    every seen: Day {
+      if @is_retried_on(seen, course, width, tilt) {
+        identical(seen.track, day.track)
+          and identical(seen.runs[@earlier.size], day.runs[@earlier.size])
+      }
+    }
+  } by {
+    prove identical(course, changed)
+    later_riders_change_nothing(day, seen, @earlier.size + 1)
+  }
+
   retry = day.runs[@earlier.size]
   if retry.outcome is :spilled(_) and trouble_spot(retry, day.track) == @index { return false }
 
   // The sliders don't move the course's middle line, so distances along it can be compared.
   retry.outcome == :finished or retry.last().along > @run.last().along
+}
+
+// This rider has gone down again after the same earlier ones, with only that bend's sliders
+// changed. Anyone may follow them.
+spec fn Fall.is_retried_on(self, day: Day, changed: Course, width: Width, tilt: Tilt) -> Bool {
+  is_reshaped(changed.bends, @bends, @index, width, tilt)
+    and @earlier.size < day.runs.size
+    and day.riders[..@earlier.size + 1] == @earlier + [@run.rider]
+    and identical(day.track, survey(@track.hill, changed))
+}
+
+// On this day, the rider gets further down the course, and doesn't spill at the same bend.
+spec fn Fall.is_cured_on(self, day: Day) -> Bool {
+  retry = day.runs.get(@earlier.size) else return false
+  match retry.outcome {
+    :finished => true
+    :stalled => retry.last().along > @run.last().along
+    :spilled(_) =>
+      retry.last().along > @run.last().along and trouble_spot(retry, day.track) != @index
+  }
 }
 
 // `change` is in degrees from the present tilt.

@@ -49,6 +49,23 @@ pub fn survey(hill: Hill, course: Course) -> Track {
   Track { hill, stations, curves, bend_count: course.bends.size }
 }
 
+// Widths and tilts don't move a course's middle line, so a distance along it means the same place
+// whatever they are.
+pub proof fn sliders_keep_the_line(hill: Hill, one: Course, other: Course) {
+  require one.bends.size == other.bends.size
+  require every i, bend in one.bends { (bend.x, bend.y) == (other.bends[i].x, other.bends[i].y) }
+  claim if survey(hill, one) returns first and survey(hill, other) returns second {
+    first.stations.size == second.stations.size and every meter, station in first.stations {
+      identical(station.place, second.stations[meter].place)
+    }
+  }
+
+  prove identical(
+    one.bends.map(bend => point(bend.x, bend.y)),
+    other.bends.map(bend => point(bend.x, bend.y)),
+  )
+}
+
 fn knots_of(course: Course, places: [Point]) -> List<Knot> {
   var knots: List<Knot> = [Knot { half_width: gate_width / 2.0, tilt: 0.0 }]
   for i, bend in course.bends {
