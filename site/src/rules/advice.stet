@@ -15,8 +15,60 @@ pub data Advice { text: Text, bend: Size? = none, control: Control = :handle }
 // The advice on a fall takes dozens of trial days to work out, so it's left to `advise_on`.
 pub type Finding = perfect | plain(Advice) | fall(Fall)
 
+// How much a run matters to the advice. It's 0 if the run spoiled nothing.
+spec fn urgency(run: Run, thrill_wanted: Int) -> Int {
+  match run.rider.role {
+    :beginner if run.outcome != :finished => 3
+    :daredevil if run.outcome != :finished or run.thrill < thrill_wanted => 2
+    :regular if run.outcome != :finished => 1
+    else => 0
+  }
+}
+
+// This is the first of the runs that matter most.
+spec fn is_most_urgent(position: Int, runs: [Run], thrill_wanted: Int) -> Bool {
+  run = runs.get(position) else return false
+  most = urgency(run, thrill_wanted)
+  most > 0 and every i, other in runs {
+    if i < position {
+      urgency(other, thrill_wanted) < most
+    } else {
+      urgency(other, thrill_wanted) <= most
+    }
+  }
+}
+
+spec fn went_off_an_edge(run: Run) -> Bool {
+  run.outcome is :spilled(:flew_off) | :spilled(:slid_in)
+}
+
 // Looks at the first run that spoiled a goal, taking the goals in order of importance.
 pub fn examine(day: Day, course: Course, thrill_wanted: Int) -> Finding {
+  claim (result is :perfect) == every run in day.runs { urgency(run, thrill_wanted) == 0 }
+
+  // The trials get the rider at fault, all those who went before, and this day's track and bends.
+  claim if result is :fall(fall) {
+    position = fall.earlier.size
+    is_most_urgent(position, day.runs, thrill_wanted)
+      and identical(fall.run, day.runs[position])
+      and fall.earlier == day.riders[..position]
+      and identical(fall.track, day.track)
+      and fall.bends == course.bends
+      and went_off_an_edge(fall.run)
+      and trouble_spot(fall.run, day.track) == fall.index
+  }
+
+  // Advice that needs no trials names the rider at fault, and never leads to a slider.
+  claim if result is :plain(advice) {
+    advice.control == :handle and any position, run in day.runs {
+      is_most_urgent(position, day.runs, thrill_wanted)
+        and advice.text.starts_with("{run.rider.name} ")
+        and advice.bend
+          == (if run.outcome == :finished { none } else { trouble_spot(run, day.track) })
+        and not (went_off_an_edge(run) and advice.bend is not none)
+    }
+  }
+
   for goal in Goal.all {
     position = day.runs.find_where(run => goal.is_spoiled_by(run, thrill_wanted)) else continue
     run = day.runs[position]
