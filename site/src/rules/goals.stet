@@ -44,11 +44,27 @@ pub type Stars = Int where 0 <= it <= 3
 pub fn stars(runs: [Run], thrill_wanted: Int) -> Stars {
   claim (result == 3) == (is_won(runs, thrill_wanted) and runs.all(run => run.outcome == :finished))
 
+  spec are_beginners_down = every run in runs {
+    if run.rider.role == :beginner { run.outcome == :finished }
+  }
+
+  spec is_daredevil_thrilled = every run in runs {
+    if run.rider.role == :daredevil { run.outcome == :finished and run.thrill >= thrill_wanted }
+  }
+
+  spec is_everyone_down = every run in runs { run.outcome == :finished }
+  claim result
+    == star_if(are_beginners_down) + star_if(is_daredevil_thrilled) + star_if(is_everyone_down)
+
   var earned = 0
   if is_kept(:beginners, runs, thrill_wanted) { earned += 1 }
   if is_kept(:daredevil, runs, thrill_wanted) { earned += 1 }
   if is_kept(:everyone, runs, thrill_wanted) { earned += 1 }
   earned
+}
+
+spec fn star_if(is_earned: Bool) -> Int {
+  if is_earned { 1 } else { 0 }
 }
 
 fn is_kept(goal: Goal, runs: [Run], thrill_wanted: Int) -> Bool {

@@ -24,6 +24,7 @@ pub fn Progress.award(edit self, volcano: Volcano, earned: Best) {
   claim @best_on(volcano).stars == max(old @best_on(volcano).stars, earned.stars)
   claim @best_on(volcano).thrill == max(old @best_on(volcano).thrill, earned.thrill)
   claim every other: Volcano { other == volcano or @best_on(other) == old @best_on(other) }
+  claim identical(self, Progress { ..old self, bests: @bests })
 
   best = @best_on(volcano)
   @bests[volcano] = Best {
@@ -33,6 +34,17 @@ pub fn Progress.award(edit self, volcano: Volcano, earned: Best) {
 }
 
 pub fn earned_by(runs: [Run], volcano: Volcano) -> Best {
+  claim result.stars == goals.stars(runs, volcano.thrill_wanted)
+
+  // Only a day that wins the hill sets a record, and the record is the daredevil's own thrill.
+  claim if is_won(runs, volcano.thrill_wanted)
+      and any run in runs { run.rider.role == :daredevil } {
+    result.thrill >= volcano.thrill_wanted
+      and any run in runs { run.rider.role == :daredevil and run.thrill == result.thrill }
+  } else {
+    result.thrill == 0
+  }
+
   thrill = runs.first_where(run => run.rider.role == :daredevil)?.thrill else 0
   Best {
     stars: goals.stars(runs, volcano.thrill_wanted),
