@@ -13,20 +13,67 @@ pub data Timetable { starts: List<Int>, end: Int }
 pub type Stage = waiting | riding(tick: Int) | ended
 
 pub fn schedule(day: Day) -> Timetable {
+  claim result.starts.size == day.runs.size
+
+  // A sled comes to a meter of the track only well after each earlier one was last there.
+  claim every later in 0..day.runs.size {
+    every earlier in 0..later { keeps_behind(day, result.starts, later, earlier) }
+  }
+
+  // The day doesn't close until every run has been shown to its end.
+  claim every i, run in day.runs { stage_of(run, result.starts[i], result.end) == :ended }
+
   var starts = List<Int>(), end = 0
 
   // For each meter of the track, the time from which the next sled may be on it.
   var free_from = List.filled(day.track.stations.size, 0)
-  for run in day.runs {
+  for done, run in day.runs {
+    invariant starts.size == done and free_from.size == day.track.stations.size
+    invariant every i in 0..done { 0 <= starts[i] and starts[i] + day.runs[i].trail.size <= end }
+    invariant every later in 0..done {
+      every earlier in 0..later { keeps_behind(day, starts, later, earlier) }
+    }
+
+    invariant every i in 0..done {
+      every tick, sled in day.runs[i].trail {
+        starts[i] + tick + headway <= free_from[day.track.meter_at(sled.along)]
+      }
+    }
+
     meters = run.trail.map(sled => day.track.meter_at(sled.along))
     var start = 0
-    for tick, meter in meters { start = max(start, free_from[meter] - tick) }
-    for tick, meter in meters { free_from[meter] = start + tick + headway }
+    for tick, meter in meters {
+      invariant start >= 0 and every past in 0..tick { free_from[meters[past]] <= start + past }
+
+      start = max(start, free_from[meter] - tick)
+    }
+
+    spec before = free_from
+    for tick, meter in meters {
+      invariant free_from.size == before.size and every i, time in before { time <= free_from[i] }
+      invariant every past in 0..tick { start + past + headway <= free_from[meters[past]] }
+
+      free_from[meter] = start + tick + headway
+    }
+
     starts.push(start)
     end = max(end, start + run.trail.size + ticks_per_second)
   }
 
   Timetable { starts, end }
+}
+
+// Wherever the two runs share a meter, the later sled is there at least 2.5 s after the earlier.
+spec fn keeps_behind(day: Day, starts: [Int], later: Int, earlier: Int) -> Bool {
+  require 0 <= earlier < later < starts.size <= day.runs.size
+
+  every tick, sled in day.runs[later].trail {
+    every leaders_tick, leader in day.runs[earlier].trail {
+      if day.track.meter_at(sled.along) == day.track.meter_at(leader.along) {
+        starts[later] + tick >= starts[earlier] + leaders_tick + 100
+      }
+    }
+  }
 }
 
 pub fn stage_of(run: Run, start: Int, now: Int) -> Stage {
