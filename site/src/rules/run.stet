@@ -2,7 +2,9 @@
 import ./ground { Cell, Ground }
 import ./rider { Rider }
 import ./sled { Sled, at_gate, cell_at, feels_only_its_own_cell, ticks_per_second, wants_to_brake }
-import ./track { Track }
+import ./track { Track, longest_track }
+
+part proofs/run
 
 // A sled that's slower than this, in meters a second, has stalled.
 const stall_speed = 0.6
@@ -52,17 +54,6 @@ pub fn ride(rider: Rider, track: Track, ground: Ground) -> Run {
     proof keeps_making_headway(now, trail.size - 1, rider, track, ground)
     trail.push(now.next(rider, track, ground))
   }
-}
-
-// Unless it has just stalled, the sled has covered nearly as much as it would at the stall speed.
-spec fn is_making_headway(sled: Sled, ticks: Int) -> Bool {
-  if sled.speed >= stall_speed { F64(ticks) * 0.0145 <= sled.along }
-}
-
-proof fn keeps_making_headway(now: Sled, ticks: Size, rider: Rider, track: Track, ground: Ground) {
-  require is_making_headway(now, ticks), outcome_of(now, track) is none
-  claim ticks < 69 * track.stations.size
-  claim is_making_headway(now.next(rider, track, ground), ticks + 1)
 }
 
 // The run starts at the gate, each tick follows from the last on this track and this ground, and it

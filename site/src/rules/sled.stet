@@ -31,11 +31,17 @@ pub data Sled {
 }
 
 pub fn at_gate(track: Track, rider: Rider) -> Sled {
+  claim result.along == 0.0 and identical(result.place, track.place_at(0.0, result.offset))
+
   offset = track.stations[0].half_width * F64(rider.line) / 100.0
   Sled { offset, place: track.place_at(0.0, offset) }
 }
 
 pub fn cell_at(place: Point) -> Cell {
+  // It's the square meter that the place is in.
+  claim if place.x.abs() <= 1e6 { (F64(result.x) - place.x).abs() <= 0.500001 }
+  claim if place.y.abs() <= 1e6 { (F64(result.y) - place.y).abs() <= 0.500001 }
+
   Cell { x: place.x.round().to_int_clamped(), y: place.y.round().to_int_clamped() }
 }
 
@@ -61,6 +67,7 @@ pub fn wants_to_brake(rider: Rider, track: Track, along: F64, speed: F64) -> Boo
 // Where the sled is one tick later.
 pub fn Sled.next(self, rider: Rider, track: Track, ground: Ground) -> Sled {
   claim result.is_braking == wants_to_brake(rider, track, result.along, result.speed)
+  claim identical(result.place, track.place_at(result.along, result.offset))
 
   // A sled that hasn't stalled has moved on down the track.
   claim if 0.0 <= @along <= F64(longest_track) and result.speed >= 0.6 {
@@ -73,6 +80,9 @@ pub fn Sled.next(self, rider: Rider, track: Track, ground: Ground) -> Sled {
   speed = speed_after(@speed, station.grade, slowing)
   drift = @drift + (forces.slide + forces.steering) * tick
   (along, offset) = (@along + speed * tick, @offset + drift * tick)
+
+  // This keeps the search short, by leaving the forces out of the arithmetic.
+  proof speed_carries_it_on(@along, speed)
   Sled {
     along,
     offset,

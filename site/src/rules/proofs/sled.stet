@@ -1,5 +1,11 @@
-// Lemmas that show that rounding can't hide what brakes and packed ground do in a tick.
+// Lemmas that show that rounding can't hide what speed, brakes and packed ground do in a tick.
 part of sled
+
+proof fn speed_carries_it_on(along: F64, speed: F64) {
+  claim if 0.0 <= along <= F64(longest_track) and speed >= 0.6 {
+    along + speed * tick >= along + 0.0149
+  }
+}
 
 // The prover can't follow a sine to bound the forces, but ones that were huge would stall the sled.
 proof fn slowing_is_bounded(speed: F64, grade: F64, slowing: F64) {
