@@ -33,6 +33,16 @@ test "a whole day records each rider once, in starting order, however often it's
   expect tab.texts(css(".cell-thrill")) == first_day().runs.map(run => "{run.thrill}")
 }
 
+test "a stall is marked as a mishap, just as a spill is" {
+  set_time_limit(120s)
+  tab = open_game()
+  tab.click("Giant's Step")
+  tab.click("Skip to sunset")
+  mishaps = tab.texts(css(".mishap"))
+  expect mishaps.has("Stalled at bend 2")
+  expect mishaps == tab.texts(css(".result")).filter(result => not result.starts_with("Finished"))
+}
+
 test "no result is given away before its run ends" {
   tab = open_game()
   tab.click("Send the riders")

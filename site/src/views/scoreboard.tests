@@ -120,3 +120,26 @@ test "the slowest advice that's known is worked out in full" {
   expect tab.texts(css(".remark"))
     == ["Bruno flew off bend 4 at 45 km/h. Move the bend. Move bend 4"]
 }
+
+// Everyone finishes here, and Bruno's 91 thrill would be enough on Little Ember.
+test "a day is judged by its own volcano's thrill, and its stars go to that volcano" {
+  set_time_limit(120s)
+  tab = at_sunset("step_-13.61.14.22_3.93.12.30_-26.136.14.37")
+  expect tab.texts(css(".cell-thrill"))[9] == "91"
+  expect verdicts(tab) == ["met", "missed", "met"]
+  expect tab.texts(css(".remark"))[0].starts_with("Bruno wanted 9 more thrill.")
+  expect tab.texts(css(".earned")) == ["", "★★", ""]
+}
+
+test "an old day's advice and results keep their bends, after those have been removed" {
+  set_time_limit(120s)
+  tab = open_game()
+  tab.click("Skip to sunset")
+  wait(1s)
+  (advice, results) = (tab.texts(css(".remark"))[0], tab.texts(css(".result")))
+  for _ in 0..4 { tab.press("delete") }
+  wait(1s)
+  expect tab.count(css(".handle")) == 0
+  expect "{tab.texts(css(".remark"))[0]} Fix bend 2" == "Before your change: {advice}"
+  expect tab.texts(css(".result")) == results
+}
