@@ -2,7 +2,7 @@
 import ./ground { Cell, Ground }
 import ./rider { Rider }
 import ./sled { Sled, at_gate, cell_at, feels_only_its_own_cell, ticks_per_second, wants_to_brake }
-import ./track { Track, longest_track }
+import ./track { Station, Track, longest_track }
 
 part proofs/run
 
@@ -74,8 +74,7 @@ fn outcome_of(sled: Sled, track: Track) -> Outcome? {
   spec is_on_course = not has_hit_something(sled, track) and is_between_edges(sled, track)
   claim (result is some(:spilled(_))) == not is_on_course
 
-  // Anyone else has finished if they're at the bottom, and has stalled if they're too slow above
-  // it.
+  // Anyone else has finished at the bottom, or has stalled if they're too slow above it.
   spec is_at_bottom = sled.along >= F64(track.stations.size - 1)
   claim (result == some(Outcome.finished)) == (is_on_course and is_at_bottom)
   claim (result == some(Outcome.stalled))
@@ -85,9 +84,8 @@ fn outcome_of(sled: Sled, track: Track) -> Outcome? {
   claim match result {
     some(:spilled(:hit_boulder)) => track.hill.has(:boulder, sled.place)
     some(:spilled(:hit_lava)) => track.hill.has(:lava, sled.place)
-    some(:spilled(:flew_off)) => not has_hit_something(sled, track)
-    some(:spilled(:slid_in)) => not has_hit_something(sled, track)
-      and sled.offset * track.stations[track.meter_at(sled.along)].curvature > 0.0
+    some(:spilled(:flew_off)) => not has_hit_something(sled, track) and not is_down_the_bank(sled, track)
+    some(:spilled(:slid_in)) => not has_hit_something(sled, track) and is_down_the_bank(sled, track)
     else => true
   }
 
@@ -103,6 +101,13 @@ spec fn has_hit_something(sled: Sled, track: Track) -> Bool {
 // A sled is a meter wide.
 spec fn is_between_edges(sled: Sled, track: Track) -> Bool {
   sled.offset.abs() + 0.5 <= track.stations[track.meter_at(sled.along)].half_width
+}
+
+// The sled is on the inside of the turn, that's the low side, and it's too slow for the bank.
+spec fn is_down_the_bank(sled: Sled, track: Track) -> Bool {
+  Station { curvature, tilt, .. } = track.stations[track.meter_at(sled.along)]
+  pull = sled.speed * sled.speed * curvature / 10.0
+  sled.offset * curvature > 0.0 and sled.offset * tilt > 0.0 and pull.abs() < tilt.tan().abs()
 }
 
 fn spill_of(sled: Sled, track: Track) -> Spill? {

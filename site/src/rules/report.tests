@@ -1,0 +1,34 @@
+import ./course { laid_out }
+import ./hill { little_ember }
+import ./point { Point }
+import ./rider { queue }
+import ./run { Outcome }
+import ./sled { Sled }
+import ./track { survey }
+
+fn two_bends() -> Track {
+  survey(little_ember, laid_out([(20, 60, 8, 20), (-20, 110, 8, 20)]))
+}
+
+// A run that spends two seconds at the first bend, and then this many ticks at the second.
+fn ending(outcome: Outcome, ticks: Size) -> Run {
+  places = [0, 1].map(bend => Sled { along: F64(two_bends().meter_of_bend(bend)), place: Point {} })
+  trail = List.filled(81, places[0]) + List.filled(ticks, places[1])
+  Run { rider: queue[0], outcome, trail, thrill: 0 }
+}
+
+test "flying off is blamed on the bend that the rider was in three quarters of a second before" {
+  expect result_of(ending(:spilled(:flew_off), 30), two_bends()) == "Spilled at bend 1"
+  expect result_of(ending(:spilled(:flew_off), 31), two_bends()) == "Spilled at bend 2"
+}
+
+test "any other mishap is blamed on the bend where it happened" {
+  spill = each(run.Spill.slid_in, :hit_boulder, :hit_lava)
+  expect result_of(ending(:spilled(spill), 1), two_bends()) == "Spilled at bend 2"
+  expect result_of(ending(:stalled, 1), two_bends()) == "Stalled at bend 2"
+}
+
+test "a finish gives its time, and a course with no bends has none to blame" {
+  expect result_of(ending(:finished, 20), two_bends()) == "Finished in 2.5 s"
+  expect result_of(ending(:stalled, 1), survey(little_ember, laid_out([]))) == "Stalled"
+}
