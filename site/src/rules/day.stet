@@ -103,7 +103,6 @@ pub proof fn later_riders_change_nothing(one: Day, other: Day, count: Size) {
     prove every left: Ground {
       if is_left_by(left, one.runs[..last]) { identical(one.runs[last], other.runs[last]) }
     } by {
-      rides_on_what_was_left(one, last, left)
       rides_on_what_was_left(other, last, left)
       rides_agree(one.runs[last], other.runs[last], one.track, left)
     }

@@ -165,7 +165,6 @@ pub proof fn braking_slows_a_sled(coasting: Sled, rider: Rider, track: Track, gr
 
   station = track.stations[track.meter_at(coasting.along)]
   forces = coasting.forces_across(rider, station)
-  prove identical(Sled { ..coasting, is_braking: true }.forces_across(rider, station), forces)
   heels_take_speed(coasting, rider, station.grade, forces, ground.friction(cell_at(coasting.place)))
 }
 

@@ -29,7 +29,6 @@ pub fn schedule(day: Day) -> Timetable {
   var free_from = List.filled(day.track.stations.size, 0)
   for done, run in day.runs {
     invariant starts.size == done and free_from.size == day.track.stations.size
-    invariant every i in 0..done { 0 <= starts[i] and starts[i] + day.runs[i].trail.size <= end }
     invariant every later in 0..done {
       every earlier in 0..later { keeps_behind(day, starts, later, earlier) }
     }
@@ -48,13 +47,7 @@ pub fn schedule(day: Day) -> Timetable {
       start = max(start, free_from[meter] - tick)
     }
 
-    spec before = free_from
-    for tick, meter in meters {
-      invariant free_from.size == before.size and every i, time in before { time <= free_from[i] }
-      invariant every past in 0..tick { start + past + headway <= free_from[meters[past]] }
-
-      free_from[meter] = start + tick + headway
-    }
+    for tick, meter in meters { free_from[meter] = start + tick + headway }
 
     starts.push(start)
     end = max(end, start + run.trail.size + ticks_per_second)

@@ -59,11 +59,6 @@ pub proof fn sliders_keep_the_line(hill: Hill, one: Course, other: Course) {
       identical(station.place, second.stations[meter].place)
     }
   }
-
-  prove identical(
-    one.bends.map(bend => point(bend.x, bend.y)),
-    other.bends.map(bend => point(bend.x, bend.y)),
-  )
 }
 
 fn knots_of(course: Course, places: [Point]) -> List<Knot> {

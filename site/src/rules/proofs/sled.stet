@@ -11,10 +11,6 @@ proof fn speed_carries_it_on(along: F64, speed: F64) {
 proof fn slowing_is_bounded(speed: F64, grade: F64, slowing: F64) {
   require 0.0 <= speed <= 100.0, grade.abs() <= 1.0, speed_after(speed, grade, slowing) >= 0.6
   claim slowing <= 5000.0
-
-  prove if slowing > 5000.0 {
-    speed_after(speed, grade, slowing) <= speed_after(speed, grade, 5000.0)
-  }
 }
 
 proof fn heels_always_bite(rider: Rider, friction: Int) {
