@@ -34,6 +34,7 @@ spec fn weight_on(cell: Cell, run: Run) -> Int {
 pub fn send_down(riders: [Rider], track: Track) -> Day {
   claim result.riders == riders and result.runs.size == riders.size
   claim identical(result.track, track)
+  claim terminates
 
   var day = Day { track, riders, runs: [], ground: Ground() }
   for _ in riders { day.send_next() }

@@ -35,6 +35,7 @@ pub fn ride(rider: Rider, track: Track, ground: Ground) -> Run {
 
   // Every run ends, since a sled that hasn't stalled gains a meter in 70 ticks at most.
   claim terminates
+  claim never panics
   claim result.trail.size <= 70 * track.stations.size
 
   var trail: List<Sled> = [at_gate(track, rider)]
