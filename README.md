@@ -29,34 +29,61 @@ Courses and stars are saved in the browser, and Share gives a link to a course.
 
 **Riders brake by their own nerve and the bend that they can see ahead.**
 
-- Proved: at every tick after pushing off, a rider brakes exactly when the braking rule says to, for
-  their speed and place. Under that rule, nothing beyond a rider's sight or deep in steam makes any
-  difference. Less nerve or more speed never means less braking. A rider always brakes on a flat
-  bend that pulls harder than their nerve allows, and never at rest.
-- Only tested: the exact speeds at which braking starts, measuring each bend's radius and lean from
-  the course, and that braking slows the sled.
+A rider brakes if some meter of the track that they can see would pull harder than their nerve
+allows on its bank, even after slowing at the rate that they plan on. They see from the meter that
+they're on to the limit of their sight, but only 4 m into steam.
+
+- Proved: at every tick after pushing off, a rider brakes exactly when that rule says to. Nothing
+  beyond a rider's sight or deep in steam makes any difference. Less nerve or more speed never means
+  less braking. A rider always brakes on a flat bend that pulls harder than their nerve allows, and
+  never at rest. A meter looks steamy just when its middle is in steam.
+- Proved: a tick of braking leaves a sled at least 4 cm/s slower than a tick of coasting would,
+  unless coasting would stall it anyway.
+- Only tested: measuring each bend's radius and lean from the course.
 
 **Only ground that a sled has crossed gets faster.**
 
 - Proved: the hill is a grid of square meters, and each bears the weight of just those sleds that
   were on it at some tick of the day. A square has less friction than at dawn if a sled has crossed
-  it, and not otherwise. Each further sled lowers its friction again, up to 20 tonnes. No square but
-  the one under a sled affects its next tick.
-- Only tested: that each rider is sent down on the ground that the earlier ones left, and that less
-  friction makes for a faster run.
+  it, and not otherwise. Each further sled lowers its friction again, up to 20 tonnes.
+- Proved: each rider goes from the gate down the day's track, on just the ground that the earlier
+  ones left. Packing off their own line makes no difference to their run, and nor do later riders.
+- Proved: less friction under a sled leaves it faster after a tick, unless it would have stalled.
+- Only tested: that this adds up to a faster run. It needn't, since a faster rider may brake or
+  spill, so that's tried on a straight. Working out a sled's place on the hill, from how far along
+  and across the track it is, is only tested too.
 
 **Every rider is recorded exactly once as finished, stalled or spilled, in starting order.**
 
-- Proved: a day has one run for each rider in the queue, in the queue's order. A run has one
-  outcome, and stops at the first tick that has one. Nobody is recorded as finished unless they're
-  at the bottom.
-- Only tested: that every run comes to an end, telling a stall from each kind of spill, and that the
-  table shows the record.
+- Proved: a day has one run for each rider in the queue, in the queue's order. Every run comes to an
+  end without a panic. It has one outcome, and stops at the first tick that has one.
+- Proved: a rider has spilled just when they're on a boulder or lava, or the side of their sled is
+  over an edge, even on the finish line. Anyone else has finished if they're at the bottom, and has
+  stalled if they're above it and under 0.6 m/s. A spill is blamed on a boulder or lava only if
+  that's there. At an edge, it's sliding in just when the rider is on the low inside of a turn and
+  too slow for its bank.
+- Checked as each course is surveyed: that its track is at most 10 km long, which the proof that
+  runs end relies on. A test finds that a full zigzag from edge to edge is under 2 km.
+- Only tested: that surveying a course comes to an end, and that the table shows the record.
 
-It's also proved that a course's bends are always in order down the hill and at least 8 m apart,
-that the test for winning a hill asks just what's said above, and that an award never lowers a saved
-best. The forces on a sled, the thrill score, the goal cards, links, gestures and all that's drawn
-are only tested. So is the fact that each volcano can be won with three stars.
+The proofs about the view ahead, brakes and friction are for sleds at up to 100 m/s, and the last
+two for slopes whose sine is at most 1. That real days stay within those is only tested.
+
+**These are proved too.**
+
+- A course's bends are always in order down the hill and at least 8 m apart, and a new one is
+  refused only if it's nearer than that to another. The sliders change only their own bend's width
+  and tilt, and don't move the middle line. Moving a bend keeps its shape.
+- A day's stars and its win are just as "How to play" says. The only thrill that a day can record is
+  the daredevil's, on a day that wins. An award never lowers a saved best, or changes a course.
+- The code in a link reads back as the same volcano and course.
+- In the replay's timetable, a sled is on a meter of the track at least 2.5 s after any earlier sled
+  was last there, and every run is over by closing time.
+
+The proofs stop at `rules/`. That the page passes those functions the right day, course and volcano,
+and shows what they return, is only tested. So are the size of the forces on a sled, the thrill
+score, the goal cards, saving, refusing a damaged link, gestures and all that's drawn, and the fact
+that each volcano can be won with three stars.
 
 ## The advice
 
@@ -80,13 +107,23 @@ line reads "Working out what would help…" until they're over.
 
 **Advice never sends you to a slider that can't cure the spill that way.**
 
-- Proved, taking each trial's verdict as given: the search over tilts finds the way to the nearest
-  cure, less on a tie, and finds none only if no other tilt is a cure. The search over widths
-  succeeds just when a greater width is a cure. The advice picks Tilt for its button just when some
-  tilt is a cure, and Width only if a greater width is.
-- Only tested: that a trial judges a cure rightly, the words, the choice of rider and bend, and that
-  the button moves the focus. One test compares the advice on drawn slaloms with running the whole
-  day at every setting.
+- Proved: the advice is about the rider described above, and there's none just when no goal was
+  spoiled. The trials get that rider, all the earlier ones, and the day's track. Advice that needs
+  no trials never leads to a slider.
+- Proved: a trial's verdict is what a whole day would show, with only that bend's sliders changed. A
+  finish always counts as getting further.
+- Proved: the search over tilts finds the way to the nearest cure, less on a tie, and finds none
+  only if no other tilt is a cure. The search over widths succeeds just when a greater width is a
+  cure. The advice picks Tilt for its button just when some tilt is a cure, and Width just when only
+  a greater width is and steam isn't blamed.
+- Proved: the words name that rider and bend, and end by suggesting just what was found, or with
+  steam's sentence. Apart from steam's, they never open with "flew off" when the cure is less tilt,
+  or "too slow" when it's more.
+- Those proofs are about trials that return, and a trial's survey is only tested to.
+- Only tested: which bend a mishap is blamed on, both on the day and in a trial, and which of a
+  bend's meters is looked at for steam. So are the rest of the words, and that the button moves the
+  focus. One test compares the advice on drawn slaloms with running the whole day at every setting.
+- Not tested: that the page runs the trials itself if the worker can't load. It was tried by hand.
 - Measured by hand: on the slowest course that a search found, the advice showed about 0.3 s after a
   click on "Skip to sunset".
 
@@ -104,8 +141,9 @@ line reads "Working out what would help…" until they're over.
 
 ## The code
 
-In site/src, `rules/` has the game, with no vars or views, and all the claims. `picture/` draws on a
-canvas, `state/` has what the page remembers, and `views/` has its parts.
+In site/src, `rules/` has the game, with no vars or views, and all the claims. Its lemmas about
+rounding are in `rules/proofs/`. `picture/` draws on a canvas, `state/` has what the page remembers,
+and `views/` has its parts.
 
 The page uses Stet's look, data_table, undo, icons, dialog, toasts, tabs, tooltips and shortcuts.
 It leaves two parts that might have fitted. extra/sortable would let players reorder the queue, but
