@@ -39,7 +39,7 @@ they're on to the limit of their sight, but only 4 m into steam.
   never at rest. A meter looks steamy just when its middle is in steam.
 - Proved: a tick of braking leaves a sled at least 4 cm/s slower than a tick of coasting would,
   unless coasting would stall it anyway.
-- Only tested: measuring each bend's radius and lean from the course.
+- Only tested: measuring each bend's radius and lean from the course, and the distance to steam.
 
 **Only ground that a sled has crossed gets faster.**
 
@@ -64,7 +64,8 @@ they're on to the limit of their sight, but only 4 m into steam.
   too slow for its bank.
 - Checked as each course is surveyed: that its track is at most 10 km long, which the proof that
   runs end relies on. A test finds that a full zigzag from edge to edge is under 2 km.
-- Only tested: that surveying a course comes to an end, and that the table shows the record.
+- Only tested: that surveying a course comes to an end, measuring the distance to a boulder or lava,
+  and that the table shows the record.
 
 The proofs about the view ahead, brakes and friction are for sleds at up to 100 m/s, and the last
 two for slopes whose sine is at most 1. That real days stay within those is only tested.
@@ -116,9 +117,9 @@ line reads "Working out what would help…" until they're over.
   only if no other tilt is a cure. The search over widths succeeds just when a greater width is a
   cure. The advice picks Tilt for its button just when some tilt is a cure, and Width just when only
   a greater width is and steam isn't blamed.
-- Proved: the words name that rider and bend, and end by suggesting just what was found, or with
-  steam's sentence. Apart from steam's, they never open with "flew off" when the cure is less tilt,
-  or "too slow" when it's more.
+- Proved: the words start with that rider's name. After trials, they name the bend, and end by
+  suggesting just what was found, or with steam's sentence. Apart from steam's, they never open with
+  "flew off" when the cure is less tilt, or "too slow" when it's more.
 - Those proofs are about trials that return, and a trial's survey is only tested to.
 - Only tested: which bend a mishap is blamed on, both on the day and in a trial, and which of a
   bend's meters is looked at for steam. So are the rest of the words, and that the button moves the

@@ -69,12 +69,17 @@ spec fn Fall.is_cured_on(self, day: Day) -> Bool {
 
 // `change` is in degrees from the present tilt.
 pub fn Fall.is_cured_by_tilting(self, change: Int) -> Bool {
+  // The searches' claims are stated in this, so it has to say which way is more.
+  claim result == any tilt: Tilt {
+    tilt - @bends[@index].tilt == change and @is_cured_by(@bends[@index].width, tilt)
+  }
+
   Tilt.of(@bend().tilt + change) is some(tilt) and @is_cured_by(@bend().width, tilt)
 }
 
 pub spec fn Fall.has_curing_tilt(self) -> Bool {
   any tilt: Tilt {
-    tilt != @bend().tilt and @is_cured_by_tilting(tilt - @bend().tilt)
+    tilt != @bends[@index].tilt and @is_cured_by_tilting(tilt - @bends[@index].tilt)
   }
 }
 
@@ -105,7 +110,9 @@ pub fn Fall.tilting_that_cures(self) -> Tilting {
 }
 
 pub fn Fall.is_cured_by_widening(self) -> Bool {
-  claim result == any wider: Width { wider > @bend().width and @is_cured_by(wider, @bend().tilt) }
+  claim result == any wider: Width {
+    wider > @bends[@index].width and @is_cured_by(wider, @bends[@index].tilt)
+  }
 
   Bend { width, tilt, .. } = @bend()
   for wider in width + 1..=widest {
