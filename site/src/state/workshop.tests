@@ -50,6 +50,29 @@ test "two tabs share a course, and one's Undo can't erase the other's work" {
   expect shape(one) == ["5 m", "40°"] and one.is_disabled("Undo")
 }
 
+test "a course that was erased can be brought back after a look at another volcano" {
+  set_time_limit(120s)
+  tab = open_game()
+  slide(tab, "Width", 5)
+  tab.click("Start over")
+  tab.click("Old Smoky")
+  tab.click("Little Ember")
+  expect not tab.is_disabled("Undo")
+  tab.click("Undo")
+  expect shape(tab) == ["5 m", "24°"]
+}
+
+test "a course that was erased can be brought back after another tab has earned a star" {
+  set_time_limit(120s)
+  (one, other) = (open_game(), open_game())
+  slide(one, "Width", 5)
+  one.click("Start over")
+  other.click("Skip to sunset")
+  expect stars_shown(one) == [1, 0, 0] and not one.is_disabled("Undo")
+  one.click("Undo")
+  expect shape(one) == ["5 m", "24°"]
+}
+
 test "the game can be played when what was saved is damaged, or nothing more can be" {
   set_time_limit(120s)
   tab = open_game()
