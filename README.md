@@ -23,7 +23,8 @@ It's written in Stet, whose pages are experimental. It has been tried only in Ch
 - **Win three volcanoes.** There's a star for bringing both beginners down, one for Bruno finishing
   with enough thrill, and one for all ten finishing. The first two win the hill.
 
-Courses and stars are saved in the browser, and Share gives a link to a course.
+Courses and stars are saved in the browser, and Share gives a link to a course. Each volcano has its
+own Undo, which lasts until the page is closed or reloaded, or another tab changes that course.
 
 ## The rules that it keeps
 

@@ -7,8 +7,10 @@ import ../rules/progress { Best, Progress }
 import ../rules/track { survey }
 import ../rules/volcano { Volcano }
 
-// Undo would erase another tab's work, so its history ends when that tab saves.
-live saved = storage.slot("cinder-run", Progress {}, on.outside_change: forget_history())
+// This tab's steps on a volcano, and the course that they left there.
+type Edits { history: undo.History<Course>, latest: Course }
+
+live saved = storage.slot("cinder-run", Progress {}, on.outside_change: forget_overtaken_edits())
 
 pub var volcano = @saved.value.last_visited
 pub live progress = @saved.value
@@ -16,8 +18,10 @@ pub live kept = @progress.course_on(@volcano)
 
 // A change that's still being made, as during a drag. It's one step to undo once it's kept.
 var draft: Course? = none
-var history = undo.History<Course>.new()
+var edits = Map<Volcano, Edits>()
 var chosen_bend = 0
+
+live history = @edits.get(@volcano)?.history else undo.History<Course>.new()
 
 pub live course = @draft else @kept
 pub live track = survey(@volcano.hill(), @course)
@@ -37,16 +41,20 @@ pub fn visit(chosen: Volcano) {
   @volcano = chosen
   @saved.change(it => it.last_visited = chosen)
   @chosen_bend = 0
-  forget_history()
-}
-
-fn forget_history() {
   @draft = none
-  @history.clear()
 }
 
-fn save(changed: Course) {
+// Undo would erase another tab's work, so a volcano's history ends when that tab changes its
+// course.
+fn forget_overtaken_edits() {
+  @draft = none
+  now = @progress
+  @edits.retain((where_made, made) => made.latest == now.course_on(where_made))
+}
+
+fn save(changed: Course, steps: undo.History<Course>) {
   here = @volcano
+  @edits[here] = Edits { history: steps, latest: changed }
   @saved.change(it => it.courses[here] = changed)
 }
 
@@ -64,8 +72,9 @@ pub fn drop_draft() { @draft = none }
 
 pub fn keep_draft() {
   changed = @draft.take() else return
-  @history.record(@kept)
-  save(changed)
+  var steps = copy @history
+  steps.record(@kept)
+  save(changed, steps)
 }
 
 pub fn keep(changed: Course) {
@@ -95,12 +104,12 @@ pub fn remove_selected() {
 
 pub fn step_back() {
   @draft = none
-  var earlier = copy @kept
-  if @history.undo(edit earlier) { save(earlier) }
+  var earlier = copy @kept, steps = copy @history
+  if steps.undo(edit earlier) { save(earlier, steps) }
 }
 
 pub fn step_forward() {
   @draft = none
-  var later = copy @kept
-  if @history.redo(edit later) { save(later) }
+  var later = copy @kept, steps = copy @history
+  if steps.redo(edit later) { save(later, steps) }
 }

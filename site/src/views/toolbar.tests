@@ -1,4 +1,4 @@
-import test_tabs
+import test_tabs { role }
 import ../helpers { open_game, shape, slide }
 import ../rules/volcano { Volcano }
 
@@ -33,18 +33,23 @@ test "Undo and Redo keep every step on a volcano, until another tab changes its 
       :widen | :start_over => {
         saved[hill] = if move == :widen { min(was + 1, 14) } else { first_width(volcano) }
         if saved[hill] == was { continue }
-        if move == :widen { slide(tab, "Width", saved[hill]) } else { tab.click("Start over") }
+        if move == :widen {
+          slide(tab, "Width", saved[hill])
+        } else {
+          tab.click(role(:button, "Start over"))
+        }
+
         mine = Widths { earlier: mine.earlier + [was] }
       }
       :undo => {
         saved[hill] = mine.earlier.pop() else continue
         mine.later.push(was)
-        tab.click("Undo")
+        tab.click(role(:button, "Undo"))
       }
       :redo => {
         saved[hill] = mine.later.pop() else continue
         mine.earlier.push(was)
-        tab.click("Redo")
+        tab.click(role(:button, "Redo"))
       }
       :change_volcano => {
         showing[me] = if volcano == :ember { :step } else { :ember }
@@ -57,8 +62,8 @@ test "Undo and Redo keep every step on a volcano, until another tab changes its 
     for i, shown in tabs {
       at = Int(showing[i])
       expect shape(shown)[0] == "{saved[at]} m"
-      expect shown.is_disabled("Undo") == steps[i][at].earlier.is_empty()
-      expect shown.is_disabled("Redo") == steps[i][at].later.is_empty()
+      expect shown.is_disabled(role(:button, "Undo")) == steps[i][at].earlier.is_empty()
+      expect shown.is_disabled(role(:button, "Redo")) == steps[i][at].later.is_empty()
     }
   }
 }
