@@ -1,31 +1,27 @@
+import random
 import test_tabs { role }
 import ../helpers { open_game, shape, slide }
 import ../rules/volcano { Volcano }
 
 with test_tabs
 
-type Player = one | other
 type Move = widen | start_over | undo | redo | change_volcano | ride
-type Moves = List<(Player, Move)> where 10 <= it.size <= 14
 
 // What a tab's Undo and Redo would bring back on one volcano. A course is told by its first width.
 type Widths { earlier: List<Int> = [], later: List<Int> = [] }
 
 fn first_width(volcano: Volcano) -> Int { volcano.first_course().bends[0].width }
 
-test "Undo and Redo keep every step on a volcano, until another tab changes its course" (
-  moves: Moves,
-) {
+test "Undo and Redo keep every step on a volcano, until another tab changes its course" {
   set_time_limit(240s)
+  var dice = random.new(each(1, 2, 3, 4))
   tabs = [open_game(), open_game()]
   var showing = [Volcano.ember, Volcano.ember]
   var saved = Volcano.all.map(first_width)
   var steps = List.filled(2, List.filled(3, Widths {}))
-
-  // Each tab starts with something to lose.
-  start: List<(Player, Move)> = [(:one, :widen), (:other, :change_volcano), (:other, :widen)]
-  for (player, move) in start + moves {
-    (me, volcano) = (Int(player), showing[Int(player)])
+  for _ in 0..40 {
+    (me, move) = (dice.below(2), Move.all[dice.below(Move.all.size)])
+    volcano = copy showing[me]
     (tab, hill) = (tabs[me], Int(volcano))
     was = copy saved[hill]
     edit mine = steps[me][hill]
