@@ -1,5 +1,5 @@
 import test_tabs { css }
-import ../helpers { color_on, open_game, shape, slide }
+import ../helpers { color_on, handles, open_game, shape, slide }
 import ../rules/point { point }
 
 with test_tabs
@@ -48,4 +48,12 @@ test "Undo doesn't bring one volcano's course to another" {
   slide(tab, "Width", 5)
   tab.click("Old Smoky")
   expect tab.is_disabled("Undo") and shape(tab) == ["9 m", "25°"]
+}
+
+test "the keyboard adds a bend halfway along the longest stretch, and can move it at once" {
+  tab = open_game()
+  tab.press_in("Add a bend", "enter")
+  expect handles(tab) == [(11, 44), (-15, 72), (2, 87), (19, 102), (-12, 130)]
+  tab.press("left")
+  expect handles(tab)[2] == (1, 87) and shape(tab) == ["8 m", "20°"]
 }
