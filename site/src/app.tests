@@ -1,5 +1,6 @@
-import test_tabs { css }
-import ./helpers { color_on, open_game }
+import test_tabs { BrowserTab, css, role }
+import ./helpers { color_on, handles, open_game }
+import ./rules/link { read_code }
 import ./rules/point { Point, point }
 
 with test_tabs
@@ -41,6 +42,69 @@ test "the keys send and skip, but do nothing behind the help" {
   expect tab.is_visible("Pause")
   tab.press("s")
   expect tab.is_visible("18:00")
+}
+
+fn tab_to(tab: BrowserTab, control: Str) {
+  for _ in 0..80 {
+    if tab.is_focused(control) { return }
+    tab.press("tab")
+  }
+
+  panic("Tab never reaches {control}")
+}
+
+// Presses the first key for a negative count, and the second for a positive one.
+fn press_times(tab: BrowserTab, count: Int, back: Str, forth: Str) {
+  for _ in 0..count.abs() {
+    tab.press(if count < 0 { back } else { forth })
+  }
+}
+
+fn nudge_by(tab: BrowserTab, meters: Int, back: Str, forth: Str) {
+  press_times(tab, meters / 5, "shift+{back}", "shift+{forth}")
+  press_times(tab, meters % 5, back, forth)
+}
+
+test "a course can be built from nothing by the keyboard alone" {
+  set_time_limit(240s)
+  code = each(
+    "ember_-60.148.14.-10",
+    "ember_19.26.4.45_-25.34.9.0_30.42.8.20",
+    "ember_9.40.7.25_-9.60.8.20_9.80.8.20_-9.100.8.20_9.120.10.18",
+  )
+
+  (_, wanted) = read_code(code) else panic("the link is damaged")
+  tab = open_game()
+  for _ in 0..4 { tab.press("delete") }
+  for _ in wanted.bends {
+    tab_to(tab, "Add a bend")
+    tab.press("enter")
+  }
+
+  // A bend can't pass its neighbor, so it may have to wait a round for that one to move.
+  while handles(tab) != wanted.bends.map(bend => (Int(bend.x), Int(bend.y))) {
+    before = handles(tab)
+    for i, bend in wanted.bends {
+      tab_to(tab, "Bend {i + 1}")
+      nudge_by(tab, bend.y - handles(tab)[i].1, "up", "down")
+      nudge_by(tab, bend.x - handles(tab)[i].0, "left", "right")
+    }
+
+    expect handles(tab) != before
+  }
+
+  for i, bend in wanted.bends {
+    tab_to(tab, "Edit bend {i + 1}")
+    tab.press("enter")
+    tab_to(tab, "Width")
+    press_times(tab, bend.width - 8, "left", "right")
+    tab_to(tab, "Tilt")
+    press_times(tab, bend.tilt - 20, "left", "right")
+  }
+
+  tab_to(tab, role(:button, "Share"))
+  tab.press("enter")
+  expect tab.value(css("#link")).ends_with("?run={code}")
 }
 
 test "the page fits a phone and a small laptop, at the end of a day" {
