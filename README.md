@@ -14,7 +14,8 @@ It's written in Stet, whose pages are experimental. It has been tried only in Ch
 ## How to play
 
 - **Shape the course.** Drag on the slope to draw, click it to add a bend, or drag a bend's number.
-  The arrow keys move a number that has the focus. Two sliders set each bend's width and tilt.
+  Add puts a bend in the longest gap, and the arrow keys move a number that has the focus. Two
+  sliders set each bend's width and tilt.
 - **Send the riders,** and watch or skip to sunset. The slider under the hill goes back and forth
   through the day.
 - **Read the day.** Tracks run from blue in the morning to red in the evening, with a mark at each

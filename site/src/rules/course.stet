@@ -76,6 +76,40 @@ pub fn Course.add(edit self, bend: Bend) -> Int? {
   at
 }
 
+// A bend halfway along the longest stretch that has none. It's none if there's no room anywhere.
+pub fn Course.spare_bend(self) -> Bend? {
+  claim if result is some(bend) {
+    @has_room_at(bend.y)
+  } else {
+    every y: Down { not @has_room_at(y) }
+  }
+
+  var longest = 0
+  for at in 1..=@bends.size {
+    invariant every earlier in 0..at { @leeway(earlier) <= @leeway(longest) }
+
+    if @leeway(at) > @leeway(longest) { longest = at }
+  }
+
+  if @leeway(longest) < 0 {
+    prove every y: Down { not @has_room_at(y) } by {
+      prove @leeway(@bends.find_where(other => other.y > y) else @bends.size) < 0
+    }
+
+    return none
+  }
+
+  (above, below) = (@bends.get(longest - 1)?.x else 0, @bends.get(longest)?.x else 0)
+  bend_near((above + below) / 2, @highest_y(longest - 1) + @leeway(longest) / 2)
+}
+
+spec fn Course.has_room_at(self, y: Int) -> Bool {
+  every other in @bends { (other.y - y).abs() >= 8 }
+}
+
+// How far a new bend at this index could move up and down. It's negative if none would fit.
+fn Course.leeway(self, at: Size) -> Int { @lowest_y(at) - @highest_y(at - 1) }
+
 pub fn Course.remove(edit self, index: Size) {
   require index < @bends.size
   claim @bends == (old @bends)[..index] + (old @bends)[index + 1..]

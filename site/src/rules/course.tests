@@ -34,3 +34,9 @@ test "saved text that breaks the rules isn't read" {
   expect json.try_decode<Course>(`{"bends":[{"x":50,"y":30}]}`) is none
   expect json.try_decode<Course>(`{"bends":[{"x":0,"y":30,"width":0}]}`) is none
 }
+
+test "a spare bend is halfway along the longest stretch, the highest of them on a tie" {
+  expect laid_out([]).spare_bend() == bend_near(0, 87)
+  expect zigzag().spare_bend() == bend_near(10, 133)
+  expect laid_out([(-30, 87, 8, 20)]).spare_bend() == bend_near(-15, 52)
+}

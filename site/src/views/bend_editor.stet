@@ -19,16 +19,34 @@ pub view BendEditor() {
             "{index + 1}"
           </button>
         }
-        <button class="ghost small end" on.click={workshop.remove_selected()}>
-          <Icon name={icons.trash_2}/>"Remove"
-        </button>
+        <div class="end">
+          <AddButton/>
+          <button class="ghost small" on.click={workshop.remove_selected()}>
+            <Icon name={icons.trash_2}/>"Remove"
+          </button>
+        </div>
       </div>
       <Sliders index={selected} bend={workshop.course.bends[selected]}/>
     } else {
-      <h2>"No bends yet"</h2>
+      <div class="bar"><h2>"No bends yet"</h2><div class="end"><AddButton/></div></div>
     }
     <p class="muted">"Drag on the slope to draw, click it to add a bend, or drag a number."</p>
   </section>
+}
+
+// The new bend's number gets the focus, so that the arrow keys can move it.
+view AddButton() {
+  live spare = workshop.course.spare_bend()
+
+  fn add() {
+    if @spare is some(bend) and workshop.add(bend) and workshop.selected is some(index) {
+      Window.focus("bend-{index}")
+    }
+  }
+
+  <button class="ghost small" aria-label="Add a bend" disabled={@spare is none} on.click={add()}>
+    <Icon name={icons.plus}/>"Add"
+  </button>
 }
 
 view Sliders(index: Int, bend: Bend) {
