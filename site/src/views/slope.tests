@@ -1,4 +1,4 @@
-import test_tabs { css, open_blank_tab }
+import test_tabs { BrowserTab, css, open_blank_tab }
 import ../helpers { drag_through, handles, open_game, pixel_of, point_to, shape }
 import ../rules/point { point }
 
@@ -87,4 +87,28 @@ test "a second finger doesn't take over a drag, and a touch that's canceled chan
   expect handles(tab) == [(11, 44), (-15, 72), (30, 100), (-12, 130)]
   tab.cancel_touch()
   expect handles(tab) == at_first
+}
+
+fn on_a_phone(code: Str) -> BrowserTab {
+  tab = open_blank_tab()
+  tab.resize(390, 800)
+  tab.visit("/?run={code}")
+  tab
+}
+
+// Presses this many pixels to the right of a number's middle, and below it.
+fn press_number(tab: BrowserTab, number: Int, right: F64, down: F64) {
+  (box, slope) = (tab.bounding_box("Bend {number}"), tab.bounding_box(css(".slope")))
+  (x, y) = (box.x + box.width / 2.0 - slope.x, box.y + box.height / 2.0 - slope.y)
+  tab.point_at(css(".slope"), x + right, y + down)
+  tab.pointer_down()
+  tab.pointer_up()
+}
+
+test "on a phone, pressing a number takes that bend, and not the next one down" {
+  set_time_limit(120s)
+  tab = on_a_phone("step_10.70.8.20_10.82.6.10")
+  tab.click("Edit bend 2")
+  press_number(tab, 1, 0.0, 0.0)
+  expect shape(tab) == ["8 m", "20°"]
 }
