@@ -1,6 +1,6 @@
 import test_tabs { BrowserTab, css, open_blank_tab }
 import ../helpers { drag_through, handles, open_game, pixel_of, point_to, shape }
-import ../rules/point { point }
+import ../rules/point { Point, point }
 
 with test_tabs
 
@@ -96,19 +96,56 @@ fn on_a_phone(code: Str) -> BrowserTab {
   tab
 }
 
-// Presses this many pixels to the right of a number's middle, and below it.
-fn press_number(tab: BrowserTab, number: Int, right: F64, down: F64) {
+// In pixels from the picture's corner.
+fn middle_of(tab: BrowserTab, number: Int) -> Point {
   (box, slope) = (tab.bounding_box("Bend {number}"), tab.bounding_box(css(".slope")))
-  (x, y) = (box.x + box.width / 2.0 - slope.x, box.y + box.height / 2.0 - slope.y)
-  tab.point_at(css(".slope"), x + right, y + down)
+  Point { x: box.x + box.width / 2.0 - slope.x, y: box.y + box.height / 2.0 - slope.y }
+}
+
+// Returns the number of the bend that's then selected.
+fn press_at(tab: BrowserTab, pixel: Point) -> Int {
+  tab.point_at(css(".slope"), pixel.x, pixel.y)
   tab.pointer_down()
   tab.pointer_up()
+  tab.texts(css(`.chip[aria-pressed="true"]`))[0].to_int() else panic("a chip has no number")
 }
 
 test "on a phone, pressing a number takes that bend, and not the next one down" {
   set_time_limit(120s)
   tab = on_a_phone("step_10.70.8.20_10.82.6.10")
   tab.click("Edit bend 2")
-  press_number(tab, 1, 0.0, 0.0)
-  expect shape(tab) == ["8 m", "20°"]
+  expect press_at(tab, middle_of(tab, 1)) == 1
+}
+
+// A number is 24 pixels across. These bends are from 8 m to 20 m apart, so some of them overlap.
+test "a press on a number takes a bend that's drawn there, and the selected one is on top" {
+  set_time_limit(240s)
+  tab = on_a_phone("step_10.50.8.20_10.70.8.20_10.78.8.20_12.86.8.20_6.98.8.20")
+  if each(false, true) {
+    // The numbers are faint while a day is under way.
+    tab.click("Send the riders")
+    tab.click("Pause")
+  }
+
+  numbers = [1, 2, 3, 4, 5]
+  middles = numbers.map(number => middle_of(tab, number))
+  var selected = 1
+  for middle in middles {
+    for (right, down) in [(0, -9), (-9, 0), (0, 0), (9, 0), (0, 9)] {
+      pixel = middle + point(right, down)
+      distances = middles.map(other => other.distance_to(pixel))
+      taken = press_at(tab, pixel)
+      expect distances[taken - 1] < 13.0
+      if distances[selected - 1] < 11.0 { expect taken == selected }
+      selected = taken
+    }
+  }
+
+  for number in numbers {
+    tab.click("Edit bend {number}")
+    expect press_at(tab, middles[number - 1]) == number
+  }
+
+  // A finger that only just misses still takes the bend.
+  expect press_at(tab, middles[0] + point(16, 0)) == 1 and tab.count(css(".handle")) == 5
 }
