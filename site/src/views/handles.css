@@ -1,8 +1,26 @@
+/* A transform or an opacity here would lift the margin below over other bends' numbers. */
 .handle {
   position: absolute;
   width: 24px;
   height: 24px;
-  translate: -50% -50%;
+  margin: -12px;
+  border-radius: 50%;
+  cursor: grab;
+}
+
+/* This makes the target larger than the button looks, for a finger. */
+.handle::after {
+  content: "";
+  position: absolute;
+  inset: -7px;
+}
+
+.number {
+  position: absolute;
+  inset: 0;
+  z-index: 1;
+  display: grid;
+  place-content: center;
   border: 2px solid #f6e9d7;
   border-radius: 50%;
   background: #1b1519b0;
@@ -10,22 +28,14 @@
   font-size: 12px;
   font-weight: 700;
   line-height: 1;
-  text-align: center;
-  cursor: grab;
   transition: opacity 0.3s;
 }
 
-/* This makes the target larger than the button looks, for a finger. */
-.handle::after {
-  content: "";
-  position: absolute;
-  inset: -9px;
-}
-
-.handle[aria-pressed="true"] {
+[aria-pressed="true"] .number {
+  z-index: 2;
   background: var(--ember);
   color: #24140c;
 }
 
 /* The sleds pass under the handles. */
-.faint:not(:hover, :focus-visible) { opacity: 0.3 }
+.faint:not(:hover, :focus-visible) .number { opacity: 0.3 }

@@ -42,6 +42,6 @@ view Handle(index: Int, bend: Bend, on.grab) {
     on.click={workshop.select(index)}
     on.keydown={nudge(event)}
   >
-    "{index + 1}"
+    <span class="number">"{index + 1}"</span>
   </button>
 }

@@ -2,6 +2,7 @@
   position: relative;
   aspect-ratio: 10 / 9;
   overflow: hidden;
+  isolation: isolate;
   border-radius: 14px;
   outline: none;
   background: #2b1c22;
