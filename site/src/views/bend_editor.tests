@@ -1,4 +1,4 @@
-import test_tabs { css }
+import test_tabs { css, open_tab }
 import ../helpers { color_on, handles, open_game, shape, slide }
 import ../rules/point { point }
 
@@ -56,4 +56,11 @@ test "the keyboard adds a bend halfway along the longest stretch, and can move i
   expect handles(tab) == [(11, 44), (-15, 72), (2, 87), (19, 102), (-12, 130)]
   tab.press("left")
   expect handles(tab)[2] == (1, 87) and shape(tab) == ["8 m", "20°"]
+}
+
+test "a bend on a straight is high on the same side in its cross-section as on the hill" {
+  tab = open_tab("/?run=ember_0.80.8.30")
+  expect color_on(tab, "course", point(-5, 80)).a == 255
+  expect color_on(tab, "course", point(5, 80)).a == 0
+  expect tab.attribute(css(".cross-section g"), "transform") == "rotate(30)"
 }
