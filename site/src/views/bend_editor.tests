@@ -1,6 +1,11 @@
+import random
 import test_tabs { css, open_tab }
 import ../helpers { color_on, handles, open_game, shape, slide }
+import ../rules/course { Bend, bend_near, laid_out }
+import ../rules/hill { little_ember }
+import ../rules/link { code_for }
 import ../rules/point { point }
+import ../rules/track { survey }
 
 with test_tabs
 
@@ -63,4 +68,22 @@ test "a bend on a straight is high on the same side in its cross-section as on t
   expect color_on(tab, "course", point(-5, 80)).a == 255
   expect color_on(tab, "course", point(5, 80)).a == 0
   expect tab.attribute(css(".cross-section g"), "transform") == "rotate(30)"
+}
+
+// These courses wander, so they have bends that turn hard, gently and not at all.
+test "every bend's cross-section leans as the track does there" {
+  set_time_limit(120s)
+  var dice = random.new(each(1, 2, 3)), course = laid_out([]), x = 0
+  for y in 30..=140 by 10 {
+    x += 4 * (dice.below(5) - 2)
+    _ = course.add(Bend { ..bend_near(x, y), tilt: [-10, 15, 45][dice.below(3)] })
+  }
+
+  (tab, track) = (open_tab("/?run={code_for(:ember, course)}"), survey(little_ember, course))
+  for i, bend in course.bends {
+    tab.click("Edit bend {i + 1}")
+    is_high_on_left = track.stations[track.meter_of_bend(i)].tilt > 0.0
+    degrees = if is_high_on_left { bend.tilt.abs() } else { -bend.tilt.abs() }
+    expect tab.attribute(css(".cross-section g"), "transform") == "rotate({degrees})"
+  }
 }
