@@ -39,11 +39,8 @@ pub fn survey(hill: Hill, course: Course) -> Track {
   // What riders see at each meter is the track that's at that meter.
   claim every meter, station in result.stations { result.curves[meter] == curve_at(hill, station) }
 
-  places =
-    [point(0, gate_y)] + course.bends.map(bend => point(bend.x, bend.y)) + [point(0, finish_y)]
-
-  knots = knots_of(course, places)
-  line = spline.through(places)
+  knots = knots_of(course)
+  line = spline.through(places_on(course))
   stations = List.filled_by(line.size, meter => station_on(hill, line, knots, meter))
   curves = stations.map(station => curve_at(hill, station))
   Track { hill, stations, curves, bend_count: course.bends.size }
@@ -61,10 +58,19 @@ pub proof fn sliders_keep_the_line(hill: Hill, one: Course, other: Course) {
   }
 }
 
-fn knots_of(course: Course, places: [Point]) -> List<Knot> {
+fn places_on(course: Course) -> List<Point> {
+  [point(0, gate_y)] + course.bends.map(bend => point(bend.x, bend.y)) + [point(0, finish_y)]
+}
+
+// Which side of a bend is its outside, as the viewer sees it. A positive tilt raises that side.
+pub fn is_outside_on_left(course: Course, index: Size) -> Bool {
+  spline.turn_at(places_on(course), index + 1) >= 0.0
+}
+
+fn knots_of(course: Course) -> List<Knot> {
   var knots: List<Knot> = [Knot { half_width: gate_width / 2.0, tilt: 0.0 }]
   for i, bend in course.bends {
-    inward = if spline.turn_at(places, i + 1) < 0.0 { -1.0 } else { 1.0 }
+    inward = if is_outside_on_left(course, i) { 1.0 } else { -1.0 }
     tilt = inward * F64(bend.tilt).to_radians()
     knots.push(Knot { half_width: F64(bend.width) / 2.0, tilt })
   }

@@ -1,6 +1,7 @@
 // The width and the tilt of the selected bend.
 import icons { Icon }
 import ../rules/course { Bend, Tilt, Width, least_tilt, most_tilt, narrowest, widest }
+import ../rules/track { is_outside_on_left }
 import ../state/workshop
 import ./cross_section { CrossSection }
 
@@ -57,10 +58,7 @@ view Sliders(index: Int, bend: Bend) {
   }
 
   <div class="shape" on.change={workshop.keep_draft()} on.focusout={workshop.keep_draft()}>
-    <CrossSection
-      bend={bend}
-      is_high_on_left={workshop.track.stations[workshop.track.meter_of_bend(index)].curvature > 0.0}
-    />
+    <CrossSection bend={bend} is_outside_on_left={is_outside_on_left(workshop.course, index)}/>
     <div class="sliders">
       <label for="width">"Width"</label>
       <input

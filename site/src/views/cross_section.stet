@@ -3,8 +3,8 @@ import ../rules/course { Bend }
 
 const units_per_meter = 6.0
 
-pub view CrossSection(bend: Bend, is_high_on_left: Bool) {
-  live degrees = if is_high_on_left { bend.tilt } else { -bend.tilt }
+pub view CrossSection(bend: Bend, is_outside_on_left: Bool) {
+  live degrees = if is_outside_on_left { bend.tilt } else { -bend.tilt }
   live half = F64(bend.width) * units_per_meter / 2.0
   live across = @half * F64(@degrees).to_radians().cos()
   live down = @half * F64(@degrees).to_radians().sin()
