@@ -1,9 +1,13 @@
-import test_tabs { BrowserTab, TestColor, css }
+import test_tabs { BrowserTab, TestColor, css, open_blank_tab }
 import ../helpers { color_on, first_day, open_game, slide }
 import ../picture/camera { Camera, picture_width }
 import ../picture/trails { resting_spot }
+import ../rules/course { laid_out }
+import ../rules/day { send_down }
 import ../rules/ground { Cell }
 import ../rules/point { Point, point }
+import ../rules/rider { queue }
+import ../rules/track { survey }
 import ../rules/volcano { Volcano }
 
 with test_tabs
@@ -71,4 +75,35 @@ test "the queue at the gate empties, and the six who finish gather at the bottom
   expect color_on(tab, "sleds", last_in_queue).a == 0
   expect color_on(tab, "sleds", third_on_left).a == 255
   expect color_on(tab, "sleds", fourth_on_right).a == 0
+}
+
+fn at_sunset(code: Str, width: Int) -> BrowserTab {
+  tab = open_blank_tab()
+  tab.resize(width, 800)
+  tab.visit("/?run={code}")
+  tab.click("Skip to sunset")
+  tab
+}
+
+test "a rider who flies off the side of the picture is marked inside it" {
+  set_time_limit(120s)
+  hill = Volcano.smoky.hill()
+  day = send_down(queue, survey(hill, laid_out([(-59, 145, 7, 11)])))
+  cross = resting_spot(Camera(hill), day.track, day.runs[9])
+  expect day.runs[9].outcome == :spilled(:flew_off) and cross.x > 0.0
+
+  tab = at_sunset("smoky_-59.145.7.11", 1280)
+  pixel = cross * (tab.bounding_box(css(".slope")).width / picture_width)
+  expect tab.color_at(css("#trails"), pixel.x, pixel.y)
+    == TestColor { r: 255, g: 79, b: 123, a: 255 }
+}
+
+test "ten mishaps at the last bend don't push their tags off the foot of the picture" {
+  set_time_limit(120s)
+  tab = at_sunset("ember_11.44.8.30_-14.72.8.30_16.102.8.30_-20.140.4.-10", 390)
+  expect tab.count(css(".result.mishap")) == 10
+  box = tab.bounding_box(css(".slope"))
+  for x in 0..box.width.to_int_clamped() by 10 {
+    expect tab.color_at(css("#trails"), F64(x), box.height - 1.0).a == 0
+  }
 }
