@@ -45,15 +45,9 @@ pub fn draw_spotlight(pen: Pen, camera: Camera, run: Run, color: Str) {
 
 // Marks each stall and spill among the riders at these positions in the queue.
 pub fn draw_mishaps(pen: Pen, camera: Camera, day: Day, positions: [Int]) {
-  var taken = List<Point>()
-  for position in positions.sorted_by(i => day.runs[i].last().place.y.to_int_clamped()) {
-    run = day.runs[position]
-    if run.outcome == :finished { continue }
-    (spot, color) = (resting_spot(camera, day.track, run), color_of(position))
-    side = if run.last().place.x < 0.0 { -1.0 } else { 1.0 }
-    anchor = clear_of(taken, spot + Point { x: 48.0 * side }, tag_height(pen) + 2.0)
-    taken.push(anchor)
-
+  for mark in marks_for(camera, day, positions, tag_height(pen) + 2.0) {
+    Mark { position, spot, anchor, side } = mark
+    (run, color) = (day.runs[position], color_of(position))
     line(pen, [spot, anchor], "rgb(23 17 15 / 0.6)", 1.5)
     if run.outcome == :stalled {
       draw_stall(pen, spot, color)
@@ -64,6 +58,24 @@ pub fn draw_mishaps(pen: Pen, camera: Camera, day: Day, positions: [Int]) {
       draw_tag(pen, "{run.rider.name} spilled", anchor, side, color)
     }
   }
+}
+
+// Where a mishap is shown. Its tag reaches from `anchor`, toward the right if `side` is 1.
+type Mark { position: Int, spot: Point, anchor: Point, side: F64 }
+
+// `spacing` is the height of a row of tags.
+fn marks_for(camera: Camera, day: Day, positions: [Int], spacing: F64) -> List<Mark> {
+  var marks = List<Mark>()
+  for position in positions.sorted_by(i => day.runs[i].last().place.y.to_int_clamped()) {
+    run = day.runs[position]
+    if run.outcome == :finished { continue }
+    spot = resting_spot(camera, day.track, run)
+    side = if run.last().place.x < 0.0 { -1.0 } else { 1.0 }
+    anchor = clear_of(marks.map(it => it.anchor), spot + Point { x: 48.0 * side }, spacing)
+    marks.push(Mark { position, spot, anchor, side })
+  }
+
+  marks
 }
 
 // A rider who leaves the course tumbles on a little way, and out from its edge.
