@@ -11,6 +11,10 @@ import ./hours { color_of }
 import ./labels { draw_tag, tag_height, unit }
 import ./shapes { Pen, dashed_line, disc, line, polygon }
 
+// In the picture's units: the room that a mishap's mark needs, and the way from it to its tag.
+const mark_margin = 18.0
+const tag_gap = 48.0
+
 // Each packed cell is paler the faster it has become.
 pub fn draw_ground(pen: Pen, camera: Camera, ground: Ground, opacity: F64) {
   for cell, load in ground.loads {
@@ -45,17 +49,22 @@ pub fn draw_spotlight(pen: Pen, camera: Camera, run: Run, color: Str) {
 
 // Marks each stall and spill among the riders at these positions in the queue.
 pub fn draw_mishaps(pen: Pen, camera: Camera, day: Day, positions: [Int]) {
-  for mark in marks_for(camera, day, positions, tag_height(pen) + 2.0) {
-    Mark { position, spot, anchor, side } = mark
-    (run, color) = (day.runs[position], color_of(position))
-    line(pen, [spot, anchor], "rgb(23 17 15 / 0.6)", 1.5)
+  marks = marks_for(camera, day, positions, tag_height(pen) + 2.0)
+  for mark in marks {
+    (run, color) = (day.runs[mark.position], color_of(mark.position))
+    mishap = if run.outcome == :stalled { "stalled" } else { "spilled" }
+    line(pen, [mark.spot, mark.anchor], "rgb(23 17 15 / 0.6)", 1.5)
+    draw_tag(pen, "{run.rider.name} {mishap}", mark.anchor, mark.side, color)
+  }
+
+  // The marks go on last, so that no tag covers one.
+  for mark in marks {
+    (run, color) = (day.runs[mark.position], color_of(mark.position))
     if run.outcome == :stalled {
-      draw_stall(pen, spot, color)
-      draw_tag(pen, "{run.rider.name} stalled", anchor, side, color)
+      draw_stall(pen, mark.spot, color)
     } else {
-      dashed_line(pen, [camera.project(run.last().place), spot], color, 2.0, 2.0, 5.0)
-      draw_spill(pen, spot, color)
-      draw_tag(pen, "{run.rider.name} spilled", anchor, side, color)
+      dashed_line(pen, [camera.project(run.last().place), mark.spot], color, 2.0, 2.0, 5.0)
+      draw_spill(pen, mark.spot, color)
     }
   }
 }
@@ -65,39 +74,62 @@ type Mark { position: Int, spot: Point, anchor: Point, side: F64 }
 
 // `spacing` is the height of a row of tags.
 fn marks_for(camera: Camera, day: Day, positions: [Int], spacing: F64) -> List<Mark> {
+  tag_width = 6.0 * spacing
   var marks = List<Mark>()
   for position in positions.sorted_by(i => day.runs[i].last().place.y.to_int_clamped()) {
     run = day.runs[position]
     if run.outcome == :finished { continue }
     spot = resting_spot(camera, day.track, run)
-    side = if run.last().place.x < 0.0 { -1.0 } else { 1.0 }
-    anchor = clear_of(marks.map(it => it.anchor), spot + Point { x: 48.0 * side }, spacing)
-    marks.push(Mark { position, spot, anchor, side })
+
+    // A tag points away from the middle of the hill, if it fits there.
+    outward = if run.last().place.x < 0.0 { -1.0 } else { 1.0 }
+    side = if 0.0 < spot.x + outward * tag_width < picture_width { outward } else { -outward }
+    marks.push(Mark { position, spot, anchor: spot + Point { x: tag_gap * side }, side })
+  }
+
+  // Each tag moves down until it's under those near it.
+  for i in 0..marks.size {
+    for above in 0..i {
+      if marks[i].is_in_line_with(marks[above], tag_width) {
+        marks[i].anchor.y = max(marks[i].anchor.y, marks[above].anchor.y + spacing)
+      }
+    }
+  }
+
+  // Then any stack that has passed the foot of the picture is pushed back up.
+  for i in reverse 0..marks.size {
+    marks[i].anchor.y = min(marks[i].anchor.y, picture_height - spacing)
+    for below in i + 1..marks.size {
+      if marks[i].is_in_line_with(marks[below], tag_width) {
+        marks[i].anchor.y = min(marks[i].anchor.y, marks[below].anchor.y - spacing)
+      }
+    }
   }
 
   marks
 }
 
-// A rider who leaves the course tumbles on a little way, and out from its edge.
-pub fn resting_spot(camera: Camera, track: Track, run: Run) -> Point {
-  last = run.last()
-  if run.outcome is not (:spilled(:flew_off) | :spilled(:slid_in)) {
-    return camera.project(last.place)
-  }
-
-  heading = track.stations[track.meter_at(last.along)].heading
-  tumble = heading * (0.4 * last.speed) + heading.sideways() * (3.5 * last.offset.sign())
-  camera.project(last.place + tumble)
+// Whether the two tags could overlap if they were in the same row.
+fn Mark.is_in_line_with(self, other: Mark, tag_width: F64) -> Bool {
+  apart = @anchor.x - other.anchor.x + (@side - other.side) * tag_width / 2.0
+  apart.abs() < tag_width + tag_gap
 }
 
-// Moves a tag down until it's under those near it.
-fn clear_of(taken: [Point], wanted: Point, spacing: F64) -> Point {
-  var y = wanted.y
-  for other in taken {
-    if (other.x - wanted.x).abs() < 7.0 * spacing { y = max(y, other.y + spacing) }
+// A rider who leaves the course tumbles on a little way, and out from its edge, but stays in view.
+pub fn resting_spot(camera: Camera, track: Track, run: Run) -> Point {
+  last = run.last()
+  heading = track.stations[track.meter_at(last.along)].heading
+  tumble = if run.outcome is :spilled(:flew_off) | :spilled(:slid_in) {
+    heading * (0.4 * last.speed) + heading.sideways() * (3.5 * last.offset.sign())
+  } else {
+    Point {}
   }
 
-  Point { ..wanted, y }
+  spot = camera.project(last.place + tumble)
+  Point {
+    x: spot.x.clamp(mark_margin, picture_width - mark_margin),
+    y: spot.y.clamp(mark_margin, picture_height - mark_margin),
+  }
 }
 
 fn draw_stall(pen: Pen, spot: Point, color: Str) {
