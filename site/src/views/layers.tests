@@ -107,3 +107,12 @@ test "ten mishaps at the last bend don't push their tags off the foot of the pic
     expect tab.color_at(css("#trails"), F64(x), box.height - 1.0).a == 0
   }
 }
+
+// A new canvas is 300 pixels wide, which is just what this window needs.
+test "the whole course is drawn in a window that's 324 pixels wide" {
+  tab = open_blank_tab()
+  tab.resize(324, 700)
+  tab.visit("/")
+  expect tab.bounding_box(css(".slope")).width == 300.0
+  expect color_on(tab, "course", point(-15, 72)).a > 200
+}
