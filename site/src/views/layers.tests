@@ -116,3 +116,22 @@ test "the whole course is drawn in a window that's 324 pixels wide" {
   expect tab.bounding_box(css(".slope")).width == 300.0
   expect color_on(tab, "course", point(-15, 72)).a > 200
 }
+
+test "the course is drawn under its bends at any size and zoom, and after a resize" {
+  set_time_limit(120s)
+  (pixels, ratio) = (each(299, 300, 301, 600), each(1.0, 1.25, 1.5))
+  width = 24 + (F64(pixels) / ratio).round().to_int_clamped()
+  tab = open_blank_tab()
+  tab.resize(width, 700, pixel_ratio: ratio)
+  tab.visit("/")
+  expect is_course_in_place(tab)
+  tab.resize(width + 100, 700, pixel_ratio: ratio)
+  expect is_course_in_place(tab)
+}
+
+fn is_course_in_place(tab: BrowserTab) -> Bool {
+  Volcano.ember.first_course().bends.all(bend => {
+    color_on(tab, "course", point(bend.x, bend.y)).a > 200
+      and color_on(tab, "course", point(-bend.x, bend.y)).a == 0
+  })
+}
