@@ -11,10 +11,9 @@ pub type Pen = CanvasRenderingContext2D
 pub fn fresh_pen(canvas: HTMLCanvasElement) -> Pen? {
   zoom = F64(canvas.client_width) * min(window.device_pixel_ratio, 2.0) / picture_width
   width = (picture_width * zoom).round().to_int_clamped(1, 4096)
-  if canvas.width != width {
-    canvas.width = width
-    canvas.height = (F64(width) * picture_height / picture_width).round()
-  }
+  height = (F64(width) * picture_height / picture_width).round().to_int_clamped(1, 4096)
+  if canvas.width != width { canvas.width = width }
+  if canvas.height != height { canvas.height = height }
 
   pen = try canvas.get_context("2d")
   pen.reset_transform()
