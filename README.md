@@ -33,12 +33,13 @@ own Undo, which lasts until the page is closed or reloaded, or another tab chang
 
 A rider brakes if some meter of the track that they can see would pull harder than their nerve
 allows on its bank, even after slowing at the rate that they plan on. They see from the meter that
-they're on to the limit of their sight, but only 4 m into steam.
+they're on to the limit of their sight. Track that's in steam is hidden until it's within 4 m, but
+clear track on the far side of the steam can be seen.
 
 - Proved: at every tick after pushing off, a rider brakes exactly when that rule says to. Nothing
-  beyond a rider's sight or deep in steam makes any difference. Less nerve or more speed never means
-  less braking. A rider always brakes on a flat bend that pulls harder than their nerve allows, and
-  never at rest. A meter looks steamy just when its middle is in steam.
+  that they can't see changes that choice. Less nerve or more speed never means less braking. A
+  rider always brakes on a flat bend that pulls harder than their nerve allows, and never at rest. A
+  meter looks steamy just when its middle is in steam.
 - Proved: a tick of braking leaves a sled at least 4 cm/s slower than a tick of coasting would,
   unless coasting would stall it anyway.
 - Only tested: measuring each bend's radius and lean from the course, and the distance to steam.
@@ -59,11 +60,11 @@ they're on to the limit of their sight, but only 4 m into steam.
 
 - Proved: a day has one run for each rider in the queue, in the queue's order. Every run comes to an
   end without a panic. It has one outcome, and stops at the first tick that has one.
-- Proved: a rider has spilled just when they're on a boulder or lava, or the side of their sled is
-  over an edge, even on the finish line. Anyone else has finished if they're at the bottom, and has
-  stalled if they're above it and under 0.6 m/s. A spill is blamed on a boulder or lava only if
-  that's there. At an edge, it's sliding in just when the rider is on the low inside of a turn and
-  too slow for its bank.
+- Proved: a rider has spilled just when the middle of their sled is on a boulder or lava, or its
+  side is over an edge, even on the finish line. Anyone else has finished if they're at the bottom,
+  and has stalled if they're above it and under 0.6 m/s. A spill is blamed on a boulder or lava only
+  if that's there. At an edge, it's sliding in just when the rider is on the low inside of a turn
+  and too slow for its bank.
 - Checked as each course is surveyed: that its track is at most 10 km long, which the proof that
   runs end relies on. A test finds that a full zigzag from edge to edge is under 2 km.
 - Only tested: that surveying a course comes to an end, measuring the distance to a boulder or lava,
@@ -74,9 +75,10 @@ two for slopes whose sine is at most 1. That real days stay within those is only
 
 **These are proved too.**
 
-- A course's bends are always in order down the hill and at least 8 m apart, and a new one is
-  refused only if it's nearer than that to another. The sliders change only their own bend's width
-  and tilt, and don't move the middle line. Moving a bend keeps its shape.
+- Each bend is at least 8 m further down the hill than the one before. A new one is refused only if
+  it would break that, however far to the side it is, and Add finds room whenever there is any. The
+  sliders change only their own bend's width and tilt, and don't move the middle line. Moving a bend
+  keeps its shape.
 - A day's stars and its win are just as "How to play" says. The only thrill that a day can record is
   the daredevil's, on a day that wins. An award never lowers a saved best, or changes a course.
 - The code in a link reads back as the same volcano and course.
@@ -85,8 +87,8 @@ two for slopes whose sine is at most 1. That real days stay within those is only
 
 The proofs stop at `rules/`. That the page passes those functions the right day, course and volcano,
 and shows what they return, is only tested. So are the size of the forces on a sled, the thrill
-score, the goal cards, saving, refusing a damaged link, gestures and all that's drawn, and the fact
-that each volcano can be won with three stars.
+score, the goal cards, saving, Undo, refusing a link that isn't a course, gestures, keys and all
+that's drawn, and the fact that each volcano can be won with three stars.
 
 ## The advice
 
@@ -123,6 +125,8 @@ line reads "Working out what would help…" until they're over.
   suggesting just what was found, or with steam's sentence. Apart from steam's, they never open with
   "flew off" when the cure is less tilt, or "too slow" when it's more.
 - Those proofs are about trials that return, and a trial's survey is only tested to.
+- Not promised: that a cure suits the other riders, or that steam caused a spill that's blamed on
+  it. See "Questions for the owner".
 - Only tested: which bend a mishap is blamed on, both on the day and in a trial, and which of a
   bend's meters is looked at for steam. So are the rest of the words, and that the button moves the
   focus. One test compares the advice on drawn slaloms with running the whole day at every setting.
