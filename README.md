@@ -11,6 +11,33 @@ It's written in Stet, whose pages are experimental. It has been tried only in Ch
     stet prove
     stet release        # writes site/dist, to be served at the top of a site
 
+## Questions for the owner
+
+Each of these is allowed by the rules below, but could mislead a player or lose their work. To see
+one, put its code after `/?run=` and skip to sunset.
+
+1. **Should steam be blamed only when it's the cause?** "Steam hides it" is said of any rider who
+   flies off a bend in steam. On 197 of 201 drawn slaloms that got that advice, the rider flew off
+   the same bend with the steam taken away, as on `smoky_23.67.8.17_-19.111.12.24`. The usual advice
+   on tilt and width could be given there.
+2. **Should steam hide what's behind it?** On `smoky_-23.68.13.11_6.109.5.26`, Oskar brakes for
+   track on the far side of 21 m of steam. Hiding that would change runs on Old Smoky.
+3. **Should a cure have to spare the earlier riders?** The advice can go round in a circle. On
+   `ember_14.66.13.14_-8.108.11.32` it says "Tilt it more" for Mo, and 2° more gets "Tilt it less"
+   for Pip. It could say to move the bend.
+4. **Should a mishap far from any bend still name one?** On `ember_16.86.12.26`, Pip "flew off
+   bend 1" 64 m past it. It could say "after bend 1".
+5. **Should an edge count on the finish line?** On `ember_-9.60.12.25_16.108.7.29`, Kofi reaches the
+   finish and is recorded as spilled, as about one mishap in 1,000 is. It could count as a finish.
+6. **Which way should a bend that hardly turns be banked?** Its neighbors decide, so about one bend
+   in 130 that's placed at random leans out of the curve at its number, as bend 1 of
+   `smoky_40.73.5.43_48.86.10.3_-35.96.4.37_1.111.8.22` does. Following the curve would change runs.
+7. **Should a replaced course outlast a reload?** After Start over, a stroke or a friend's link,
+   only Undo has the old course, and a reload empties that. The last one could be saved.
+8. **Should the page say when a link or a save is damaged?** A link that's cut short can open as
+   another course, as `ember_11.44.8.24_-15.72.8.1` does, and a check digit would catch that. A save
+   that can't be read gives the first courses and no stars, without a word.
+
 ## How to play
 
 - **Shape the course.** Drag on the slope to draw, click it to add a bend, or drag a bend's number.
