@@ -29,6 +29,8 @@ pub fn schedule(day: Day) -> Timetable {
   var free_from = List.filled(day.track.stations.size, 0)
   for done, run in day.runs {
     invariant starts.size == done and free_from.size == day.track.stations.size
+
+    // The sleds so far keep their distance, which is what the whole timetable has to do.
     invariant every later in 0..done {
       every earlier in 0..later { keeps_behind(day, starts, later, earlier) }
     }
