@@ -116,6 +116,21 @@ test "the sentence about what happened doesn't point away from the cure" {
   expect words_for("step_16.60.11.18_-6.114.12.-1").starts_with("Mo went over the edge of bend 2")
 }
 
+// More tilt would keep Bruno on, but Mo would spill, and be told to tilt it less.
+test "a tilt that helps Bruno and spills Mo is no cure" {
+  expect advice_at("step_21.70.8.21_-16.112.9.26")
+    == Advice { text: "Bruno flew off bend 1 at 61 km/h. Widen it.", bend: 0, control: :width }
+}
+
+// 35° would help Mo, and is nearer than 14°, but then Pip doesn't finish.
+test "a tilt that helps Mo and spills Pip is no cure" {
+  expect suggestion("ember_14.66.13.14_-8.108.11.32", "Mo", 2) == "Tilt it less."
+}
+
+test "nothing that loses the hill is a cure for Kofi, though Mo and Bruno start after him" {
+  expect suggestion("step_-13.60.6.17_3.95.5.29_-25.136.4.36", "Kofi", 1) == "Move the bend."
+}
+
 test "steam's advice leads to the tilt only if some tilt is a cure" {
   expect advice_at("smoky_24.60.5.0_-14.92.8.20_20.128.8.15")?.control == :tilt
   expect advice_at("smoky_8.68.8.36_-20.106.4.30") == Advice {
