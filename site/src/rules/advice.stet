@@ -1,10 +1,13 @@
 // What to tell the player about a day that's over.
-import ./course { Course }
+import ./course { Course, is_reshaped }
 import ./cure { Fall, Tilting }
 import ./day { Day }
 import ./goals { Goal }
+import ./hill { Hill }
 import ./report { kilometers_an_hour, trouble_spot }
+import ./rider { Rider }
 import ./run { Run }
+import ./track { survey }
 
 // What a player changes a bend with. Its handle moves it.
 pub type Control = handle | tilt | width
@@ -182,4 +185,36 @@ table remedy(tilting: Tilting, can_widen: Bool) -> (Str, Control) {
   :more    | true  => ("Tilt it more, or widen it.", :tilt)
   :neither | true  => ("Widen it.", :width)
   :neither | false => ("Move the bend.", :handle)
+}
+
+// However many times a player takes a cure for the fall that the advice is about, and whichever
+// cure it is, they never come back to the course that they started from.
+pub proof fn cures_never_circle(
+  riders: [Rider],
+  hill: Hill,
+  thrill_wanted: Int,
+  courses: [Course],
+  days: [Day],
+) {
+  require courses.size >= 2, days.size == courses.size
+  require every i, day in days { is_whole_day(day, riders, hill, courses[i]) }
+  require every i in 1..days.size {
+    takes_a_cure(days[i - 1], courses[i - 1], courses[i], thrill_wanted)
+  }
+
+  claim courses[courses.size - 1] != courses[0]
+}
+
+spec fn is_whole_day(day: Day, riders: [Rider], hill: Hill, course: Course) -> Bool {
+  day.riders == riders
+    and day.runs.size == riders.size
+    and identical(day.track, survey(hill, course))
+}
+
+// The day's advice is about a fall, and `changed` has that bend's sliders set to a cure.
+spec fn takes_a_cure(day: Day, course: Course, changed: Course, thrill_wanted: Int) -> Bool {
+  :fall(fall) = examine(day, course, thrill_wanted) else return false
+  bend = changed.bends.get(fall.index) else return false
+  is_reshaped(changed.bends, course.bends, fall.index, bend.width, bend.tilt)
+    and fall.is_cured_by(bend.width, bend.tilt)
 }

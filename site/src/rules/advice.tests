@@ -1,11 +1,12 @@
 import random
 import ./course { Course, Tilt, Width, laid_out }
 import ./day { Day, send_down }
+import ./goals { is_won }
 import ./link { code_for, read_code }
 import ./report { trouble_spot }
 import ./rider { queue }
 import ./track { survey }
-import ./volcano { Volcano }
+import ./volcano { Volcano, solution }
 
 fn day_on(volcano: Volcano, course: Course) -> Day {
   send_down(queue, survey(volcano.hill(), course))
@@ -143,20 +144,45 @@ test "steam's advice leads to the tilt only if some tilt is a cure" {
 // A day whose advice has to explain why the rider at `position` went off an edge at `bend`.
 type Case { volcano: Volcano, course: Course, day: Day, position: Size, bend: Size }
 
-// Draws slaloms of two to five bends, until one of them makes a Case.
-fn drawn_case(seed: u64) -> Case {
+// The rest of the queue only gets advice on a day that wins the hill, which few slaloms do.
+type Layout = slalom | near_a_win
+
+// It has two to five bends.
+fn drawn_slalom(volcano: Volcano, edit dice: random.Rng) -> Text {
+  count = 2 + dice.below(4)
+  var code = "{volcano.name}", side = 2 * dice.below(2) - 1
+  for i in 1..=count {
+    side = -side
+    (x, y) = (side * (4 + dice.below(20)), 14 + i * 138 / (count + 1) + dice.below(9))
+    code.add("_{x}.{y}.{4 + dice.below(11)}.{dice.below(56) - 10}")
+  }
+
+  code
+}
+
+fn drawn_near_a_win(volcano: Volcano, edit dice: random.Rng) -> Text {
+  var code = "{volcano.name}"
+  for bend in solution(volcano).bends {
+    (x, y) = (bend.x - 2 + dice.below(5), bend.y - 2 + dice.below(5))
+    code.add("_{x}.{y}.{bend.width + dice.below(2)}.{bend.tilt - 6 + dice.below(9)}")
+  }
+
+  code
+}
+
+// Draws courses until one of them makes a Case.
+fn drawn_case(layout: Layout, seed: u64) -> Case {
   var dice = random.new(seed)
   loop {
-    (volcano, count) = (Volcano.all[dice.below(3)], 2 + dice.below(4))
-    var code = "{volcano.name}", side = 2 * dice.below(2) - 1
-    for i in 1..=count {
-      side = -side
-      (x, y) = (side * (4 + dice.below(20)), 14 + i * 138 / (count + 1) + dice.below(9))
-      code.add("_{x}.{y}.{4 + dice.below(11)}.{dice.below(56) - 10}")
+    volcano = Volcano.all[dice.below(3)]
+    code = match layout {
+      :slalom => drawn_slalom(volcano, edit dice)
+      :near_a_win => drawn_near_a_win(volcano, edit dice)
     }
 
     (_, course) = read_code(code) else continue
     day = day_on(volcano, course)
+    if layout == :near_a_win and not is_won(day.runs, volcano.thrill_wanted) { continue }
     advice = advice_for(volcano, course) else continue
     bend = advice.bend else continue
     position = queue.find_where(rider => advice.text.starts_with(rider.name)) else panic("nobody")
@@ -166,20 +192,34 @@ fn drawn_case(seed: u64) -> Case {
   }
 }
 
+const order_of_advice: List<Text> = [
+  "Pip", "Mo", "Bruno", "Hana", "Oskar", "Nell", "Dev", "Greta", "Kofi", "Yuki",
+]
+
 // Does what a player would: sets the bend's sliders, and sends everyone down again.
 fn Case.is_cured_by(self, width: Width, tilt: Tilt) -> Bool {
   var changed = copy @course
   changed.shape(@bend, width, tilt)
   day = day_on(@volcano, changed)
+  for name in order_of_advice {
+    if name == queue[@position].name { break }
+    run = day.runs.first_where(it => it.rider.name == name) else panic("nobody")
+    if run.outcome != :finished { return false }
+    if name == "Bruno" and run.thrill < @volcano.thrill_wanted { return false }
+  }
+
   (before, after) = (@day.runs[@position], day.runs[@position])
   if after.outcome == :finished { return true }
   spills_there = after.outcome is :spilled(_) and trouble_spot(after, day.track) == @bend
   after.last().along > before.last().along and not spills_there
 }
 
-test "the advice for going off an edge agrees with trying every setting" (seed: u64) {
+test "the advice for going off an edge agrees with trying every setting" (
+  layout: Layout,
+  seed: u64,
+) {
   set_time_limit(120s)
-  case = drawn_case(seed)
+  case = drawn_case(layout, seed)
   bend = case.course.bends[case.bend]
   tilts = List.filled_by(56, i => i - 10).filter(tilt => case.is_cured_by(bend.width, tilt))
   widths = List.filled_by(11, i => i + 4).filter(width => width > bend.width)

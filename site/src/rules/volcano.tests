@@ -8,7 +8,7 @@ fn runs_on(volcano: Volcano, course: Course) -> List<Run> {
   send_down(queue, survey(volcano.hill(), course)).runs
 }
 
-fn solution(volcano: Volcano) -> Course {
+pub fn solution(volcano: Volcano) -> Course {
   match volcano {
     :ember => laid_out([(11, 44, 8, 30), (-14, 72, 8, 30), (16, 102, 8, 30), (-11, 130, 8, 30)])
     :step => laid_out([(-13, 61, 6, 22), (3, 93, 4, 30), (-26, 136, 4, 37)])
