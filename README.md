@@ -22,19 +22,16 @@ one, put its code after `/?run=` and skip to sunset.
    on tilt and width could be given there.
 2. **Should steam hide what's behind it?** On `smoky_-23.68.13.11_6.109.5.26`, Oskar brakes for
    track on the far side of 21 m of steam. Hiding that would change runs on Old Smoky.
-3. **Should a cure have to spare the earlier riders?** The advice can go round in a circle. On
-   `ember_14.66.13.14_-8.108.11.32` it says "Tilt it more" for Mo, and 2° more gets "Tilt it less"
-   for Pip. It could say to move the bend.
-4. **Should a mishap far from any bend still name one?** On `ember_16.86.12.26`, Pip "flew off
+3. **Should a mishap far from any bend still name one?** On `ember_16.86.12.26`, Pip "flew off
    bend 1" 64 m past it. It could say "after bend 1".
-5. **Should an edge count on the finish line?** On `ember_-9.60.12.25_16.108.7.29`, Kofi reaches the
+4. **Should an edge count on the finish line?** On `ember_-9.60.12.25_16.108.7.29`, Kofi reaches the
    finish and is recorded as spilled, as about one mishap in 1,000 is. It could count as a finish.
-6. **Which way should a bend that hardly turns be banked?** Its neighbors decide, so about one bend
+5. **Which way should a bend that hardly turns be banked?** Its neighbors decide, so about one bend
    in 130 that's placed at random leans out of the curve at its number, as bend 1 of
    `smoky_40.73.5.43_48.86.10.3_-35.96.4.37_1.111.8.22` does. Following the curve would change runs.
-7. **Should a replaced course outlast a reload?** After Start over, a stroke or a friend's link,
+6. **Should a replaced course outlast a reload?** After Start over, a stroke or a friend's link,
    only Undo has the old course, and a reload empties that. The last one could be saved.
-8. **Should the page say when a link or a save is damaged?** A link that's cut short can open as
+7. **Should the page say when a link or a save is damaged?** A link that's cut short can open as
    another course, as `ember_11.44.8.24_-15.72.8.1` does, and a check digit would catch that. A save
    that can't be read gives the first courses and no stars, without a word.
 
@@ -119,10 +116,12 @@ that's drawn, and the fact that each volcano can be won with three stars.
 
 ## The advice
 
-The advice is about the first rider who spoiled a goal, taking the beginners first, then Bruno, then
-the rest. If that rider went off an edge, the game runs the day again with other settings of the
-named bend's sliders. A setting is a *cure* if, with nothing else changed, the rider gets further
-down the course and doesn't spill at that bend.
+The advice takes the riders in this order: Pip, Mo, Bruno, then the rest as they start. It's about
+the first who spoiled a goal. If that rider went off an edge, the game runs the day again with other
+settings of the named bend's sliders. A setting is a *cure* if, with nothing else changed, the rider
+gets further down the course and doesn't spill at that bend, and everyone who comes before them in
+that order still finishes. If Bruno is among those, he still needs enough thrill. A cure may harm
+those who come after.
 
 - If some tilt is a cure, it says "Tilt it more" or "Tilt it less", toward the cure that's nearest
   to the present tilt. On a tie, it says less.
@@ -140,8 +139,8 @@ line reads "Working out what would help…" until they're over.
 **Advice never sends you to a slider that can't cure the spill that way.**
 
 - Proved: the advice is about the rider described above, and there's none just when no goal was
-  spoiled. The trials get that rider, all the earlier ones, and the day's track. Advice that needs
-  no trials never leads to a slider.
+  spoiled. The trials get that rider, the whole queue, the thrill that's wanted and the day's track.
+  Advice that needs no trials never leads to a slider.
 - Proved: a trial's verdict is what a whole day would show, with only that bend's sliders changed. A
   finish always counts as getting further.
 - Proved: the search over tilts finds the way to the nearest cure, less on a tie, and finds none
@@ -151,9 +150,11 @@ line reads "Working out what would help…" until they're over.
 - Proved: the words start with that rider's name. After trials, they name the bend, and end by
   suggesting just what was found, or with steam's sentence. Apart from steam's, they never open with
   "flew off" when the cure is less tilt, or "too slow" when it's more.
+- Proved: taking the advised cure again and again never brings back a course that you've had,
+  whichever of the cures you pick. That doesn't cover moving a bend, or a slider that's left short
+  of a cure or past it. The advice says which way to go, but not how far.
 - Those proofs are about trials that return, and a trial's survey is only tested to.
-- Not promised: that a cure suits the other riders, or that steam caused a spill that's blamed on
-  it. See "Questions for the owner".
+- Not promised: that steam caused a spill that's blamed on it. See "Questions for the owner".
 - Only tested: which bend a mishap is blamed on, both on the day and in a trial, and which of a
   bend's meters is looked at for steam. So are the rest of the words, and that the button moves the
   focus. One test compares the advice on drawn slaloms with running the whole day at every setting.

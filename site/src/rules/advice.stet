@@ -1,13 +1,15 @@
 // What to tell the player about a day that's over.
 import ./course { Course, is_reshaped }
-import ./cure { Fall, Tilting }
-import ./day { Day }
+import ./cure { Fall, Tilting, comes_before, is_content, is_whole_day }
+import ./day { Day, later_riders_change_nothing }
 import ./goals { Goal }
 import ./hill { Hill }
 import ./report { kilometers_an_hour, trouble_spot }
 import ./rider { Rider }
 import ./run { Run }
 import ./track { survey }
+
+part proofs/advice
 
 // What a player changes a bend with. Its handle moves it.
 pub type Control = handle | tilt | width
@@ -49,12 +51,12 @@ spec fn went_off_an_edge(run: Run) -> Bool {
 pub fn examine(day: Day, course: Course, thrill_wanted: Int) -> Finding {
   claim (result is :perfect) == every run in day.runs { urgency(run, thrill_wanted) == 0 }
 
-  // The trials get the rider at fault, all those who went before, and this day's track and bends.
+  // The trials get the rider at fault, and this day's queue, goal, track and bends.
   claim if result is :fall(fall) {
-    position = fall.earlier.size
-    is_most_urgent(position, day.runs, thrill_wanted)
-      and identical(fall.run, day.runs[position])
-      and fall.earlier == day.riders[..position]
+    is_most_urgent(fall.position, day.runs, thrill_wanted)
+      and identical(fall.run, day.runs[fall.position])
+      and fall.riders == day.riders
+      and fall.thrill_wanted == thrill_wanted
       and identical(fall.track, day.track)
       and fall.bends == course.bends
       and went_off_an_edge(fall.run)
@@ -78,8 +80,8 @@ pub fn examine(day: Day, course: Course, thrill_wanted: Int) -> Finding {
     if run.outcome == :finished { return :plain(Advice { text: too_tame(run, thrill_wanted) }) }
     bend = trouble_spot(run, day.track)
     if run.outcome is :spilled(:flew_off) | :spilled(:slid_in) and bend is some(index) {
-      earlier = day.riders[..position]
-      return :fall(Fall { run, earlier, track: day.track, bends: course.bends, index })
+      (riders, track, bends) = (day.riders, day.track, course.bends)
+      return :fall(Fall { run, riders, position, thrill_wanted, track, bends, index })
     }
 
     return :plain(Advice { text: mishap(run, bend), bend })
@@ -197,18 +199,23 @@ pub proof fn cures_never_circle(
   days: [Day],
 ) {
   require courses.size >= 2, days.size == courses.size
+  require every course in courses { survey(hill, course) returns _ }
   require every i, day in days { is_whole_day(day, riders, hill, courses[i]) }
   require every i in 1..days.size {
     takes_a_cure(days[i - 1], courses[i - 1], courses[i], thrill_wanted)
   }
 
   claim courses[courses.size - 1] != courses[0]
-}
 
-spec fn is_whole_day(day: Day, riders: [Rider], hill: Hill, course: Course) -> Bool {
-  day.riders == riders
-    and day.runs.size == riders.size
-    and identical(day.track, survey(hill, course))
+  // Each day improves on the one before, but the same course would give the same day.
+  prove every i in 1..days.size { improves_on(days[i], days[i - 1], thrill_wanted) } by {
+    a_cure_improves_the_day(hill, thrill_wanted, courses[i - 1], days[i - 1], courses[i], days[i])
+  }
+
+  the_last_day_is_the_best(days, days.size - 1, thrill_wanted)
+  if courses[courses.size - 1] == courses[0] {
+    later_riders_change_nothing(days[0], days[days.size - 1], riders.size)
+  }
 }
 
 // The day's advice is about a fall, and `changed` has that bend's sliders set to a cure.

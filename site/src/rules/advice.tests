@@ -132,6 +132,22 @@ test "nothing that loses the hill is a cure for Kofi, though Mo and Bruno start 
   expect suggestion("step_-13.60.6.17_3.95.5.29_-25.136.4.36", "Kofi", 1) == "Move the bend."
 }
 
+// The widths that are cures, and the tilts.
+fn cures_at(code: Str) -> (List<Int>, List<Int>) {
+  (volcano, course) = read_code(code) else panic("the link is damaged")
+  :fall(fall) =
+    examine(day_on(volcano, course), course, volcano.thrill_wanted) else panic("nobody fell")
+  widths = List.filled_by(11, i => i + 4).filter(it => fall.is_cured_by(it, fall.bend().tilt))
+  tilts = List.filled_by(56, i => i - 10).filter(it => fall.is_cured_by(fall.bend().width, it))
+  (widths, tilts)
+}
+
+test "the cures are just the settings that spare those who come first" {
+  expect cures_at("step_21.70.8.21_-16.112.9.26") == ([9, 10, 11, 12, 13], [])
+  expect cures_at("ember_14.66.13.14_-8.108.11.32") == ([], List.filled_by(12, i => i + 3))
+  expect cures_at("step_-13.60.6.17_3.95.5.29_-25.136.4.36") == ([], [])
+}
+
 test "steam's advice leads to the tilt only if some tilt is a cure" {
   expect advice_at("smoky_24.60.5.0_-14.92.8.20_20.128.8.15")?.control == :tilt
   expect advice_at("smoky_8.68.8.36_-20.106.4.30") == Advice {

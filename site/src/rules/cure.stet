@@ -1,22 +1,30 @@
 // Finds what would cure a spill, by running the day again with one of the bend's sliders changed.
 import ./course { Bend, Course, Tilt, Width, is_reshaped, least_tilt, most_tilt, widest }
 import ./day { Day, later_riders_change_nothing, send_down }
+import ./goals { Goal }
+import ./hill { Hill }
 import ./report { trouble_spot }
-import ./rider { Rider }
+import ./rider { Rider, Role }
 import ./run { Run }
 import ./track { Track, survey }
 
 const tilt_span = most_tilt - least_tilt
 
-// A run that went off an edge at `bends[index]`. `earlier` has the riders who packed the ground for
-// it, and those who came later make no difference. The bends are a course's, since a Course itself
-// can't be passed to Wasm.
-pub data Fall { run: Run, earlier: List<Rider>, track: Track, bends: List<Bend>, index: Size }
-  where index < bends.size
+// The run of `riders[position]`, which went off an edge at `bends[index]`. The bends are a
+// course's, since a Course itself can't be passed to Wasm.
+pub data Fall {
+  run: Run,
+  riders: List<Rider>,
+  position: Size,
+  thrill_wanted: Int,
+  track: Track,
+  bends: List<Bend>,
+  index: Size,
+} where position < riders.size and index < bends.size
 
 pub fn Fall.bend(self) -> Bend { @bends[@index] }
 
-// Whether, with the bend shaped like this, the rider gets further and doesn't spill there.
+// Whether shaping the bend like this helps the rider, and spares everyone who comes before them.
 pub fn Fall.is_cured_by(self, width: Width, tilt: Tilt) -> Bool {
   // The verdict is what the player would see, on setting the sliders and sending everyone again.
   claim every course: Course {
@@ -27,38 +35,91 @@ pub fn Fall.is_cured_by(self, width: Width, tilt: Tilt) -> Bool {
 
   var changed = Course.of(@bends) else panic("the bends are too close together")
   changed.shape(@index, width, tilt)
-  day = send_down(@earlier + [@run.rider], survey(@track.hill, changed))
+  day = send_down(@riders[..@riders_to_try()], survey(@track.hill, changed))
   prove every course: Course {
     every seen: Day {
       if @is_retried_on(seen, course, width, tilt) {
-        identical(seen.track, day.track)
-          and identical(seen.runs[@earlier.size], day.runs[@earlier.size])
+        identical(seen.track, day.track) and identical(seen.runs[..day.runs.size], day.runs[..])
       }
     }
   } by {
     prove identical(course, changed)
-    later_riders_change_nothing(day, seen, @earlier.size + 1)
+    later_riders_change_nothing(day, seen, day.runs.size)
   }
 
-  retry = day.runs[@earlier.size]
+  for other, run in day.runs {
+    if @must_spare(other) and spoils_a_goal(run, @thrill_wanted) { return false }
+  }
+
+  retry = day.runs[@position]
   if retry.outcome is :spilled(_) and trouble_spot(retry, day.track) == @index { return false }
 
   // The sliders don't move the course's middle line, so distances along it can be compared.
   retry.outcome == :finished or retry.last().along > @run.last().along
 }
 
-// This rider has gone down again after the same earlier ones, with only that bend's sliders
-// changed. Anyone may follow them.
+fn spoils_a_goal(run: Run, thrill_wanted: Int) -> Bool {
+  claim result == not is_content(run, thrill_wanted)
+
+  Goal.all.any(goal => goal.is_spoiled_by(run, thrill_wanted))
+}
+
+table rank(role: Role) -> Int {
+  :beginner  => 1
+  :daredevil => 2
+  :regular   => 3
+}
+
+fn Fall.must_spare(self, other: Size) -> Bool {
+  (rank(@riders[other].role), other) < (rank(@riders[@position].role), @position)
+}
+
+// Later riders make no difference to earlier ones, so a trial stops after the last one who matters.
+fn Fall.riders_to_try(self) -> Size {
+  claim @position < result <= @riders.size
+  claim every later in result..@riders.size { not comes_before(later, @position, @riders) }
+
+  for other in reverse @position + 1..@riders.size {
+    if @must_spare(other) { return other + 1 }
+  }
+
+  @position + 1
+}
+
+// The advice takes the beginners, then the daredevil, then the rest, and each kind as they start.
+pub spec fn comes_before(one: Int, other: Int, riders: [Rider]) -> Bool {
+  match (riders[one].role, riders[other].role) {
+    (:beginner, :daredevil | :regular) | (:daredevil, :regular) => true
+    (first, second) => first == second and one < other
+  }
+}
+
+// Everyone has gone down again, with only that bend's sliders changed.
 spec fn Fall.is_retried_on(self, day: Day, changed: Course, width: Width, tilt: Tilt) -> Bool {
   is_reshaped(changed.bends, @bends, @index, width, tilt)
-    and @earlier.size < day.runs.size
-    and day.riders[..@earlier.size + 1] == @earlier + [@run.rider]
-    and identical(day.track, survey(@track.hill, changed))
+    and is_whole_day(day, @riders, @track.hill, changed)
+}
+
+pub spec fn is_whole_day(day: Day, riders: [Rider], hill: Hill, course: Course) -> Bool {
+  day.riders == riders
+    and day.runs.size == riders.size
+    and identical(day.track, survey(hill, course))
+}
+
+// On this day the rider does better, and everyone who comes before them is still content.
+spec fn Fall.is_cured_on(self, day: Day) -> Bool {
+  @does_better_on(day) and every other, run in day.runs {
+    if comes_before(other, @position, @riders) { is_content(run, @thrill_wanted) }
+  }
+}
+
+pub spec fn is_content(run: Run, thrill_wanted: Int) -> Bool {
+  run.outcome == :finished and (run.rider.role != :daredevil or run.thrill >= thrill_wanted)
 }
 
 // On this day, the rider gets further down the course, and doesn't spill at the same bend.
-spec fn Fall.is_cured_on(self, day: Day) -> Bool {
-  retry = day.runs.get(@earlier.size) else return false
+spec fn Fall.does_better_on(self, day: Day) -> Bool {
+  retry = day.runs.get(@position) else return false
   match retry.outcome {
     :finished => true
     :stalled => retry.last().along > @run.last().along

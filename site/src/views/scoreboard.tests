@@ -72,6 +72,24 @@ test "a spill that neither slider cures leads to the bend's handle" {
   expect tab.is_focused("Bend 2")
 }
 
+test "where more tilt would spill Mo, the advice for Bruno leads to a width that keeps both on" {
+  set_time_limit(120s)
+  tab = at_sunset("step_21.70.8.21_-16.112.9.26")
+  expect tab.texts(css(".remark")) == ["Bruno flew off bend 1 at 61 km/h. Widen it. Fix bend 1"]
+  tab.click("Fix bend 1")
+  expect tab.is_focused("Width")
+  slide(tab, "Width", 9)
+  tab.click("Skip to sunset")
+  expect tab.texts(css(".result")).all(result => result.starts_with("Finished"))
+}
+
+test "a winning day's advice doesn't lose the hill, and its button leads to the next" {
+  set_time_limit(120s)
+  tab = at_sunset("step_-13.60.6.17_3.95.5.29_-25.136.4.36")
+  expect tab.texts(css(".remark"))
+    == ["Giant's Step is yours! Kofi flew off bend 1 at 55 km/h. Move the bend. On to Old Smoky"]
+}
+
 test "a bank that's too steep leads to the tilt, and less of it cures the spill" {
   set_time_limit(120s)
   tab = at_sunset("ember_-9.65.5.14_8.105.8.32")
