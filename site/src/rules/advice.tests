@@ -49,9 +49,18 @@ test "a straight course is dull, or runs into something" {
   expect says(:smoky, laid_out([]), "Pip bailed out at the lava")
 }
 
-test "a bend in steam is blamed on the steam" {
-  expect words_for("smoky_24.60.5.0_-14.92.8.20_20.128.8.15")
-    == "Pip flew off bend 1 at 25 km/h. Steam hides it, so move it or make it gentler."
+test "steam is blamed for a spill that wouldn't happen without it" {
+  expect advice_at("smoky_24.60.5.0_-14.92.8.20_20.128.8.15") == Advice {
+    text: "Pip flew off bend 1 at 25 km/h. The steam is to blame. Tilt it more, or widen it.",
+    bend: 0,
+    control: :tilt,
+  }
+}
+
+test "steam isn't blamed where the rider would fly off the bend anyway" {
+  code = "smoky_23.67.8.17_-19.111.12.24"
+  expect words_for(code) == "Bruno flew off bend 1 at 66 km/h. Tilt it more, or widen it."
+  expect cures_at(code) == ([14], [21, 22, 23, 24, 25, 26])
 }
 
 fn advice_at(code: Str) -> Advice? {
