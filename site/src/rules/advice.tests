@@ -169,12 +169,13 @@ test "steam's advice leads to the tilt only if some tilt is a cure" {
 // A day whose advice has to explain why the rider at `position` went off an edge at `bend`.
 type Case { volcano: Volcano, course: Course, day: Day, position: Size, bend: Size }
 
-// The rest of the queue only gets advice on a day that wins the hill, which few slaloms do.
-type Layout = slalom | near_a_win
+// The rest of the queue only gets advice on a day that wins the hill, which few slaloms do. Steam
+// causes few of their spills, too.
+type Layout = slalom | near_a_win | into_steam
 
 // It has two to five bends.
-fn drawn_slalom(volcano: Volcano, edit dice: random.Rng) -> Text {
-  count = 2 + dice.below(4)
+fn drawn_slalom(edit dice: random.Rng) -> Text {
+  (volcano, count) = (Volcano.all[dice.below(3)], 2 + dice.below(4))
   var code = "{volcano.name}", side = 2 * dice.below(2) - 1
   for i in 1..=count {
     side = -side
@@ -185,7 +186,8 @@ fn drawn_slalom(volcano: Volcano, edit dice: random.Rng) -> Text {
   code
 }
 
-fn drawn_near_a_win(volcano: Volcano, edit dice: random.Rng) -> Text {
+fn drawn_near_a_win(edit dice: random.Rng) -> Text {
+  volcano = Volcano.all[dice.below(3)]
   var code = "{volcano.name}"
   for bend in solution(volcano).bends {
     (x, y) = (bend.x - 2 + dice.below(5), bend.y - 2 + dice.below(5))
@@ -195,17 +197,23 @@ fn drawn_near_a_win(volcano: Volcano, edit dice: random.Rng) -> Text {
   code
 }
 
+// Its first bend is narrow, has little tilt, and is in steam or just behind it.
+fn drawn_into_steam(edit dice: random.Rng) -> Text {
+  (x, y) = (20 + dice.below(9), 54 + dice.below(24))
+  "smoky_{x}.{y}.{4 + dice.below(3)}.{dice.below(12) - 4}_-14.92.8.20_20.128.8.15"
+}
+
 // Draws courses until one of them makes a Case.
 fn drawn_case(layout: Layout, seed: u64) -> Case {
   var dice = random.new(seed)
   loop {
-    volcano = Volcano.all[dice.below(3)]
     code = match layout {
-      :slalom => drawn_slalom(volcano, edit dice)
-      :near_a_win => drawn_near_a_win(volcano, edit dice)
+      :slalom => drawn_slalom(edit dice)
+      :near_a_win => drawn_near_a_win(edit dice)
+      :into_steam => drawn_into_steam(edit dice)
     }
 
-    (_, course) = read_code(code) else continue
+    (volcano, course) = read_code(code) else continue
     day = day_on(volcano, course)
     if layout == :near_a_win and not is_won(day.runs, volcano.thrill_wanted) { continue }
     advice = advice_for(volcano, course) else continue
@@ -233,6 +241,16 @@ fn Case.is_cured_by(self, width: Width, tilt: Tilt) -> Bool {
     if name == "Bruno" and run.thrill < @volcano.thrill_wanted { return false }
   }
 
+  @does_better_on(day)
+}
+
+fn Case.does_better_without_steam(self) -> Bool {
+  var clear = copy @volcano.hill()
+  clear.patches.retain(patch => patch.feature is :boulder | :lava)
+  @does_better_on(send_down(queue, survey(clear, @course)))
+}
+
+fn Case.does_better_on(self, day: Day) -> Bool {
   (before, after) = (@day.runs[@position], day.runs[@position])
   if after.outcome == :finished { return true }
   spills_there = after.outcome is :spilled(_) and trouble_spot(after, day.track) == @bend
@@ -253,18 +271,13 @@ test "the advice for going off an edge agrees with trying every setting" (
 
   advice = advice_for(case.volcano, case.course) else panic("there's no advice")
   words = advice.text.lower_ascii()
-  is_in_steam = case.volcano.hill()
-    .is_steamy(case.day.track.stations[case.day.track.meter_of_bend(case.bend)].place)
-
-  if is_in_steam and case.day.runs[case.position].outcome == :spilled(:flew_off) {
-    expect words.ends_with("steam hides it, so move it or make it gentler.")
-    expect advice.control == if nearest is none { :handle } else { :tilt }
-  } else {
-    expect words.contains("tilt it less") == (nearest is some(tilt) and tilt < bend.tilt)
-    expect words.contains("tilt it more") == (nearest is some(tilt) and tilt > bend.tilt)
-    expect words.contains("widen") == can_widen
-    expect words.contains("move") == (nearest is none and not can_widen)
-    expect advice.control
-      == if nearest is not none { :tilt } else if can_widen { :width } else { :handle }
-  }
+  is_steam_to_blame = case.does_better_without_steam()
+  expect words.contains("steam") == is_steam_to_blame
+  expect words.contains(". the steam is to blame. ") == is_steam_to_blame
+  expect words.contains("tilt it less") == (nearest is some(tilt) and tilt < bend.tilt)
+  expect words.contains("tilt it more") == (nearest is some(tilt) and tilt > bend.tilt)
+  expect words.contains("widen") == can_widen
+  expect words.contains("move") == (nearest is none and not can_widen)
+  expect advice.control
+    == if nearest is not none { :tilt } else if can_widen { :width } else { :handle }
 }
