@@ -16,22 +16,18 @@ It's written in Stet, whose pages are experimental. It has been tried only in Ch
 Each of these is allowed by the rules below, but could mislead a player or lose their work. To see
 one, put its code after `/?run=` and skip to sunset.
 
-1. **Should steam be blamed only when it's the cause?** "Steam hides it" is said of any rider who
-   flies off a bend in steam. On 197 of 201 drawn slaloms that got that advice, the rider flew off
-   the same bend with the steam taken away, as on `smoky_23.67.8.17_-19.111.12.24`. The usual advice
-   on tilt and width could be given there.
-2. **Should steam hide what's behind it?** On `smoky_-23.68.13.11_6.109.5.26`, Oskar brakes for
+1. **Should steam hide what's behind it?** On `smoky_-23.68.13.11_6.109.5.26`, Oskar brakes for
    track on the far side of 21 m of steam. Hiding that would change runs on Old Smoky.
-3. **Should a mishap far from any bend still name one?** On `ember_16.86.12.26`, Pip "flew off
+2. **Should a mishap far from any bend still name one?** On `ember_16.86.12.26`, Pip "flew off
    bend 1" 64 m past it. It could say "after bend 1".
-4. **Should an edge count on the finish line?** On `ember_-9.60.12.25_16.108.7.29`, Kofi reaches the
+3. **Should an edge count on the finish line?** On `ember_-9.60.12.25_16.108.7.29`, Kofi reaches the
    finish and is recorded as spilled, as about one mishap in 1,000 is. It could count as a finish.
-5. **Which way should a bend that hardly turns be banked?** Its neighbors decide, so about one bend
+4. **Which way should a bend that hardly turns be banked?** Its neighbors decide, so about one bend
    in 130 that's placed at random leans out of the curve at its number, as bend 1 of
    `smoky_40.73.5.43_48.86.10.3_-35.96.4.37_1.111.8.22` does. Following the curve would change runs.
-6. **Should a replaced course outlast a reload?** After Start over, a stroke or a friend's link,
+5. **Should a replaced course outlast a reload?** After Start over, a stroke or a friend's link,
    only Undo has the old course, and a reload empties that. The last one could be saved.
-7. **Should the page say when a link or a save is damaged?** A link that's cut short can open as
+6. **Should the page say when a link or a save is damaged?** A link that's cut short can open as
    another course, as `ember_11.44.8.24_-15.72.8.1` does, and a check digit would catch that. A save
    that can't be read gives the first courses and no stars, without a word.
 
@@ -130,8 +126,8 @@ those who come after.
   only that would be a cure.
 - The button after it goes to the control that's suggested first. On a day that wins a hill, the
   button to the next hill takes its place.
-- A rider who flies off a bend in steam gets "Steam hides it, so move it or make it gentler." That
-  button goes to Tilt if some tilt is a cure, and otherwise to the bend's number, to move it.
+- "The steam is to blame." comes before the suggestion just when, on the same course with no steam
+  all day, that rider gets further and doesn't spill at that bend.
 
 The trials run in a worker, from the moment that the riders are sent. If sunset comes first, the
 line reads "Working out what would help…" until they're over.
@@ -146,18 +142,19 @@ line reads "Working out what would help…" until they're over.
 - Proved: the search over tilts finds the way to the nearest cure, less on a tie, and finds none
   only if no other tilt is a cure. The search over widths succeeds just when a greater width is a
   cure. The advice picks Tilt for its button just when some tilt is a cure, and Width just when only
-  a greater width is and steam isn't blamed.
+  a greater width is.
 - Proved: the words start with that rider's name. After trials, they name the bend, and end by
-  suggesting just what was found, or with steam's sentence. Apart from steam's, they never open with
-  "flew off" when the cure is less tilt, or "too slow" when it's more.
+  suggesting just what was found. They never open with "flew off" when the cure is less tilt, or
+  "too slow" when it's more.
+- Proved: after trials, the steam is blamed just when the rule above says so. Its trial has the same
+  course, slope, boulders and lava, and no steam anywhere.
 - Proved: taking the advised cure again and again never brings back a course that you've had,
   whichever of the cures you pick. That doesn't cover moving a bend, or a slider that's left short
   of a cure or past it. The advice says which way to go, but not how far.
 - Those proofs are about trials that return, and a trial's survey is only tested to.
-- Not promised: that steam caused a spill that's blamed on it. See "Questions for the owner".
-- Only tested: which bend a mishap is blamed on, both on the day and in a trial, and which of a
-  bend's meters is looked at for steam. So are the rest of the words, and that the button moves the
-  focus. One test compares the advice on drawn slaloms with running the whole day at every setting.
+- Only tested: which bend a mishap is blamed on, both on the day and in a trial. So are the rest of
+  the words, and that the button moves the focus. One test compares the advice on drawn courses with
+  running the whole day at every setting, and with no steam.
 - Not tested: that the page runs the trials itself if the worker can't load. It was tried by hand.
 - Measured by hand: on the slowest course that a search found, the advice showed about 0.3 s after a
   click on "Skip to sunset".

@@ -120,40 +120,27 @@ pub fn advise_on(fall: Fall) -> Advice {
   claim result.text.starts_with("{fall.run.rider.name} ")
   claim result.text.contains("bend {fall.index + 1}")
   claim result.text.ends_with(suggestion_for(fall))
-  claim (result.control == :width)
-    == (not is_blamed_on_steam(fall) and not fall.has_curing_tilt() and fall.is_cured_by_widening())
+  claim (result.control == :width) == (not fall.has_curing_tilt() and fall.is_cured_by_widening())
 
-  // Apart from steam's advice, what's said to have happened never points away from the cure.
-  claim if not is_blamed_on_steam(fall) {
-    match fall.tilting_that_cures() {
-      :less => not result.text.starts_with("{fall.run.rider.name} flew off")
-      :more => not result.text.starts_with("{fall.run.rider.name} was too slow")
-      :neither => true
-    }
+  // Steam gets the blame just when it caused the spill.
+  claim result.text.ends_with(". The steam is to blame" + suggestion_for(fall))
+    == fall.is_caused_by_steam()
+
+  // What's said to have happened never points away from the cure.
+  claim match fall.tilting_that_cures() {
+    :less => not result.text.starts_with("{fall.run.rider.name} flew off")
+    :more => not result.text.starts_with("{fall.run.rider.name} was too slow")
+    :neither => true
   }
 
   tilting = fall.tilting_that_cures()
-  if is_hidden_by_steam(fall) {
-    text = "{account(fall, :neither)} Steam hides it, so move it or make it gentler."
-    return Advice {
-      text,
-      bend: fall.index,
-      control: if tilting == :neither { :handle } else { :tilt },
-    }
-  }
-
+  blame = if fall.is_caused_by_steam() { " The steam is to blame." } else { "" }
   (words, control) = remedy(tilting, fall.is_cured_by_widening())
-  Advice { text: "{account(fall, tilting)} {words}", bend: fall.index, control }
+  Advice { text: "{account(fall, tilting)}{blame} {words}", bend: fall.index, control }
 }
 
-spec fn is_blamed_on_steam(fall: Fall) -> Bool {
-  fall.run.outcome == :spilled(:flew_off)
-    and fall.track.curves[fall.track.meter_of_bend(fall.index)].is_in_steam
-}
-
-// How the advice ends, from the full stop after what happened.
+// How the advice ends, from the full stop before its last sentence.
 spec fn suggestion_for(fall: Fall) -> [u8] {
-  if is_blamed_on_steam(fall) { return ". Steam hides it, so move it or make it gentler." }
   can_widen = fall.is_cured_by_widening()
   or_widen = if can_widen { ", or widen it." } else { "." }
   match fall.tilting_that_cures() {
@@ -161,11 +148,6 @@ spec fn suggestion_for(fall: Fall) -> [u8] {
     :more => ". Tilt it more" + or_widen
     :neither => if can_widen { ". Widen it." } else { ". Move the bend." }
   }
-}
-
-fn is_hidden_by_steam(fall: Fall) -> Bool {
-  apex = fall.track.meter_of_bend(fall.index)
-  fall.run.outcome == :spilled(:flew_off) and fall.track.curves[apex].is_in_steam
 }
 
 // Flying off sounds like too little tilt, and sliding in like too much, so neither is said where

@@ -157,12 +157,14 @@ test "the cures are just the settings that spare those who come first" {
   expect cures_at("step_-13.60.6.17_3.95.5.29_-25.136.4.36") == ([], [])
 }
 
-test "steam's advice leads to the tilt only if some tilt is a cure" {
-  expect advice_at("smoky_24.60.5.0_-14.92.8.20_20.128.8.15")?.control == :tilt
-  expect advice_at("smoky_8.68.8.36_-20.106.4.30") == Advice {
-    text: "Pip flew off bend 2 at 35 km/h. Steam hides it, so move it or make it gentler.",
-    bend: 1,
-    control: :handle,
+test "a bend in steam gets the usual advice and the usual button" {
+  expect advice_at("smoky_8.68.8.36_-20.106.4.30")
+    == Advice { text: "Pip flew off bend 2 at 35 km/h. Move the bend.", bend: 1, control: :handle }
+
+  expect advice_at("smoky_21.64.4.5_-14.92.8.20_20.128.8.15") == Advice {
+    text: "Mo flew off bend 1 at 31 km/h. The steam is to blame. Widen it.",
+    bend: 0,
+    control: :width,
   }
 }
 

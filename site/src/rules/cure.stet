@@ -1,4 +1,5 @@
 // Finds what would cure a spill, by running the day again with one of the bend's sliders changed.
+// One more trial, with no steam, finds whether that caused it.
 import ./course { Bend, Course, Tilt, Width, is_reshaped, least_tilt, most_tilt, widest }
 import ./day { Day, later_riders_change_nothing, send_down }
 import ./goals { Goal }
@@ -24,6 +25,8 @@ pub data Fall {
 
 pub fn Fall.bend(self) -> Bend { @bends[@index] }
 
+fn Fall.course(self) -> Course { Course.of(@bends) else panic("the bends are too close together") }
+
 // Whether shaping the bend like this helps the rider, and spares everyone who comes before them.
 pub fn Fall.is_cured_by(self, width: Width, tilt: Tilt) -> Bool {
   // The verdict is what the player would see, on setting the sliders and sending everyone again.
@@ -33,7 +36,7 @@ pub fn Fall.is_cured_by(self, width: Width, tilt: Tilt) -> Bool {
     }
   }
 
-  var changed = Course.of(@bends) else panic("the bends are too close together")
+  var changed = @course()
   changed.shape(@index, width, tilt)
   day = send_down(@riders[..@riders_to_try()], survey(@track.hill, changed))
   prove every course: Course {
@@ -51,10 +54,38 @@ pub fn Fall.is_cured_by(self, width: Width, tilt: Tilt) -> Bool {
     if @must_spare(other) and spoils_a_goal(run, @thrill_wanted) { return false }
   }
 
+  @is_helped_on(day)
+}
+
+// Whether the rider would do better on the same course, with no steam all day.
+pub fn Fall.is_caused_by_steam(self) -> Bool {
+  claim every course: Course {
+    every seen: Day {
+      if @is_retried_without_steam(seen, course) { result == @does_better_on(seen) }
+    }
+  }
+
+  same = @course()
+  day = send_down(@riders[..=@position], survey(@track.hill.without_steam(), same))
+  prove every course: Course {
+    every seen: Day {
+      if @is_retried_without_steam(seen, course) {
+        identical(seen.track, day.track) and identical(seen.runs[@position], day.runs[@position])
+      }
+    }
+  } by {
+    prove identical(course, same)
+    later_riders_change_nothing(day, seen, day.runs.size)
+  }
+
+  @is_helped_on(day)
+}
+
+fn Fall.is_helped_on(self, day: Day) -> Bool {
   retry = day.runs[@position]
   if retry.outcome is :spilled(_) and trouble_spot(retry, day.track) == @index { return false }
 
-  // The sliders don't move the course's middle line, so distances along it can be compared.
+  // No trial moves the course's middle line, so distances along it can be compared.
   retry.outcome == :finished or retry.last().along > @run.last().along
 }
 
@@ -98,6 +129,10 @@ pub spec fn comes_before(one: Int, other: Int, riders: [Rider]) -> Bool {
 spec fn Fall.is_retried_on(self, day: Day, changed: Course, width: Width, tilt: Tilt) -> Bool {
   is_reshaped(changed.bends, @bends, @index, width, tilt)
     and is_whole_day(day, @riders, @track.hill, changed)
+}
+
+spec fn Fall.is_retried_without_steam(self, day: Day, course: Course) -> Bool {
+  course.bends == @bends and is_whole_day(day, @riders, @track.hill.without_steam(), course)
 }
 
 pub spec fn is_whole_day(day: Day, riders: [Rider], hill: Hill, course: Course) -> Bool {

@@ -43,6 +43,15 @@ pub fn Hill.is_steamy(self, place: Point) -> Bool {
   @patches.any(patch => patch.feature == :steam and patch.covers(place, 0.0))
 }
 
+pub fn Hill.without_steam(self) -> Hill {
+  claim identical(result, Hill { ..self, patches: result.patches })
+  claim every place: Point {
+    every feature: Feature { result.has(feature, place) == (feature != :steam and @has(feature, place)) }
+  }
+
+  Hill { ..self, patches: @patches.filter(patch => patch.feature != :steam) }
+}
+
 fn Patch.covers(self, place: Point, margin: F64) -> Bool {
   @center.distance_to(place) < @radius + margin
 }

@@ -90,6 +90,16 @@ test "a winning day's advice doesn't lose the hill, and its button leads to the 
     == ["Giant's Step is yours! Kofi flew off bend 1 at 55 km/h. Move the bend. On to Old Smoky"]
 }
 
+test "steam is blamed before the suggestion, and the button follows the suggestion" {
+  set_time_limit(120s)
+  tab = at_sunset("smoky_24.60.5.0_-14.92.8.20_20.128.8.15")
+  expect tab.texts(css(".remark")) == [
+    "Pip flew off bend 1 at 25 km/h. The steam is to blame. Tilt it more, or widen it. Fix bend 1",
+  ]
+  tab.click("Fix bend 1")
+  expect shape(tab) == ["5 m", "0°"] and tab.is_focused("Tilt")
+}
+
 test "a bank that's too steep leads to the tilt, and less of it cures the spill" {
   set_time_limit(120s)
   tab = at_sunset("ember_-9.65.5.14_8.105.8.32")
