@@ -25,7 +25,9 @@ pub data Fall {
 
 pub fn Fall.bend(self) -> Bend { @bends[@index] }
 
-fn Fall.course(self) -> Course { Course.of(@bends) else panic("the bends are too close together") }
+fn Fall.course(self) -> Course {
+  Course.of(@bends) else panic("the bends are too close together")
+}
 
 // Whether shaping the bend like this helps the rider, and spares everyone who comes before them.
 pub fn Fall.is_cured_by(self, width: Width, tilt: Tilt) -> Bool {

@@ -46,7 +46,9 @@ pub fn Hill.is_steamy(self, place: Point) -> Bool {
 pub fn Hill.without_steam(self) -> Hill {
   claim identical(result, Hill { ..self, patches: result.patches })
   claim every place: Point {
-    every feature: Feature { result.has(feature, place) == (feature != :steam and @has(feature, place)) }
+    every feature: Feature {
+      result.has(feature, place) == (feature != :steam and @has(feature, place))
+    }
   }
 
   Hill { ..self, patches: @patches.filter(patch => patch.feature != :steam) }
