@@ -36,6 +36,13 @@ test "steam hides a bend until it's 4 m away" {
   expect should_brake(ada, 200, after_straight(4, hidden))
 }
 
+test "one meter of steam hides a clear bend behind it, until that meter is 4 m away" {
+  (steamy_meter, is_seen) = each((0, true), (4, true), (5, false), (9, false), (11, true))
+  var ahead = after_straight(10, hairpin) + [Curve { radius: straight }]
+  ahead[steamy_meter].is_in_steam = true
+  expect should_brake(ada, 200, ahead) == is_seen
+}
+
 test "nerve limits speed on a straight too" {
   expect not should_brake(ada, 219, [Curve { radius: straight }])
   expect should_brake(ada, 220, [Curve { radius: straight }])

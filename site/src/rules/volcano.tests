@@ -30,3 +30,18 @@ test "the very first course is safe all morning, and spills riders in the aftern
   expect runs[..5].all(run => run.outcome == :finished)
   expect runs[5..].count(run => run.outcome is :spilled(_)) == 4
 }
+
+test "nobody on Old Smoky brakes for the track behind the steam" {
+  runs = runs_on(:smoky, laid_out([(-15, 70, 6, 19), (9, 107, 9, 29)]))
+  (oskar, bruno) = (runs[2], runs[9])
+  expect oskar.outcome == :finished and oskar.seconds().to_fixed(1) == "12.1"
+  expect bruno.outcome == :finished and bruno.seconds().to_fixed(1) == "9.0" and bruno.thrill == 67
+}
+
+test "Old Smoky's first course brings down everyone but Bruno" {
+  runs = runs_on(:smoky, Volcano.smoky.first_course())
+  expect runs[..9].all(run => run.outcome == :finished) and runs[9].outcome == :spilled(:flew_off)
+  expect runs[..9].map(run => run.seconds().to_fixed(1)).join(" ")
+    == "23.1 18.5 19.1 16.1 16.8 15.3 14.6 14.1 22.9"
+  expect runs.map(run => run.thrill) == [0, 5, 2, 19, 11, 28, 38, 50, 0, 52]
+}

@@ -77,6 +77,28 @@ test "the queue at the gate empties, and the six who finish gather at the bottom
   expect color_on(tab, "sleds", fourth_on_right).a == 0
 }
 
+test "the light of Pip's gaze stops at the steam, until its far side is 4 m away" {
+  set_time_limit(120s)
+  track = survey(Volcano.smoky.hill(), laid_out([(-14, 70, 6, 19), (9, 107, 9, 29)]))
+  expect track.curves.find_where(curve => curve.is_in_steam) == 41
+  expect track.curves.find_last_where(curve => curve.is_in_steam) == 47
+  pip = send_down(queue, track).runs[0]
+
+  tab = open_blank_tab()
+  tab.visit("/?run=smoky_-14.70.6.19_9.107.9.29")
+  tab.click("Skip to sunset")
+  for (meter, sees_past) in [(36, false), (42, false), (43, true)] {
+    tick = pip.trail.find_where(sled => sled.along >= F64(meter)) else panic("Pip stops short")
+    slide(tab, "Time of day", tick)
+    expect is_lit(tab, track.place_at(F64(meter) + 3.5, 0.0))
+    expect is_lit(tab, track.place_at(49.5, 0.0)) == sees_past
+  }
+}
+
+fn is_lit(tab: BrowserTab, place: Point) -> Bool {
+  color_on(tab, "sleds", place, volcano: :smoky).a > 0
+}
+
 fn at_sunset(code: Str, width: Int) -> BrowserTab {
   tab = open_blank_tab()
   tab.resize(width, 800)
