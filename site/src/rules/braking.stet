@@ -64,6 +64,27 @@ pub proof fn unseen_bends_change_nothing(rider: Rider, speed: Speed, one: [Curve
   claim should_brake(rider, speed, one) == should_brake(rider, speed, other)
 }
 
+// Once steam hides a meter, the track could do anything from there on, or end.
+pub proof fn track_behind_steam_changes_nothing(
+  rider: Rider,
+  speed: Speed,
+  one: [Curve],
+  other: [Curve],
+  hidden: Size,
+) {
+  require 4 < hidden < min(one.size, other.size), one[hidden].is_in_steam, other[hidden].is_in_steam
+  require one[..hidden] == other[..hidden]
+  claim should_brake(rider, speed, one) == should_brake(rider, speed, other)
+}
+
+// With no steam on the track, a rider heeds every meter that's within their sight.
+pub proof fn clear_air_hides_nothing(rider: Rider, speed: Speed, ahead: [Curve]) {
+  require every curve in ahead { not curve.is_in_steam }
+  claim should_brake(rider, speed, ahead) == any meters, curve in ahead {
+    meters <= rider.sight and is_alarming(rider, speed, meters, curve)
+  }
+}
+
 // Wherever a rider brakes, so would one who is alike but has less nerve.
 pub proof fn less_nerve_never_brakes_less(bold: Rider, timid: Rider, speed: Speed, ahead: [Curve]) {
   require timid.nerve <= bold.nerve, timid.sight == bold.sight, timid.habit == bold.habit
