@@ -16,18 +16,16 @@ It's written in Stet, whose pages are experimental. It has been tried only in Ch
 Each of these is allowed by the rules below, but could mislead a player or lose their work. To see
 one, put its code after `/?run=` and skip to sunset.
 
-1. **Should steam hide what's behind it?** On `smoky_-23.68.13.11_6.109.5.26`, Oskar brakes for
-   track on the far side of 21 m of steam. Hiding that would change runs on Old Smoky.
-2. **Should a mishap far from any bend still name one?** On `ember_16.86.12.26`, Pip "flew off
+1. **Should a mishap far from any bend still name one?** On `ember_16.86.12.26`, Pip "flew off
    bend 1" 64 m past it. It could say "after bend 1".
-3. **Should an edge count on the finish line?** On `ember_-9.60.12.25_16.108.7.29`, Kofi reaches the
+2. **Should an edge count on the finish line?** On `ember_-9.60.12.25_16.108.7.29`, Kofi reaches the
    finish and is recorded as spilled, as about one mishap in 1,000 is. It could count as a finish.
-4. **Which way should a bend that hardly turns be banked?** Its neighbors decide, so about one bend
+3. **Which way should a bend that hardly turns be banked?** Its neighbors decide, so about one bend
    in 130 that's placed at random leans out of the curve at its number, as bend 1 of
    `smoky_40.73.5.43_48.86.10.3_-35.96.4.37_1.111.8.22` does. Following the curve would change runs.
-5. **Should a replaced course outlast a reload?** After Start over, a stroke or a friend's link,
+4. **Should a replaced course outlast a reload?** After Start over, a stroke or a friend's link,
    only Undo has the old course, and a reload empties that. The last one could be saved.
-6. **Should the page say when a link or a save is damaged?** A link that's cut short can open as
+5. **Should the page say when a link or a save is damaged?** A link that's cut short can open as
    another course, as `ember_11.44.8.24_-15.72.8.1` does, and a check digit would catch that. A save
    that can't be read gives the first courses and no stars, without a word.
 
@@ -53,16 +51,18 @@ own Undo, which lasts until the page is closed or reloaded, or another tab chang
 
 A rider brakes if some meter of the track that they can see would pull harder than their nerve
 allows on its bank, even after slowing at the rate that they plan on. They see from the meter that
-they're on to the limit of their sight. Track that's in steam is hidden until it's within 4 m, but
-clear track on the far side of the steam can be seen.
+they're on to the limit of their sight. Track that's in steam is hidden until it's within 4 m, and
+all the track beyond a hidden meter is hidden too.
 
-- Proved: at every tick after pushing off, a rider brakes exactly when that rule says to. Nothing
-  that they can't see changes that choice. Less nerve or more speed never means less braking. A
-  rider always brakes on a flat bend that pulls harder than their nerve allows, and never at rest. A
-  meter looks steamy just when its middle is in steam.
+- Proved: at every tick after pushing off, a rider brakes exactly when that rule says to. No meter
+  that's out of sight, hidden in steam or behind a hidden one changes that choice. With no track in
+  steam, they heed every meter within their sight. Less nerve or more speed never means less
+  braking. A rider always brakes on a flat bend that pulls harder than their nerve allows, and never
+  at rest. A meter looks steamy just when its middle is in steam.
 - Proved: a tick of braking leaves a sled at least 4 cm/s slower than a tick of coasting would,
   unless coasting would stall it anyway.
-- Only tested: measuring each bend's radius and lean from the course, and the distance to steam.
+- Only tested: measuring each bend's radius and lean from the course, and the distance to steam. A
+  meter's radius is the average over 4 m each way, as a sled feels it, whether or not that's in view.
 
 **Only ground that a sled has crossed gets faster.**
 

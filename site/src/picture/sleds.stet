@@ -1,6 +1,6 @@
 // The riders who are on their way down.
 import browser
-import ../rules/braking { can_see }
+import ../rules/braking { blocks_the_view }
 import ../rules/point { Point }
 import ../rules/run { Run }
 import ../rules/sled { ticks_per_second }
@@ -60,7 +60,7 @@ fn draw_gaze(pen: Pen, camera: Camera, track: Track, run: Run, tick: Size) {
   here = track.meter_at(sled.along)
   tint = if is_dabbing(run, tick) { "255 70 70" } else { "255 244 220" }
   for meters in 1..=min(run.rider.sight, track.curves.size - 1 - here) {
-    if not can_see(run.rider, meters, track.curves[here + meters]) { continue }
+    if blocks_the_view(meters, track.curves[here + meters]) { break }
     (near, far) = (track.stations[here + meters - 1], track.stations[here + meters])
     opacity = 0.3 - 0.24 * F64(meters) / F64(run.rider.sight)
     corners = edge(camera, [near, far], -1.0) + edge(camera, [far, near], 1.0)

@@ -17,8 +17,9 @@ pub const steam_sight = 4
 // How one meter of the course looks to a rider who is coming up to it.
 pub data Curve { radius: Radius, lean: Lean = 0, is_in_steam: Bool = false }
 
-pub fn can_see(rider: Rider, meters_away: Size, curve: Curve) -> Bool {
-  meters_away <= rider.sight and (meters_away <= steam_sight or not curve.is_in_steam)
+// Steam hides this meter, and so all the track beyond it too.
+pub fn blocks_the_view(meters_away: Size, curve: Curve) -> Bool {
+  curve.is_in_steam and meters_away > steam_sight
 }
 
 // Whether the rider would reach this curve faster than they dare, even after slowing as they
@@ -32,22 +33,24 @@ fn is_alarming(rider: Rider, speed: Speed, meters_away: Int, curve: Curve) -> Bo
 // The braking rule, kept apart from the two functions above so that it checks them. A rider brakes
 // for a curve that they can see, if it would pull harder than their nerve allows on its bank, even
 // after slowing at their planned rate.
-pub spec fn is_startled_by(rider: Rider, speed: Int, meters_away: Int, curve: Curve) -> Bool {
-  range = if curve.is_in_steam { min(rider.sight, 4) } else { rider.sight }
+pub spec fn is_startled_by(rider: Rider, speed: Int, meters_away: Int, ahead: [Curve]) -> Bool {
+  curve = ahead.get(meters_away) else return false
+  is_seen = meters_away <= rider.sight
+    and every meters in 5..=meters_away { not ahead[meters].is_in_steam }
 
   // With gravity at 10 m/s², a pull in percent is a speed's square over a radius, both in tenths.
   arriving_squared = speed * speed - 20 * rider.habit.planned * meters_away
-  meters_away <= range and 100 * arriving_squared > rider.nerve * (100 + curve.lean) * curve.radius
+  is_seen and 100 * arriving_squared > rider.nerve * (100 + curve.lean) * curve.radius
 }
 
 // `ahead` has a curve for each meter of the course, starting under the sled.
 pub fn should_brake(rider: Rider, speed: Speed, ahead: [Curve]) -> Bool {
-  claim result
-    == any meters in 0..ahead.size { is_startled_by(rider, speed, meters, ahead[meters]) }
+  claim result == any meters in 0..ahead.size { is_startled_by(rider, speed, meters, ahead) }
 
   for meters in 0..min(ahead.size, rider.sight + 1) {
     curve = ahead[meters]
-    if can_see(rider, meters, curve) and is_alarming(rider, speed, meters, curve) { return true }
+    if blocks_the_view(meters, curve) { break }
+    if is_alarming(rider, speed, meters, curve) { return true }
   }
 
   false

@@ -56,7 +56,7 @@ pub fn wants_to_brake(rider: Rider, track: Track, along: F64, speed: F64) -> Boo
   claim if 0.0 <= along <= track.length() and 0.0 <= speed <= 100.0 {
     (here, tenths) = (Int(along), Int(speed * 10.0))
     result == any meter in here..track.curves.size {
-      is_startled_by(rider, tenths, meter - here, track.curves[meter])
+      is_startled_by(rider, tenths, meter - here, track.curves[here..])
     }
   }
 
