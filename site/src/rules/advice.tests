@@ -34,7 +34,7 @@ test "the daredevil's spill comes before the earlier ones of other riders" {
 }
 
 test "a beginner's trouble comes before the daredevil's" {
-  expect says(:step, Volcano.step.first_course(), "Pip ran out of speed near bend 2")
+  expect says(:step, Volcano.step.first_course(), "Pip ran out of speed after bend 2")
 }
 
 test "the advice on tilt leads from either side to a perfect day" {

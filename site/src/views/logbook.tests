@@ -39,7 +39,7 @@ test "a stall is marked as a mishap, just as a spill is" {
   tab.click("Giant's Step")
   tab.click("Skip to sunset")
   mishaps = tab.texts(css(".mishap"))
-  expect mishaps.has("Stalled at bend 2")
+  expect mishaps.has("Stalled after bend 2")
   expect mishaps == tab.texts(css(".result")).filter(result => not result.starts_with("Finished"))
 }
 

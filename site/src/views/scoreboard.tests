@@ -42,7 +42,9 @@ test "a stall leads to the bend's handle, since no slider would cure it" {
   tab.click("Giant's Step")
   expect tab.has_text(css(".remark"), "flat terrace")
   tab.click("Skip to sunset")
-  expect tab.texts(css(".result"))[0] == "Stalled at bend 2"
+  expect tab.texts(css(".result"))[0] == "Stalled after bend 2"
+  expect tab.texts(css(".result"))[9] == "Spilled at bend 2"
+  expect tab.has_text(css(".remark"), "Pip ran out of speed after bend 2.")
   tab.click("Move bend 2")
   expect tab.is_focused("Bend 2")
 }
@@ -98,6 +100,24 @@ test "steam is blamed before the suggestion, and the button follows the suggesti
   ]
   tab.click("Fix bend 1")
   expect shape(tab) == ["5 m", "0°"] and tab.is_focused("Tilt")
+}
+
+// Pip is 64 m past the bend's number, and Mo 52 m.
+test "a spill that's far past its bend is after it, in the table and the advice" {
+  set_time_limit(120s)
+  tab = at_sunset("ember_16.86.12.26")
+  results = tab.texts(css(".result"))
+  expect results[0] == "Spilled after bend 1" and results[8] == "Spilled after bend 1"
+  expect tab.texts(css(".remark"))
+    == ["Pip flew off after bend 1 at 47 km/h. Tilt it more. Fix bend 1"]
+}
+
+// Mo is 26 m short of it.
+test "a spill that's well short of its bend is before it, in the table and the advice" {
+  set_time_limit(120s)
+  tab = at_sunset("step_21.70.8.22_-16.112.9.26")
+  expect tab.texts(css(".result"))[8] == "Spilled before bend 1"
+  expect tab.has_text(css(".remark"), "Mo was too slow for the bank before bend 1, and slid off")
 }
 
 test "a bank that's too steep leads to the tilt, and less of it cures the spill" {
