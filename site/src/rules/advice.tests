@@ -3,7 +3,8 @@ import ./course { Course, Tilt, Width, laid_out }
 import ./day { Day, send_down }
 import ./goals { is_won }
 import ./link { code_for, read_code }
-import ./report { trouble_spot }
+import ./point { point }
+import ./report { result_of, trouble_spot }
 import ./rider { queue }
 import ./track { survey }
 import ./volcano { Volcano, solution }
@@ -205,9 +206,7 @@ fn drawn_into_steam(edit dice: random.Rng) -> Text {
   "smoky_{x}.{y}.{4 + dice.below(3)}.{dice.below(12) - 4}_-14.92.8.20_20.128.8.15"
 }
 
-// Draws courses until one of them makes a Case.
-fn drawn_case(layout: Layout, seed: u64) -> Case {
-  var dice = random.new(seed)
+fn drawn_course(layout: Layout, edit dice: random.Rng) -> (Volcano, Course) {
   loop {
     code = match layout {
       :slalom => drawn_slalom(edit dice)
@@ -215,7 +214,15 @@ fn drawn_case(layout: Layout, seed: u64) -> Case {
       :into_steam => drawn_into_steam(edit dice)
     }
 
-    (volcano, course) = read_code(code) else continue
+    if read_code(code) is some(drawn) { return drawn }
+  }
+}
+
+// Draws courses until one of them makes a Case.
+fn drawn_case(layout: Layout, seed: u64) -> Case {
+  var dice = random.new(seed)
+  loop {
+    (volcano, course) = drawn_course(layout, edit dice)
     day = day_on(volcano, course)
     if layout == :near_a_win and not is_won(day.runs, volcano.thrill_wanted) { continue }
     advice = advice_for(volcano, course) else continue
@@ -282,4 +289,23 @@ test "the advice for going off an edge agrees with trying every setting" (
   expect words.contains("move") == (nearest is none and not can_widen)
   expect advice.control
     == if nearest is not none { :tilt } else if can_widen { :width } else { :handle }
+}
+
+test "the table and the advice both say where a mishap is" (layout: Layout, seed: u64) {
+  var dice = random.new(seed)
+  (volcano, course) = drawn_course(layout, edit dice)
+  day = day_on(volcano, course)
+  words = advice_for(volcano, course)?.text else ""
+  for run in day.runs.filter(it => it.outcome != :finished) {
+    index = trouble_spot(run, day.track) else panic("there are no bends")
+    (bend, meter) = (course.bends[index], day.track.meter_of_bend(index))
+    expect day.track.stations[meter].place.distance_to(point(bend.x, bend.y)) <= 1.0
+
+    past = run.last().along - F64(meter)
+    for (side, is_there) in [("before", past < -20.0), ("after", past > 20.0)] {
+      place = " {side} bend {index + 1}"
+      expect result_of(run, day.track).ends_with(place) == is_there
+      if words.starts_with(run.rider.name) { expect words.contains(place) == is_there }
+    }
+  }
 }
