@@ -16,16 +16,14 @@ It's written in Stet, whose pages are experimental. It has been tried only in Ch
 Each of these is allowed by the rules below, but could mislead a player or lose their work. To see
 one, put its code after `/?run=` and skip to sunset.
 
-1. **Should a mishap far from any bend still name one?** On `ember_16.86.12.26`, Pip "flew off
-   bend 1" 64 m past it. It could say "after bend 1".
-2. **Should an edge count on the finish line?** On `ember_-9.60.12.25_16.108.7.29`, Kofi reaches the
+1. **Should an edge count on the finish line?** On `ember_-9.60.12.25_16.108.7.29`, Kofi reaches the
    finish and is recorded as spilled, as about one mishap in 1,000 is. It could count as a finish.
-3. **Which way should a bend that hardly turns be banked?** Its neighbors decide, so about one bend
+2. **Which way should a bend that hardly turns be banked?** Its neighbors decide, so about one bend
    in 130 that's placed at random leans out of the curve at its number, as bend 1 of
    `smoky_40.73.5.43_48.86.10.3_-35.96.4.37_1.111.8.22` does. Following the curve would change runs.
-4. **Should a replaced course outlast a reload?** After Start over, a stroke or a friend's link,
+3. **Should a replaced course outlast a reload?** After Start over, a stroke or a friend's link,
    only Undo has the old course, and a reload empties that. The last one could be saved.
-5. **Should the page say when a link or a save is damaged?** A link that's cut short can open as
+4. **Should the page say when a link or a save is damaged?** A link that's cut short can open as
    another course, as `ember_11.44.8.24_-15.72.8.1` does, and a check digit would catch that. A save
    that can't be read gives the first courses and no stars, without a word.
 
@@ -38,7 +36,8 @@ one, put its code after `/?run=` and skip to sunset.
   through the day.
 - **Read the day.** Tracks run from blue in the morning to red in the evening, with a mark at each
   stall and spill. You can also see the packed ground, each rider's speed and, by clicking a name,
-  where they braked. A line of advice names the bend at fault.
+  where they braked. A line of advice names the bend at fault. If a stall or spill is more than 20 m
+  along the track from that bend's number, the table and the advice say "before" or "after" the bend.
 - **Win three volcanoes.** There's a star for bringing both beginners down, one for Bruno finishing
   with enough thrill, and one for all ten finishing. The first two win the hill.
 
@@ -152,9 +151,11 @@ line reads "Working out what would help…" until they're over.
   whichever of the cures you pick. That doesn't cover moving a bend, or a slider that's left short
   of a cure or past it. The advice says which way to go, but not how far.
 - Those proofs are about trials that return, and a trial's survey is only tested to.
-- Only tested: which bend a mishap is blamed on, both on the day and in a trial. So are the rest of
-  the words, and that the button moves the focus. One test compares the advice on drawn courses with
-  running the whole day at every setting, and with no steam.
+- Only tested: which bend a mishap is blamed on, both on the day and in a trial, and whether it's
+  before or after that bend. That's measured from the first whole meter at or past the bend's
+  number, which is where the speed chart marks it. The rest of the words are only tested too, as is
+  that the button moves the focus. One test compares the advice on drawn courses with running the
+  whole day at every setting, and with no steam.
 - Not tested: that the page runs the trials itself if the worker can't load. It was tried by hand.
 - Measured by hand: on the slowest course that a search found, the advice showed about 0.3 s after a
   click on "Skip to sunset".

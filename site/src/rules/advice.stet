@@ -4,10 +4,10 @@ import ./cure { Fall, Tilting, comes_before, is_content, is_whole_day }
 import ./day { Day, later_riders_change_nothing }
 import ./goals { Goal }
 import ./hill { Hill }
-import ./report { kilometers_an_hour, trouble_spot }
+import ./report { kilometers_an_hour, place_of, trouble_spot }
 import ./rider { Rider }
 import ./run { Run }
-import ./track { survey }
+import ./track { Track, survey }
 
 part proofs/advice
 
@@ -84,7 +84,7 @@ pub fn examine(day: Day, course: Course, thrill_wanted: Int) -> Finding {
       return :fall(Fall { run, riders, position, thrill_wanted, track, bends, index })
     }
 
-    return :plain(Advice { text: mishap(run, bend), bend })
+    return :plain(Advice { text: mishap(run, day.track, bend), bend })
   }
 
   :perfect
@@ -96,15 +96,20 @@ fn too_tame(run: Run, thrill_wanted: Int) -> Text {
 }
 
 // A run that went off an edge only comes here if the course has no bends, and so no bank.
-fn mishap(run: Run, bend: Size?) -> Text {
+fn mishap(run: Run, track: Track, bend: Size?) -> Text {
   name = run.rider.name
-  place = if bend is some(index) { "bend {index + 1}" } else { "the straight" }
+  place = if bend is some(index) {
+    place_of(run, track, index, "near ")
+  } else {
+    "near the straight"
+  }
+
   match run.outcome {
     :spilled(:flew_off) | :spilled(:slid_in) =>
-      "{name} flew off {place} at {last_speed(run)}. Add a bend to slow things down."
-    :spilled(:hit_boulder) => "{name} hit a boulder near {place}. Steer the course round it."
-    :spilled(:hit_lava) => "{name} bailed out at the lava near {place}. Steer the course round it."
-    else => "{name} ran out of speed near {place}. Point that stretch more steeply downhill."
+      "{name} flew off the straight at {last_speed(run)}. Add a bend to slow things down."
+    :spilled(:hit_boulder) => "{name} hit a boulder {place}. Steer the course round it."
+    :spilled(:hit_lava) => "{name} bailed out at the lava {place}. Steer the course round it."
+    else => "{name} ran out of speed {place}. Point that stretch more steeply downhill."
   }
 }
 
@@ -153,12 +158,15 @@ spec fn suggestion_for(fall: Fall) -> [u8] {
 // Flying off sounds like too little tilt, and sliding in like too much, so neither is said where
 // the cure is the other way.
 fn account(fall: Fall, tilting: Tilting) -> Text {
-  (name, place) = (fall.run.rider.name, "bend {fall.index + 1}")
-  match (fall.run.outcome, tilting) {
-    (:spilled(:flew_off), :more | :neither) => "{name} flew off {place} at {last_speed(fall.run)}."
+  Fall { run, track, index, .. } = fall
+  (name, speed) = (run.rider.name, last_speed(run))
+  match (run.outcome, tilting) {
+    (:spilled(:flew_off), :more | :neither) =>
+      "{name} flew off {place_of(run, track, index, "")} at {speed}."
     (:spilled(:slid_in), :less | :neither) =>
-      "{name} was too slow for the bank at {place}, and slid off the inside."
-    else => "{name} went over the edge of {place} at {last_speed(fall.run)}."
+      "{name} was too slow for the bank {place_of(run, track, index, "at ")}, "
+        + "and slid off the inside."
+    else => "{name} went over the edge {place_of(run, track, index, "of ")} at {speed}."
   }
 }
 

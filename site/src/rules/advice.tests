@@ -6,6 +6,8 @@ import ./link { code_for, read_code }
 import ./point { point }
 import ./report { result_of, trouble_spot }
 import ./rider { queue }
+import ./run { Outcome }
+import ./sled { Sled }
 import ./track { survey }
 import ./volcano { Volcano, solution }
 
@@ -119,12 +121,13 @@ test "a cure is found at the far end of the slider" {
 
 test "the sentence about what happened doesn't point away from the cure" {
   expect words_for("ember_-9.65.5.14_8.105.8.32")
-    == "Mo went over the edge of bend 2 at 47 km/h. Tilt it less."
+    == "Mo went over the edge after bend 2 at 47 km/h. Tilt it less."
   expect words_for("step_14.64.4.33_-6.108.8.1")
     == "Pip was too slow for the bank at bend 1, and slid off the inside. Tilt it less, or widen it."
 
   // Mo slides off the inside here, and yet needs more tilt.
-  expect words_for("step_16.60.11.18_-6.114.12.-1").starts_with("Mo went over the edge of bend 2")
+  expect words_for("step_16.60.11.18_-6.114.12.-1")
+    .starts_with("Mo went over the edge after bend 2")
 }
 
 // More tilt would keep Bruno on, but Mo would spill, and be told to tilt it less.
@@ -159,13 +162,56 @@ test "the cures are just the settings that spare those who come first" {
 }
 
 test "a bend in steam gets the usual advice and the usual button" {
-  expect advice_at("smoky_8.68.8.36_-20.106.4.30")
-    == Advice { text: "Pip flew off bend 2 at 35 km/h. Move the bend.", bend: 1, control: :handle }
+  expect advice_at("smoky_8.68.8.36_-20.106.4.30") == Advice {
+    text: "Pip flew off after bend 2 at 35 km/h. Move the bend.",
+    bend: 1,
+    control: :handle,
+  }
 
   expect advice_at("smoky_21.64.4.5_-14.92.8.20_20.128.8.15") == Advice {
     text: "Mo flew off bend 1 at 31 km/h. The steam is to blame. Widen it.",
     bend: 0,
     control: :width,
+  }
+}
+
+// Pip's run ends like this, at 36 km/h and `past` meters beyond the course's only bend.
+fn staged(outcome: Outcome, past: F64) -> Fall {
+  course = laid_out([(16, 86, 8, 20)])
+  track = survey(Volcano.ember.hill(), course)
+  last = Sled { along: F64(track.meter_of_bend(0)) + past, speed: 10.0, place: point(0, 0) }
+  run = Run { rider: queue[0], outcome, trail: [last], thrill: 0 }
+  Fall { run, riders: queue, position: 0, thrill_wanted: 70, track, bends: course.bends, index: 0 }
+}
+
+test "each way of going off an edge is told as before, at or after its bend" {
+  (outcome, tilting, opening, nearby, ending) = each(
+    (Outcome.spilled(:flew_off), Tilting.more, "Pip flew off", " ", " at 36 km/h."),
+    (:spilled(:flew_off), :less, "Pip went over the edge", " of ", " at 36 km/h."),
+    (
+      :spilled(:slid_in),
+      :less,
+      "Pip was too slow for the bank",
+      " at ",
+      ", and slid off the inside.",
+    ),
+  )
+
+  for (past, side) in [(-21.0, " before "), (20.0, nearby), (21.0, " after ")] {
+    expect account(staged(outcome, past), tilting) == "{opening}{side}bend 1{ending}"
+  }
+}
+
+test "each other mishap is told as before, near or after its bend" {
+  (outcome, opening) = each(
+    (Outcome.stalled, "Pip ran out of speed"),
+    (:spilled(:hit_boulder), "Pip hit a boulder"),
+    (:spilled(:hit_lava), "Pip bailed out at the lava"),
+  )
+
+  for (past, side) in [(-21.0, "before"), (20.0, "near"), (21.0, "after")] {
+    fall = staged(outcome, past)
+    expect mishap(fall.run, fall.track, 0).starts_with("{opening} {side} bend 1. ")
   }
 }
 

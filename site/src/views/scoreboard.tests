@@ -124,7 +124,7 @@ test "a bank that's too steep leads to the tilt, and less of it cures the spill"
   set_time_limit(120s)
   tab = at_sunset("ember_-9.65.5.14_8.105.8.32")
   expect tab.texts(css(".remark"))
-    == ["Mo went over the edge of bend 2 at 47 km/h. Tilt it less. Fix bend 2"]
+    == ["Mo went over the edge after bend 2 at 47 km/h. Tilt it less. Fix bend 2"]
   tab.click("Fix bend 2")
   expect shape(tab) == ["8 m", "32°"] and tab.is_focused("Tilt")
   slide(tab, "Tilt", 30)
