@@ -11,22 +11,6 @@ It's written in Stet, whose pages are experimental. It has been tried only in Ch
     stet prove
     stet release        # writes site/dist, to be served at the top of a site
 
-## Questions for the owner
-
-Each of these is allowed by the rules below, but could mislead a player or lose their work. To see
-one, put its code after `/?run=` and skip to sunset.
-
-1. **Should an edge count on the finish line?** On `ember_-9.60.12.25_16.108.7.29`, Kofi reaches the
-   finish and is recorded as spilled, as about one mishap in 1,000 is. It could count as a finish.
-2. **Which way should a bend that hardly turns be banked?** Its neighbors decide, so about one bend
-   in 130 that's placed at random leans out of the curve at its number, as bend 1 of
-   `smoky_40.73.5.43_48.86.10.3_-35.96.4.37_1.111.8.22` does. Following the curve would change runs.
-3. **Should a replaced course outlast a reload?** After Start over, a stroke or a friend's link,
-   only Undo has the old course, and a reload empties that. The last one could be saved.
-4. **Should the page say when a link or a save is damaged?** A link that's cut short can open as
-   another course, as `ember_11.44.8.24_-15.72.8.1` does, and a check digit would catch that. A save
-   that can't be read gives the first courses and no stars, without a word.
-
 ## How to play
 
 - **Shape the course.** Drag on the slope to draw, click it to add a bend, or drag a bend's number.
@@ -41,8 +25,13 @@ one, put its code after `/?run=` and skip to sunset.
 - **Win three volcanoes.** There's a star for bringing both beginners down, one for Bruno finishing
   with enough thrill, and one for all ten finishing. The first two win the hill.
 
-Courses and stars are saved in the browser, and Share gives a link to a course. Each volcano has its
-own Undo, which lasts until the page is closed or reloaded, or another tab changes that course.
+Courses, stars and bests are saved in the browser, and Share gives a link to a course.
+
+- Saved stars and bests are kept, even if the course that earned them no longer would.
+- Each volcano has its own Undo. Reloading or closing the page empties it, as does another tab that
+  changes that course. After Start over, a stroke or a friend's link, only Undo has the old course.
+- A link has no check digit, so one that's cut short can open as another course.
+- A save that can't be read starts afresh, with the first courses, no stars and no message.
 
 ## The rules that it keeps
 
@@ -124,7 +113,7 @@ those who come after.
 - If there's no such tilt or width, it says to move the bend. It never suggests narrowing, even if
   only that would be a cure.
 - The button after it goes to the control that's suggested first. On a day that wins a hill, the
-  button to the next hill takes its place.
+  button to the next hill takes its place. Old Smoky is the last, so it keeps the advice's button.
 - "The steam is to blame." comes before the suggestion just when, on the same course with no steam
   all day, that rider gets further and doesn't spill at that bend.
 
@@ -169,6 +158,9 @@ line reads "Working out what would help…" until they're over.
   hill. No sled in the replay catches up with an earlier one.
 - Changing the course ends the day that's playing. Its whole record stays on show, marked as old.
 - A straight counts as a very gentle bend, so a timid rider brakes there too if it's fast enough.
+- A rider who goes over an edge on the finish line has spilled.
+- A bend's neighbors decide which way it's banked, so one that hardly turns can lean out of the
+  curve at its number.
 - A course only ever heads toward the foot of the hill, so its middle line can't cross itself.
 - Thrill comes from cornering at over half a g, and grows with speed and with narrowness.
 
