@@ -76,7 +76,6 @@ pub fn Fall.is_caused_by_steam(self) -> Bool {
       }
     }
   } by {
-    prove identical(course, same)
     later_riders_change_nothing(day, seen, day.runs.size)
   }
 

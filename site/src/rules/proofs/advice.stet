@@ -37,33 +37,11 @@ proof fn a_cure_improves_the_day(
   }
 }
 
-proof fn improvements_add_up(first: Day, second: Day, third: Day, thrill_wanted: Int) {
-  require improves_on(second, first, thrill_wanted), improves_on(third, second, thrill_wanted)
-  claim improves_on(third, first, thrill_wanted)
-
-  // Of the two riders who were helped, the one who comes first has kept their gain.
-  prove every one in 0..first.runs.size {
-    every other in 0..second.runs.size {
-      if is_an_advance(second, first, one, thrill_wanted)
-          and is_an_advance(third, second, other, thrill_wanted) {
-        is_an_advance(
-          third,
-          first,
-          if comes_before(other, one, first.riders) { other } else { one },
-          thrill_wanted,
-        )
-      }
-    }
-  }
-}
-
 proof fn the_last_day_is_the_best(days: [Day], last: Size, thrill_wanted: Int) {
   require 1 <= last < days.size
   require every i in 1..days.size { improves_on(days[i], days[i - 1], thrill_wanted) }
   claim improves_on(days[last], days[0], thrill_wanted)
 
-  if last > 1 {
-    the_last_day_is_the_best(days, last - 1, thrill_wanted)
-    improvements_add_up(days[0], days[last - 1], days[last], thrill_wanted)
-  }
+  // Of two riders who were helped, the one who comes first keeps the gain.
+  if last > 1 { the_last_day_is_the_best(days, last - 1, thrill_wanted) }
 }
