@@ -15,8 +15,8 @@ pub fn trouble_spot(run: Run, track: Track) -> Size? {
   track.bend_at(run.trail[max(run.trail.size - 1 - lead, 0)].along)
 }
 
-// Where a run ended, as in "after bend 1". Close to the bend, it opens with `nearby`, such as "at
-// ".
+// Where a run ended, as in "after bend 1". Close to the bend it opens with `nearby`, which has to
+// bring its own space, as "at " does.
 pub fn place_of(run: Run, track: Track, bend: Size, nearby: Str) -> Text {
   past = run.last().along - F64(track.meter_of_bend(bend))
   side = if past < -bend_reach { "before " } else if past > bend_reach { "after " } else { nearby }

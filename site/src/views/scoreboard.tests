@@ -161,12 +161,16 @@ test "a day that's sent while another's advice is worked out gets its own advice
   expect tab.has_text(css(".remark"), "Tilt it more")
 }
 
-// A search for long days with no cure found this one. It takes 58 trials of all ten riders.
+// Searches for long days with no cure found these. They take 59 and 66 trials of all ten riders.
 test "the slowest advice that's known is worked out in full" {
   set_time_limit(120s)
-  tab = at_sunset("ember_24.37.10.15_-16.71.5.17_21.101.5.16_-18.140.11.-2")
-  expect tab.texts(css(".remark"))
-    == ["Bruno flew off bend 4 at 45 km/h. Move the bend. Move bend 4"]
+  (code, speed) = each(
+    ("ember_24.37.10.15_-16.71.5.17_21.101.5.16_-18.140.11.-2", 45),
+    ("ember_24.33.5.26_-17.70.6.24_21.101.6.25_-17.138.4.13", 52),
+  )
+
+  expect at_sunset(code).texts(css(".remark"))
+    == ["Bruno flew off bend 4 at {speed} km/h. Move the bend. Move bend 4"]
 }
 
 // Everyone finishes here, and Bruno's 91 thrill would be enough on Little Ember.
