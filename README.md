@@ -22,6 +22,9 @@ It's written in Stet, whose pages are experimental. It has been tried only in Ch
   stall and spill. You can also see the packed ground, each rider's speed and, by clicking a name,
   where they braked. A line of advice names the bend at fault. If a stall or spill is more than 20 m
   along the track from that bend's number, the table and the advice say "before" or "after" the bend.
+- **Find the thrill.** The Thrill tab has a bar for each bend, and the Thrill view of the hill lights
+  a rider's line where it earned. If Bruno wanted more, the advice names the small change that gives
+  him most, and "Try it" makes it.
 - **Win three volcanoes.** There's a star for bringing both beginners down, one for Bruno finishing
   with enough thrill, and one for all ten finishing. The first two win the hill.
 
@@ -98,6 +101,25 @@ and shows what they return, is only tested. So are the size of the forces on a s
 score, the goal cards, saving, Undo, refusing a link that isn't a course, gestures, keys and all
 that's drawn, and the fact that each volcano can be won with three stars.
 
+## Thrill by bend
+
+Each moment's thrill belongs to the bend whose number is nearest along the track, or the upper one
+on a tie. Numbers stand where the speed chart marks them. Each bend's *share* is rounded down, and
+the points left over from the rider's thrill go, one each, to the largest fractions, upper bend
+first on a tie.
+
+- The Thrill tab and the Thrill view are about the rider who's picked out, or else Bruno. They show
+  a run only once it's over, however it ended. Only Bruno's total is set against the hill's goal.
+- Clicking a bar selects its bend, unless the day is marked as old.
+- A share shows its gain or loss since the last different course that you sent on this volcano, if
+  that had as many bends. A course counts once it's sent, even if you didn't watch it to the end.
+  Watching again and visiting another volcano keep the comparison, and a reload forgets it.
+- The view's line is dull where it earned nothing, and brighter the more it earned in a second. The
+  scale is the same for every rider and day. The view leaves out other riders' lines and mishaps,
+  and the beads that show braking.
+
+**On a course with bends, a rider's shares add up to exactly their thrill in the table.**
+
 ## The advice
 
 The advice takes the riders in this order: Pip, Mo, Bruno, then the rest as they start. It's about
@@ -148,6 +170,26 @@ line reads "Working out what would help…" until they're over.
 - Not tested: that the page runs the trials itself if the worker can't load. It was tried by hand.
 - Measured by hand: on the slowest course that a search found, the advice showed about 0.3 s after a
   click on "Skip to sunset".
+
+## The advice on thrill
+
+A *nudge* changes one bend by one step. In order, the eight are to narrow or widen it by 1 m, to tilt
+it by 3° less or more, and to move it left, right, up or down by 2 m. One that would pass a slider's
+end, leave the slope or come too near a neighbor isn't tried, even in part. A nudge *helps* if, over
+a whole new day, Bruno's thrill is a higher whole number and everyone who finished still finishes.
+
+- When Bruno wanted more thrill, the advice names the helping nudge that gives him most, and his new
+  thrill. On a tie it takes the upper bend, and then the order above. If none helps, it says to try
+  another line, and has no button.
+- "Try it" makes the nudge as one step of Undo, selects that bend, and takes the focus to the slider
+  or number that changed. It doesn't send the riders, and it's there only while the course is the
+  one that was advised on.
+- A day that the game only tried out earns no star or record, and is never the one compared with.
+- The advice shows within a second of sunset, and the page stays responsive meanwhile.
+
+**After "Try it", Bruno gets exactly the thrill that was promised, and nobody who finished fails to.**
+
+**Taking the advice again and again, cures and nudges in any mix, never brings back a course.**
 
 ## What the brief left open
 
