@@ -1,4 +1,4 @@
-import test_tabs { BrowserTab, TestColor, css, open_tab }
+import test_tabs { BrowserTab, TestColor, css, open_tab, wait }
 import ./picture/camera { Camera, picture_width }
 import ./rules/day { Day, send_down }
 import ./rules/point { Point, point }
@@ -9,6 +9,15 @@ import ./rules/volcano { Volcano }
 pub fn open_game() -> BrowserTab {
   tab = open_tab("/")
   tab.set_frame_rate(10)
+  tab
+}
+
+// The advice has a second in which to show.
+pub fn at_sunset(code: Str) -> BrowserTab {
+  tab = open_tab("/?run={code}")
+  tab.set_frame_rate(10)
+  tab.click("Skip to sunset")
+  wait(1s)
   tab
 }
 

@@ -45,6 +45,8 @@
   display: block;
   width: 8.6em;
   line-height: 1.15;
+  white-space: normal;
+  text-wrap: balance;
 }
 
 .mishap { color: var(--bad) }
@@ -53,9 +55,5 @@
 @container (max-width: 420px) {
   .logbook :global(:is(th, td):first-child) { display: none }
   .logbook :global(th) { white-space: normal }
-
-  .result {
-    width: 5.6em;
-    white-space: normal;
-  }
+  .result { width: 5.6em }
 }

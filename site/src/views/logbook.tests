@@ -1,5 +1,5 @@
 import test_tabs { css }
-import ../helpers { color_on, first_day, open_game, slide }
+import ../helpers { at_sunset, color_on, first_day, open_game, slide }
 
 with test_tabs
 
@@ -69,4 +69,19 @@ test "picking out a rider shows where they braked, until they're picked again" {
   expect min(bead.r, min(bead.g, bead.b)) == 255 and tab.is_visible("Where Mo braked")
   tab.click("Pick out Mo")
   expect color_on(tab, "trails", braking.place) != bead and not tab.is_visible("Where Mo braked")
+}
+
+test "the longest result can be read to its end, at any width" {
+  set_time_limit(120s)
+  tab = at_sunset(
+    "ember_1.26.14.3_0.34.14.0_0.42.14.2_-2.50.14.0_1.58.14.0_-2.66.14.2_-2.74.14.2_-2.82.14.4"
+      + "_-2.90.14.1_0.98.14.5_-1.106.14.1_34.146.4.44"
+  )
+
+  expect tab.texts(css(".result"))[0] == "Spilled before bend 12"
+  for width in [1280, 360, 500, 860, 1920] {
+    tab.resize(width, 800)
+    expect not tab.overflows_horizontally(css("tbody tr:first-child .result"))
+    expect not tab.overflows_horizontally(css(".logbook"))
+  }
 }

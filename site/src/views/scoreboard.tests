@@ -1,5 +1,5 @@
 import test_tabs { BrowserTab, css, open_tab, wait }
-import ../helpers { bank_the_bends, open_game, shape, slide }
+import ../helpers { at_sunset, bank_the_bends, open_game, shape, slide }
 
 with test_tabs
 
@@ -47,15 +47,6 @@ test "a stall leads to the bend's handle, since no slider would cure it" {
   expect tab.has_text(css(".remark"), "Pip ran out of speed after bend 2.")
   tab.click("Move bend 2")
   expect tab.is_focused("Bend 2")
-}
-
-// The advice has a second in which to show.
-fn at_sunset(code: Str) -> BrowserTab {
-  tab = open_tab("/?run={code}")
-  tab.set_frame_rate(10)
-  tab.click("Skip to sunset")
-  wait(1s)
-  tab
 }
 
 test "a spill that only widening cures leads to the width" {
