@@ -220,7 +220,7 @@ type Case { volcano: Volcano, course: Course, day: Day, position: Size, bend: Si
 
 // The rest of the queue only gets advice on a day that wins the hill, which few slaloms do. Steam
 // causes few of their spills, too.
-type Layout = slalom | near_a_win | into_steam
+pub type Layout = slalom | near_a_win | into_steam
 
 // It has two to five bends.
 fn drawn_slalom(edit dice: random.Rng) -> Text {
@@ -252,7 +252,7 @@ fn drawn_into_steam(edit dice: random.Rng) -> Text {
   "smoky_{x}.{y}.{4 + dice.below(3)}.{dice.below(12) - 4}_-14.92.8.20_20.128.8.15"
 }
 
-fn drawn_course(layout: Layout, edit dice: random.Rng) -> (Volcano, Course) {
+pub fn drawn_course(layout: Layout, edit dice: random.Rng) -> (Volcano, Course) {
   loop {
     code = match layout {
       :slalom => drawn_slalom(edit dice)

@@ -122,17 +122,19 @@ fn spill_of(sled: Sled, track: Track) -> Spill? {
   if is_on_inside and is_overbanked { :slid_in } else { :flew_off }
 }
 
-// Hard cornering scores. It scores more the faster it's taken, and where the edges are close.
 fn thrill_of(trail: [Sled], track: Track) -> Int {
   var total = 0.0
-  for sled in trail {
-    station = track.stations[track.meter_at(sled.along)]
-    excess = max(sled.cornering(station).abs() - dull_cornering, 0.0)
-    closeness = (4.0 / station.half_width).cbrt()
-    total += excess * closeness * sled.speed * sled.speed / 15.0 / F64(ticks_per_second)
-  }
-
+  for sled in trail { total += thrill_at(sled, track) }
   total.round().to_int_clamped()
+}
+
+// The thrill of one tick. Hard cornering scores. It scores more the faster it's taken, and where
+// the edges are close.
+pub fn thrill_at(sled: Sled, track: Track) -> F64 {
+  station = track.stations[track.meter_at(sled.along)]
+  excess = max(sled.cornering(station).abs() - dull_cornering, 0.0)
+  closeness = (4.0 / station.half_width).cbrt()
+  excess * closeness * sled.speed * sled.speed / 15.0 / F64(ticks_per_second)
 }
 
 // The cells that the sled passed over.

@@ -1,0 +1,70 @@
+// Splits a rider's thrill among the bends that earned it.
+import ./run { Run, thrill_at }
+import ./track { Track }
+
+// Each bend's share, from the top of the course.
+pub fn shares_of(run: Run, track: Track) -> List<Int> {
+  claim result.size == track.bend_count
+
+  // No point is lost or made up.
+  claim if track.bend_count > 0 { result.sum() == run.thrill }
+
+  if track.bend_count == 0 { return [] }
+  apportion(run.thrill, earnings_of(run, track))
+}
+
+// What each bend earned, before any rounding.
+fn earnings_of(run: Run, track: Track) -> List<F64> {
+  require track.bend_count > 0
+  claim result.size == track.bend_count
+
+  numbers = List.filled_by(track.bend_count, bend => F64(track.meter_of_bend(bend)))
+  var earned = List.filled(track.bend_count, 0.0)
+  for sled in run.trail {
+    earned[nearest(numbers, sled.along)] += thrill_at(sled, track)
+  }
+
+  earned
+}
+
+// The bend whose number is nearest along the track, or the upper one on a tie. `Track.bend_at`
+// won't do, since it changes bends halfway through a leg's curve, and not halfway along it.
+fn nearest(numbers: [F64], along: F64) -> Size {
+  require numbers.size > 0
+  claim result < numbers.size
+  claim every number in numbers {
+    not ((number - along).abs() < (numbers[result] - along).abs())
+  }
+
+  claim every upper in numbers[..result] {
+    not ((upper - along).abs() <= (numbers[result] - along).abs())
+  }
+
+  var best = 0
+  for bend, number in numbers {
+    if (number - along).abs() < (numbers[best] - along).abs() { best = bend }
+  }
+
+  best
+}
+
+// Rounds each amount down, and deals the rest of the total to the largest fractions first. A total
+// that's the amounts' rounded sum leaves at most one point for each.
+fn apportion(total: Int, amounts: [F64]) -> List<Int> {
+  require amounts.size > 0
+  claim result.size == amounts.size and result.sum() == total
+
+  var shares = amounts.map(amount => amount.floor().to_int_clamped())
+  left_over = total - shares.sum()
+  (for_all, extras) = (left_over.floor_div(amounts.size), left_over.floor_mod(amounts.size))
+
+  // The sort is stable, so the upper bend comes first on a tie.
+  order = List.filled_by(amounts.size, bend => bend).sorted_by(bend => -fraction(amounts[bend]))
+  for place, bend in order {
+    shares[bend] += for_all + if place < extras { 1 } else { 0 }
+  }
+
+  shares
+}
+
+fn fraction(amount: F64) -> F64 { amount - amount.floor() }
