@@ -3,6 +3,7 @@ import ./picture/camera { Camera, picture_width }
 import ./rules/day { Day, send_down }
 import ./rules/point { Point, point }
 import ./rules/rider { queue }
+import ./rules/timetable { schedule }
 import ./rules/track { survey }
 import ./rules/volcano { Volcano }
 
@@ -78,3 +79,14 @@ pub fn bank_the_bends(tab: BrowserTab) {
     slide(tab, "Tilt", tilt)
   }
 }
+
+// On the first course, that's when the fifth rider sets off.
+pub fn turn_back_to_noon(tab: BrowserTab) {
+  slide(tab, "Time of day", schedule(first_day()).starts[4])
+  expect clock(tab) == "12:00"
+}
+
+// No more than these fit on a hill.
+pub const sixteen_bends = "ember_1.26.12.5_3.34.12.5_4.42.12.5_3.50.12.5_0.58.12.5_-3.66.12.5"
+  + "_-4.74.12.5_-3.82.12.5_0.90.12.5_2.98.12.5_3.106.12.5_2.114.12.5_0.122.12.5_-1.130.12.5"
+  + "_-1.138.12.5_0.146.12.5"

@@ -60,6 +60,8 @@ pub const queue: List<Rider> = Guest.all.map(guest => Rider {
   line: guest.line,
 })
 
+pub const daredevil_position = Int(Guest.bruno)
+
 pub table temperament(nerve: Nerve) -> Str {
   1..=34  => "timid"
   35..=54 => "careful"

@@ -14,3 +14,11 @@
   top: 9px;
   right: 14px;
 }
+
+/* There's no room for it beside the tabs. */
+@container (max-width: 300px) {
+  .badge {
+    position: static;
+    justify-self: start;
+  }
+}

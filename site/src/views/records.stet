@@ -1,12 +1,14 @@
-// The record of the day, as a table or as a chart.
+// The record of the day, as a table or as charts.
 import widgets/tabs
 import ../state/replay
 import ./logbook { Logbook }
 import ./speed_chart { SpeedChart }
+import ./thrill_chart { ThrillChart }
 
 table Sheet | label: Str {
   riders    | "Riders"
   speeds    | "Speeds"
+  thrill    | "Thrill"
 }
 
 pub view Records() {
@@ -27,6 +29,7 @@ pub view Records() {
       match @sheet {
         :riders => <Logbook/>
         :speeds => <SpeedChart/>
+        :thrill => <ThrillChart/>
       }
     </tabs.Panel>
   </section>

@@ -6,6 +6,7 @@ import ../rules/report { kilometers_an_hour }
 import ../rules/run { Run }
 import ../state/replay
 import ../state/viewing
+import ./rider_key { RiderKey }
 
 // The plot's size, and the km/h between its grid lines.
 const width = 380.0
@@ -46,18 +47,7 @@ view Chart(day: Day) {
       <Curve run={day.runs[position]} position={position} axes={@axes}/>
     }
   </svg>
-  <div class="key">
-    for position in replay.ended {
-      <button
-        class="plain"
-        style.color={color_of(position)}
-        aria-pressed={viewing.spotlight == position}
-        on.click={viewing.toggle_spotlight(position)}
-      >
-        {day.runs[position].rider.name}
-      </button>
-    }
-  </div>
+  <RiderKey positions={replay.ended}/>
 }
 
 view Curve(run: Run, position: Int, axes: Axes) {
