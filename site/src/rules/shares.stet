@@ -13,6 +13,17 @@ pub fn shares_of(run: Run, track: Track) -> List<Int> {
   apportion(run.thrill, earnings_of(run, track))
 }
 
+// How much each share has gained. Bends can't be matched up unless there were as many before.
+pub fn gains_since(before: [Int], shares: [Int]) -> List<Int> {
+  claim result.size == shares.size
+  claim every bend, gain in result {
+    if before.size == shares.size { before[bend] + gain == shares[bend] } else { gain == 0 }
+  }
+
+  if before.size != shares.size { return List.filled(shares.size, 0) }
+  List.filled_by(shares.size, bend => shares[bend] - before[bend])
+}
+
 // What each bend earned, before any rounding.
 fn earnings_of(run: Run, track: Track) -> List<F64> {
   require track.bend_count > 0

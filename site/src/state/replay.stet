@@ -10,7 +10,11 @@ import ./workshop
 
 pub data Recording { volcano: Volcano, course: Course, day: Day, timetable: Timetable }
 
+// The last day that was sent on a volcano, and the last one before it that had another course.
+type Sent { last: Frozen<Recording>, before: Frozen<Recording>? }
+
 var latest: Frozen<Recording>? = none
+var sent = Map<Volcano, Sent>()
 var playhead = 0.0
 var wants_to_play = false
 pub var pace = 2
@@ -20,6 +24,9 @@ pub live recording: Frozen<Recording>? = if @latest?.volcano == workshop.volcano
 } else {
   none
 }
+
+// The day that the recording is compared with.
+pub live earlier: Frozen<Recording>? = @sent.get(workshop.volcano)?.before
 
 // Once the course has been changed, its old day stays on show as a guide, with every run over.
 pub live is_current = @recording?.course == workshop.course
@@ -72,8 +79,11 @@ pub fn open_hill() {
   workshop.keep_draft()
   day = send_down(queue, workshop.track)
   timetable = schedule(day)
-  @latest =
-    Frozen.of(Recording { volcano: workshop.volcano, course: workshop.course, day, timetable })
+  fresh = Frozen.of(Recording { volcano: workshop.volcano, course: workshop.course, day, timetable })
+  last = @sent.get(fresh.volcano)?.last
+  before = if last?.course == fresh.course { @earlier } else { last }
+  @sent[fresh.volcano] = Sent { last: fresh, before }
+  @latest = fresh
   @playhead = 0.0
   @wants_to_play = true
 }

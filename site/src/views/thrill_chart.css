@@ -10,7 +10,7 @@
 
 .bend {
   display: grid;
-  grid-template-columns: 4.2em minmax(0, 1fr) 2em;
+  grid-template-columns: 4.2em minmax(0, 1fr) 5.2em;
   align-items: center;
   gap: 6px;
   width: 100%;
@@ -34,4 +34,12 @@
 }
 
 .groove { background: #ffffff0d }
-.share { text-align: end }
+
+.share b {
+  display: inline-block;
+  min-width: 1.8em;
+  text-align: end;
+}
+
+.gain { color: #86ec8b }
+.loss { color: var(--bad) }

@@ -1,7 +1,7 @@
 // One rider's thrill, with a bar for each bend's share of it.
 import ../picture/hours { color_of }
 import ../rules/rider { queue }
-import ../rules/shares { shares_of }
+import ../rules/shares { gains_since, shares_of }
 import ../state/replay { Recording }
 import ../state/viewing
 import ../state/workshop
@@ -24,7 +24,9 @@ pub view ThrillChart() {
 }
 
 view Shares(shown: Recording, position: Int) {
-  live shares = shares_of(shown.day.runs[position], shown.day.track)
+  live shares = shares_on(shown, position)
+  live gains =
+    gains_since(replay.earlier.map(earlier => shares_on(earlier, position)) else [], @shares)
 
   run = shown.day.runs[position]
   goal = if run.rider.role == :daredevil { " of {shown.volcano.thrill_wanted}" } else { "" }
@@ -33,10 +35,13 @@ view Shares(shown: Recording, position: Int) {
   <p class="total" role="status">"{run.rider.name}'s total: "<b>"{run.thrill}{goal}"</b></p>
   <div>
     for bend, share in @shares key bend {
+      gain = @gains[bend]
+      change = if gain == 0 { "" } else if gain > 0 { " (+{gain})" } else { " ({gain})" }
+
       // An old day's bends may since have moved or gone.
       <button
         class="plain bend"
-        aria-label="Bend {bend + 1}: {share} thrill"
+        aria-label="Bend {bend + 1}: {share} thrill{change}"
         aria-pressed={replay.is_current and workshop.selected == bend}
         disabled={replay.is_outdated}
         on.click={workshop.select(bend)}
@@ -49,8 +54,17 @@ view Shares(shown: Recording, position: Int) {
             style.background-color={color_of(position)}
           ></span>
         </span>
-        <b class="share">"{share}"</b>
+        <span class="share">
+          <b>"{share}"</b>
+          <span class={if gain > 0 { "gain" } else { "loss" }}>
+            {change}
+          </span>
+        </span>
       </button>
     }
   </div>
+}
+
+fn shares_on(recording: Recording, position: Size) -> List<Int> {
+  shares_of(recording.day.runs[position], recording.day.track)
 }

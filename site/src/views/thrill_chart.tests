@@ -69,10 +69,75 @@ test "a bar selects its bend, unless the day is old" {
   expect shape(tab) == ["8 m", "29°"]
 }
 
-test "a course with no bends has no bars" {
+test "a course with no bends has no bars, and a new bend has nothing to be compared with" {
   set_time_limit(120s)
   tab = thrill_tab("ember")
   expect tab.count(css(".fill")) == 0 and total(tab) == "Bruno's total: 0 of 70"
+  tab.click("Add a bend")
+  tab.click("Skip to sunset")
+  expect shares(tab) == "0"
+}
+
+// Narrows the first bend of `nearly_won`, and sends the riders.
+fn narrow_and_send(tab: BrowserTab) {
+  slide(tab, "Width", 7)
+  tab.click("Skip to sunset")
+}
+
+test "a share shows its gain or loss since the last different course, until a reload" {
+  set_time_limit(120s)
+  tab = thrill_tab(nearly_won)
+  narrow_and_send(tab)
+  expect shares(tab) == "14 (+1) 28 16 10"
+  tab.click("Watch again")
+  tab.click("Skip to sunset")
+  expect shares(tab) == "14 (+1) 28 16 10"
+
+  // An old day keeps its comparison, and going back to a course is a change too.
+  tab.click("Undo")
+  expect shares(tab) == "14 (+1) 28 16 10"
+  tab.click("Skip to sunset")
+  expect shares(tab) == "13 (-1) 28 16 10"
+
+  tab.reload()
+  tab.click("Skip to sunset")
+  tab.click(role(:tab, "Thrill"))
+  expect shares(tab) == "13 28 16 10"
+}
+
+test "the gains are those of the rider who's picked out" {
+  set_time_limit(120s)
+  tab = thrill_tab(nearly_won)
+  tab.click("Start over")
+  tab.click("Skip to sunset")
+  expect shares(tab) == "13 18 (-10) 0 (-16) 0 (-10)"
+  tab.click("Pip")
+  expect shares(tab) == "0 0 0 0"
+}
+
+test "each volcano keeps its own comparison, whatever is sent on another" {
+  set_time_limit(120s)
+  tab = thrill_tab(nearly_won)
+  for _ in 0..2 {
+    // With a fourth bend, Old Smoky's course has as many as Little Ember's.
+    tab.click("Old Smoky")
+    if tab.count(css(".handle")) == 3 { tab.click("Add a bend") }
+    tab.click("Skip to sunset")
+    expect tab.count(css(".share")) == 4 and not shares(tab).contains("(")
+    tab.click("Little Ember")
+    narrow_and_send(tab)
+    expect shares(tab) == "14 (+1) 28 16 10"
+  }
+}
+
+test "a course with another number of bends leaves nothing to compare with, once it's sent" {
+  set_time_limit(120s)
+  tab = thrill_tab(nearly_won)
+  tab.click("Remove")
+  tab.click("Send the riders")
+  tab.click("Undo")
+  narrow_and_send(tab)
+  expect shares(tab) == "14 28 16 10"
 }
 
 test "sixteen bars fit a phone, and the mark of an old day covers no tab" {
