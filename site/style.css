@@ -54,6 +54,6 @@
 
 .panel h2 { font-size: 1.1rem }
 .panel h2, .panel p { margin: 0 }
-.picture { position: relative }
+.picture { position: relative; container-type: inline-size }
 .toolbar { display: flex }
 .cross-section { border-radius: 8px }

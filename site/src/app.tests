@@ -1,5 +1,5 @@
 import test_tabs { BrowserTab, css, role }
-import ./helpers { color_on, handles, open_game }
+import ./helpers { color_on, handles, open_game, pixel_of }
 import ./rules/link { read_code }
 import ./rules/point { Point, point }
 
@@ -113,9 +113,19 @@ test "the page fits a phone and a small laptop, at the end of a day" {
   tab.click("Skip to sunset")
   for width in [360, 900] {
     tab.resize(width, 700)
-    expect not tab.overflows_horizontally(css("html"))
-    expect not tab.overflows_horizontally(css(".logbook"))
+    for overlay in ["Tracks", "Packed ground", "Thrill"] {
+      tab.click(css(".legend button", text: overlay))
+      expect not tab.overflows_horizontally(css("html"))
+      expect not tab.overflows_horizontally(css(".logbook"))
+      expect tab.bounding_box(css(".ramp")).width > 40.0
+      expect is_clear_of_the_gate(tab)
+    }
   }
+}
+
+fn is_clear_of_the_gate(tab: BrowserTab) -> Bool {
+  (slope, legend) = (tab.bounding_box(css(".slope")), tab.bounding_box(css(".legend")))
+  legend.y >= slope.y + slope.height or legend.x > slope.x + pixel_of(tab, point(8, 18)).x
 }
 
 test "no run of clicks and keys makes the page fail" {

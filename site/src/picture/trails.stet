@@ -3,10 +3,11 @@ import browser
 import ../rules/day { Day }
 import ../rules/ground { Ground, friction_after, glazed_friction, loose_friction }
 import ../rules/point { Point, point }
-import ../rules/run { Run }
+import ../rules/run { Run, thrill_at }
+import ../rules/sled { ticks_per_second }
 import ../rules/track { Track }
 import ./camera { Camera, picture_height, picture_width }
-import ./color { rgb }
+import ./color { Color, rgb }
 import ./hours { color_of }
 import ./labels { draw_tag, tag_height, unit }
 import ./shapes { Pen, dashed_line, disc, line, polygon }
@@ -14,6 +15,9 @@ import ./shapes { Pen, dashed_line, disc, line, polygon }
 // In the picture's units: the room that a mishap's mark needs, and the way from it to its tag.
 const mark_margin = 18.0
 const tag_gap = 48.0
+
+// A line that earns this much thrill in a second is halfway to its brightest.
+const half_bright_rate = 8.0
 
 // Each packed cell is paler the faster it has become.
 pub fn draw_ground(pen: Pen, camera: Camera, ground: Ground, opacity: F64) {
@@ -45,6 +49,24 @@ pub fn draw_spotlight(pen: Pen, camera: Camera, run: Run, color: Str) {
   for tick, sled in run.trail {
     if sled.is_braking and tick % 3 == 0 { disc(pen, camera.project(sled.place), 3.4, "#ffffff") }
   }
+}
+
+// One rider's line. It's gray, and glows at each tick that earned some thrill.
+pub fn draw_thrill(pen: Pen, camera: Camera, track: Track, run: Run) {
+  spots = run.trail.map(sled => camera.project(sled.place))
+  line(pen, spots, "#17110f", 11.0)
+  line(pen, spots, "#625c68", 7.0)
+  for tick in 1..spots.size {
+    rate = thrill_at(run.trail[tick], track) * F64(ticks_per_second)
+    if rate > 0.0 { line(pen, spots[tick - 1..=tick], glow_at(rate).css(), 7.0) }
+  }
+}
+
+// It runs from red through orange toward white, as the legend's ramp does. It never gets there, so
+// a faster rate is always brighter.
+fn glow_at(rate: F64) -> Color {
+  heat = rate / (rate + half_bright_rate)
+  rgb(0xd2483c).toward(rgb(0xffb028), 2.0 * heat).toward(rgb(0xfffff0), 2.0 * heat - 1.0)
 }
 
 // Marks each stall and spill among the riders at these positions in the queue.

@@ -4,6 +4,7 @@ import ../rules/rider { daredevil_position }
 pub table Overlay | label: Str {
   tracks          | "Tracks"
   ground          | "Packed ground"
+  thrill          | "Thrill"
 }
 
 pub var overlay = Overlay.tracks

@@ -1,5 +1,5 @@
 import test_tabs { BrowserTab, TestColor, css, open_blank_tab }
-import ../helpers { color_on, first_day, open_game, slide }
+import ../helpers { color_on, first_day, open_game, slide, turn_back_to_noon }
 import ../picture/camera { Camera, picture_width }
 import ../picture/trails { resting_spot }
 import ../rules/course { laid_out }
@@ -7,6 +7,7 @@ import ../rules/day { send_down }
 import ../rules/ground { Cell }
 import ../rules/point { Point, point }
 import ../rules/rider { queue }
+import ../rules/run { thrill_at }
 import ../rules/track { survey }
 import ../rules/volcano { Volcano }
 
@@ -51,6 +52,59 @@ test "the daredevil's line and his spill are in his color" {
   cross = resting_spot(Camera(Volcano.ember.hill()), first_day().track, bruno) * zoom
   expect tab.color_at(css("#trails"), cross.x, cross.y)
     == TestColor { r: 255, g: 79, b: 123, a: 255 }
+}
+
+const dull = TestColor { r: 98, g: 92, b: 104, a: 255 }
+
+fn thrill_view() -> BrowserTab {
+  tab = open_game()
+  tab.click("Skip to sunset")
+  tab.click(css(".legend button", text: "Thrill"))
+  tab
+}
+
+test "the Thrill view is dull where Bruno earned nothing, and brighter the faster he earned" {
+  set_time_limit(120s)
+  tab = thrill_view()
+  expect tab.texts(css(".legend button")) == ["Tracks", "Packed ground", "Thrill"]
+  expect tab.has_text(css(".legend"), "No thrill") and tab.is_visible("Where Bruno earned thrill")
+
+  day = first_day()
+  colors = [0.0, 2.0, 6.0, 12.0].map(rate => {
+    sled = day.runs[9].trail.first_where(it => 40.0 * thrill_at(it, day.track) >= rate)
+    color_on(tab, "trails", sled?.place else panic("he never earns that fast"))
+  })
+
+  expect colors[0] == dull
+  brightness = colors.map(color => 2 * color.r + 7 * color.g + color.b)
+  for i in 1..4 { expect brightness[i] > brightness[i - 1] + 100 }
+}
+
+test "the Thrill view has only Bruno's line, which ends where he spilled and isn't there at noon" {
+  set_time_limit(120s)
+  tab = thrill_view()
+  (pip, bruno) = (first_day().runs[0], first_day().runs[9])
+  near_the_end = bruno.trail[bruno.trail.size - 4].place
+  expect color_on(tab, "trails", near_the_end).a == 255
+
+  // What's left is the faint glaze of the packed ground.
+  further_down = pip.trail.filter(sled => sled.along > bruno.last().along + 20.0)
+  for i in 0..further_down.size by 40 {
+    expect color_on(tab, "trails", further_down[i].place).a < 64
+  }
+
+  turn_back_to_noon(tab)
+  expect tab.is_visible("Waiting for Bruno's run to end")
+  expect [bruno.trail[40].place, near_the_end].all(place => color_on(tab, "trails", place).a < 64)
+}
+
+test "Pip's whole line is dull in the Thrill view, with no beads for braking" {
+  set_time_limit(120s)
+  tab = thrill_view()
+  tab.click("Pick out Pip")
+  expect tab.is_visible("Where Pip earned thrill") and not tab.is_visible("Where Pip braked")
+  trail = first_day().runs[0].trail
+  for tick in 0..trail.size by 30 { expect color_on(tab, "trails", trail[tick].place) == dull }
 }
 
 test "a day's tracks fade when the course changes, and stay on their own volcano" {

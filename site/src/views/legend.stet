@@ -20,8 +20,12 @@ pub view Legend() {
       match viewing.overlay {
         :tracks => <p>"Morning"<span class="ramp hours"></span>"Evening"</p>
         :ground => <p>"Loose"<span class="ramp glaze"></span>"Fast"</p>
+        :thrill => <p>"No thrill"<span class="ramp heat"></span>"Most"</p>
       }
-      if viewing.spotlight is some(position) and replay.ended.has(position) {
+      if viewing.overlay == :thrill {
+        name = queue[viewing.featured].name
+        <p>if replay.ended.has(viewing.featured) { "Where {name} earned thrill" } else { "Waiting for {name}'s run to end" }</p>
+      } else if viewing.spotlight is some(position) and replay.ended.has(position) {
         <p><span class="bead"></span>"Where {queue[position].name} braked"</p>
       }
     </div>

@@ -43,6 +43,7 @@ pub fn paint_trails() {
     ground,
     if viewing.overlay == :ground { 1.0 } else { 0.12 },
   )
+  if viewing.overlay == :thrill { return paint_thrill(pen, shown) }
   if viewing.overlay == :tracks {
     for position in replay.ended {
       run = runs[position]
@@ -62,6 +63,12 @@ pub fn paint_trails() {
   }
 
   trails.draw_mishaps(pen, workshop.camera, shown.day, replay.ended)
+}
+
+fn paint_thrill(pen: Pen, shown: Recording) {
+  if not replay.ended.has(viewing.featured) { return }
+  trails.draw_thrill(pen, workshop.camera, shown.day.track, shown.day.runs[viewing.featured])
+  trails.draw_mishaps(pen, workshop.camera, shown.day, [viewing.featured])
 }
 
 pub fn paint_sleds() {
@@ -100,7 +107,7 @@ fn paint_ended(pen: Pen, shown: Recording) {
 fn paint_riding(pen: Pen, shown: Recording) {
   for position, stage in replay.stages {
     :riding(tick) = stage else continue
-    if viewing.overlay == :ground { break }
+    if viewing.overlay != :tracks { break }
     trails.draw_line(
       pen,
       workshop.camera,
