@@ -4,9 +4,11 @@ import ./cure { Fall, Tilting, comes_before, is_content, is_whole_day }
 import ./day { Day, later_riders_change_nothing }
 import ./goals { Goal }
 import ./hill { Hill }
+import ./nudge { Nudge }
 import ./report { kilometers_an_hour, place_of, trouble_spot }
 import ./rider { Rider }
 import ./run { Run }
+import ./shortfall { Shortfall, Tip }
 import ./track { Track, survey }
 
 part proofs/advice
@@ -14,11 +16,12 @@ part proofs/advice
 // What a player changes a bend with. Its handle moves it.
 pub type Control = handle | tilt | width
 
-// `control` is where the button after the advice leads.
-pub data Advice { text: Text, bend: Size? = none, control: Control = :handle }
+// `control` is where the button after the advice leads, and `nudge` is what it does to the bend.
+pub data Advice { text: Text, bend: Size? = none, control: Control = :handle, nudge: Nudge? = none }
 
-// The advice on a fall takes dozens of trial days to work out, so it's left to `advise_on`.
-pub type Finding = perfect | plain(Advice) | fall(Fall)
+// The advice on a fall or a shortfall takes dozens of trial days to work out, so it's left to
+// `advise_on` and `advise_on_thrill`.
+pub type Finding = perfect | plain(Advice) | fall(Fall) | shortfall(Shortfall)
 
 // How much a run matters to the advice. It's 0 if the run spoiled nothing.
 spec fn urgency(run: Run, thrill_wanted: Int) -> Int {
@@ -63,13 +66,27 @@ pub fn examine(day: Day, course: Course, thrill_wanted: Int) -> Finding {
       and trouble_spot(fall.run, day.track) == fall.index
   }
 
+  // So do the trials for more thrill, which are for a daredevil who finished. They know who else
+  // did.
+  claim if result is :shortfall(shortfall) {
+    is_most_urgent(shortfall.position, day.runs, thrill_wanted)
+      and day.runs[shortfall.position].rider.role == :daredevil
+      and day.runs[shortfall.position].outcome == :finished
+      and shortfall.thrill == day.runs[shortfall.position].thrill
+      and shortfall.finished == day.runs.map(run => run.outcome == :finished)
+      and shortfall.riders == day.riders[..day.runs.size]
+      and shortfall.thrill_wanted == thrill_wanted
+      and identical(shortfall.hill, day.track.hill)
+      and shortfall.bends == course.bends
+  }
+
   // Advice that needs no trials names the rider at fault, and never leads to a slider.
   claim if result is :plain(advice) {
-    advice.control == :handle and any position, run in day.runs {
+    advice.control == :handle and advice.nudge is none and any position, run in day.runs {
       is_most_urgent(position, day.runs, thrill_wanted)
         and advice.text.starts_with("{run.rider.name} ")
-        and advice.bend
-          == (if run.outcome == :finished { none } else { trouble_spot(run, day.track) })
+        and run.outcome != :finished
+        and advice.bend == trouble_spot(run, day.track)
         and not (went_off_an_edge(run) and advice.bend is not none)
     }
   }
@@ -77,7 +94,18 @@ pub fn examine(day: Day, course: Course, thrill_wanted: Int) -> Finding {
   for goal in Goal.all {
     position = day.runs.find_where(run => goal.is_spoiled_by(run, thrill_wanted)) else continue
     run = day.runs[position]
-    if run.outcome == :finished { return :plain(Advice { text: too_tame(run, thrill_wanted) }) }
+    if run.outcome == :finished {
+      return :shortfall(Shortfall {
+        riders: day.runs.map(it => it.rider),
+        finished: day.runs.map(it => it.outcome == :finished),
+        position,
+        thrill: run.thrill,
+        thrill_wanted,
+        hill: day.track.hill,
+        bends: course.bends,
+      })
+    }
+
     bend = trouble_spot(run, day.track)
     if run.outcome is :spilled(:flew_off) | :spilled(:slid_in) and bend is some(index) {
       (riders, track, bends) = (day.riders, day.track, course.bends)
@@ -90,9 +118,20 @@ pub fn examine(day: Day, course: Course, thrill_wanted: Int) -> Finding {
   :perfect
 }
 
-fn too_tame(run: Run, thrill_wanted: Int) -> Text {
-  "{run.rider.name} wanted {thrill_wanted - run.thrill} more thrill. "
-    + "It comes from fast, hard cornering, and more so on a narrow bend."
+pub fn advise_on_thrill(shortfall: Shortfall) -> Advice {
+  name = shortfall.riders[shortfall.position].name
+  wish = "{name} wanted {shortfall.thrill_wanted - shortfall.thrill} more thrill."
+  Tip { index, nudge, thrill } = shortfall.best_tip()
+    else return Advice { text: "{wish} No small change adds any safely. Try another line." }
+
+  text = "{wish} {nudge.words(index)}, and he gets {thrill}."
+  Advice { text, bend: index, control: control_for(nudge), nudge }
+}
+
+table control_for(nudge: Nudge) -> Control {
+  :narrow or :widen        => :width
+  :tilt_less or :tilt_more => :tilt
+  else                     => :handle
 }
 
 // A run that went off an edge only comes here if the course has no bends, and so no bank.

@@ -11,15 +11,16 @@ import ./sled { Sled }
 import ./track { survey }
 import ./volcano { Volcano, solution }
 
-fn day_on(volcano: Volcano, course: Course) -> Day {
+pub fn day_on(volcano: Volcano, course: Course) -> Day {
   send_down(queue, survey(volcano.hill(), course))
 }
 
-fn advice_for(volcano: Volcano, course: Course) -> Advice? {
+pub fn advice_for(volcano: Volcano, course: Course) -> Advice? {
   match examine(day_on(volcano, course), course, volcano.thrill_wanted) {
     :perfect => none
     :plain(advice) => advice
     :fall(fall) => advise_on(fall)
+    :shortfall(shortfall) => advise_on_thrill(shortfall)
   }
 }
 
@@ -71,7 +72,7 @@ fn advice_at(code: Str) -> Advice? {
   advice_for(volcano, course)
 }
 
-fn words_for(code: Str) -> Text { advice_at(code)?.text else "nothing" }
+pub fn words_for(code: Str) -> Text { advice_at(code)?.text else "nothing" }
 
 // The words that follow the sentence about what happened, which has to name this rider and bend.
 fn suggestion(code: Str, name: Str, bend: Int) -> Text {

@@ -2,5 +2,8 @@
 // call it, or the page would have to download it before starting.
 import ./advice { Advice }
 import ./cure { Fall }
+import ./shortfall { Shortfall }
 
 export fn advise_on(fall: Fall) -> Advice { advice.advise_on(fall) }
+
+export fn advise_on_thrill(shortfall: Shortfall) -> Advice { advice.advise_on_thrill(shortfall) }

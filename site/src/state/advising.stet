@@ -1,7 +1,6 @@
-// The advice on the latest day. A fall's is worked out in a worker, starting as the hill opens.
+// The advice on the latest day. Its trials are run in a worker, starting as the hill opens.
 import worker
-import ../rules/advice { Advice, Finding, advise_on, examine }
-import ../rules/cure { Fall }
+import ../rules/advice { Advice, Finding, advise_on, advise_on_thrill, examine }
 import ../rules/trials
 import ./replay
 
@@ -9,23 +8,29 @@ live finding: Finding? = replay.recording.map(shown => {
   examine(shown.day, shown.course, shown.volcano.thrill_wanted)
 })
 
-// The advice is kept with its fall, so that it's never shown for another day's.
-var worked_out: (Fall, Advice)? = none
+// The advice is kept with its finding, so that it's never shown for another day's.
+var worked_out: (Finding, Advice)? = none
 
 // It's none after a perfect day.
 pub live current: Advice? = match @finding {
   some(:plain(plain)) => plain
-  some(:fall(fall)) if @worked_out is some((tried, found)) and tried == fall => found
-  some(:fall(_)) => Advice { text: "Working out what would help…" }
   some(:perfect) | none => none
+  some(asked) if @worked_out is some((tried, found)) and tried == asked => found
+  some(_) => Advice { text: "Working out what would help…" }
 }
 
-task try_the_sliders {
+task run_trials {
   restart on @finding
 
-  some(:fall(fall)) = @finding else return
+  asked = @finding else return
 
   // If no worker can be loaded, the page has to pause and do the work itself.
-  found = await worker.run(() => trials.advise_on(fall)) else advise_on(fall)
-  @worked_out = (fall, found)
+  found = match asked {
+    :fall(fall) => await worker.run(() => trials.advise_on(fall)) else advise_on(fall)
+    :shortfall(shortfall) =>
+      await worker.run(() => trials.advise_on_thrill(shortfall)) else advise_on_thrill(shortfall)
+    :plain(_) | :perfect => return
+  }
+
+  @worked_out = (asked, found)
 }

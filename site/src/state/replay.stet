@@ -79,7 +79,8 @@ pub fn open_hill() {
   workshop.keep_draft()
   day = send_down(queue, workshop.track)
   timetable = schedule(day)
-  fresh = Frozen.of(Recording { volcano: workshop.volcano, course: workshop.course, day, timetable })
+  fresh =
+    Frozen.of(Recording { volcano: workshop.volcano, course: workshop.course, day, timetable })
   last = @sent.get(fresh.volcano)?.last
   before = if last?.course == fresh.course { @earlier } else { last }
   @sent[fresh.volcano] = Sent { last: fresh, before }

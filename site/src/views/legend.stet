@@ -24,7 +24,13 @@ pub view Legend() {
       }
       if viewing.overlay == :thrill {
         name = queue[viewing.featured].name
-        <p>if replay.ended.has(viewing.featured) { "Where {name} earned thrill" } else { "Waiting for {name}'s run to end" }</p>
+        <p>
+          if replay.ended.has(viewing.featured) {
+            "Where {name} earned thrill"
+          } else {
+            "Waiting for {name}'s run to end"
+          }
+        </p>
       } else if viewing.spotlight is some(position) and replay.ended.has(position) {
         <p><span class="bead"></span>"Where {queue[position].name} braked"</p>
       }

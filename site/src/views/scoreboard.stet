@@ -62,7 +62,7 @@ view Review(is_won: Bool) {
   if replay.is_current {
     if is_won and Volcano.all.get(Int(workshop.volcano) + 1) is some(next) {
       " "<button class="link" on.click={workshop.visit(next)}>"On to {next.title}"</button>
-    } else if advice?.bend is some(bend) {
+    } else if advice?.bend is some(bend) and advice?.nudge is none {
       " "<FixButton bend={bend} control={advice?.control else :handle}/>
     }
   }
