@@ -90,3 +90,6 @@ pub fn turn_back_to_noon(tab: BrowserTab) {
 pub const sixteen_bends = "ember_1.26.12.5_3.34.12.5_4.42.12.5_3.50.12.5_0.58.12.5_-3.66.12.5"
   + "_-4.74.12.5_-3.82.12.5_0.90.12.5_2.98.12.5_3.106.12.5_2.114.12.5_0.122.12.5_-1.130.12.5"
   + "_-1.138.12.5_0.146.12.5"
+
+// Everyone finishes here, and Bruno has 67 of the 70 thrill that he wants.
+pub const nearly_won = "ember_11.44.8.24_-15.72.8.29_19.102.7.19_-12.130.7.12"

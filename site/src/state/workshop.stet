@@ -3,6 +3,7 @@ import storage
 import extra/undo
 import ../picture/camera { Camera }
 import ../rules/course { Bend, Course }
+import ../rules/nudge { Nudge }
 import ../rules/progress { Best, Progress }
 import ../rules/track { survey }
 import ../rules/volcano { Volcano }
@@ -94,6 +95,10 @@ pub fn nudge(index: Size, across: Int, down: Int) {
   var changed = copy @course
   changed.move(index, changed.bends[index].x + across, changed.bends[index].y + down)
   keep(changed)
+}
+
+pub fn try_nudge(index: Size, advised: Nudge) {
+  keep(advised.applied_to(@course.bends, index) else panic("the advice is for another course"))
 }
 
 pub fn remove_selected() {

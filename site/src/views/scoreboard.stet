@@ -2,6 +2,7 @@
 import icons { Icon }
 import ../rules/advice { Advice, Control }
 import ../rules/goals { Goal, Verdict, is_won }
+import ../rules/nudge { Nudge }
 import ../rules/rider { queue }
 import ../rules/volcano { Volcano }
 import ../state/advising
@@ -62,26 +63,41 @@ view Review(is_won: Bool) {
   if replay.is_current {
     if is_won and Volcano.all.get(Int(workshop.volcano) + 1) is some(next) {
       " "<button class="link" on.click={workshop.visit(next)}>"On to {next.title}"</button>
-    } else if advice?.bend is some(bend) and advice?.nudge is none {
-      " "<FixButton bend={bend} control={advice?.control else :handle}/>
+    } else if advice is some(given) and given.bend is some(bend) {
+      " "
+      if given.nudge is some(nudge) {
+        <TryButton bend={bend} control={given.control} nudge={nudge}/>
+      } else {
+        <FixButton bend={bend} control={given.control}/>
+      }
     }
   }
 }
 
-// Selects the bend, and takes the focus to the control that can cure it.
 view FixButton(bend: Int, control: Control) {
-  fn go_to_bend() {
-    workshop.select(bend)
-    Window.focus(match control {
-      :handle => "bend-{bend}"
-      :tilt => "tilt"
-      :width => "width"
-    })
-  }
-
-  <button class="link" on.click={go_to_bend()}>
+  <button class="link" on.click={go_to(bend, control)}>
     if control == :handle { "Move bend {bend + 1}" } else { "Fix bend {bend + 1}" }
   </button>
+}
+
+// The button goes once it's pressed, so the focus moves on to the control that it changed.
+view TryButton(bend: Int, control: Control, nudge: Nudge) {
+  fn try_it() {
+    workshop.try_nudge(bend, nudge)
+    go_to(bend, control)
+  }
+
+  <button class="link" on.click={try_it()}>"Try it"</button>
+}
+
+// Selects the bend, and takes the focus to one of its controls.
+fn go_to(bend: Int, control: Control) {
+  workshop.select(bend)
+  Window.focus(match control {
+    :handle => "bend-{bend}"
+    :tilt => "tilt"
+    :width => "width"
+  })
 }
 
 table briefing(volcano: Volcano) -> Str {

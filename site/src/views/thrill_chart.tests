@@ -1,5 +1,7 @@
 import test_tabs { BrowserTab, css, role }
-import ../helpers { at_sunset, open_game, shape, slide, sixteen_bends, turn_back_to_noon }
+import ../helpers {
+  at_sunset, nearly_won, open_game, shape, slide, sixteen_bends, turn_back_to_noon,
+}
 
 with test_tabs
 
@@ -14,7 +16,6 @@ fn shares(tab: BrowserTab) -> Text { tab.texts(css(".share")).join(" ") }
 fn total(tab: BrowserTab) -> Text { tab.texts(css(".total")).join("") }
 
 const opening = "ember_11.44.8.24_-15.72.8.18_19.102.7.6_-12.130.7.6"
-const nearly_won = "ember_11.44.8.24_-15.72.8.29_19.102.7.19_-12.130.7.12"
 
 test "the Thrill tab has Bruno's shares as bars and numbers, and his total against the goal" {
   set_time_limit(120s)
