@@ -4,7 +4,7 @@ import ./cure { Fall, Tilting, comes_before, is_content, is_whole_day }
 import ./day { Day, later_riders_change_nothing }
 import ./goals { Goal }
 import ./hill { Hill }
-import ./nudge { Nudge }
+import ./nudge { Nudge, is_nudged }
 import ./report { kilometers_an_hour, place_of, trouble_spot }
 import ./rider { Rider }
 import ./run { Run }
@@ -119,6 +119,15 @@ pub fn examine(day: Day, course: Course, thrill_wanted: Int) -> Finding {
 }
 
 pub fn advise_on_thrill(shortfall: Shortfall) -> Advice {
+  // The words and the button are both the best tip's. With no tip, there's no button.
+  claim match shortfall.best_tip() {
+    some(tip) => result.bend == some(tip.index)
+      and result.nudge == some(tip.nudge)
+      and result.text.ends_with(". {tip.nudge.words(tip.index)}, and he gets {tip.thrill}.")
+    none =>
+      result.bend is none and result.nudge is none and result.text.ends_with(". Try another line.")
+  }
+
   name = shortfall.riders[shortfall.position].name
   wish = "{name} wanted {shortfall.thrill_wanted - shortfall.thrill} more thrill."
   Tip { index, nudge, thrill } = shortfall.best_tip()
@@ -218,9 +227,32 @@ table remedy(tilting: Tilting, can_widen: Bool) -> (Str, Control) {
   :neither | false => ("Move the bend.", :handle)
 }
 
-// However many times a player takes a cure for the fall that the advice is about, and whichever
-// cure it is, they never come back to the course that they started from.
-pub proof fn cures_never_circle(
+// A player who presses "Try it" and sends the riders gets the thrill that the advice names, which
+// is more than before. Nobody who finished fails to.
+pub proof fn a_nudge_keeps_its_promise(
+  hill: Hill,
+  thrill_wanted: Int,
+  course: Course,
+  day: Day,
+  changed: Course,
+  next: Day,
+) {
+  require survey(hill, course) returns _, survey(hill, changed) returns _
+  require is_whole_day(day, day.riders, hill, course), is_whole_day(next, day.riders, hill, changed)
+  require takes_the_nudge(day, course, changed, thrill_wanted)
+  claim every i, run in day.runs {
+    if run.outcome == :finished { next.runs[i].outcome == :finished }
+  }
+
+  claim if examine(day, course, thrill_wanted) is :shortfall(shortfall) {
+    thrill = next.runs[shortfall.position].thrill
+    shortfall.best_tip()?.thrill == some(thrill) and thrill > day.runs[shortfall.position].thrill
+  }
+}
+
+// However many times a player takes the advice, by its nudge or by any cure for its fall, they
+// never come back to the course that they started from.
+pub proof fn advice_never_circles(
   riders: [Rider],
   hill: Hill,
   thrill_wanted: Int,
@@ -232,13 +264,26 @@ pub proof fn cures_never_circle(
   require every i, day in days { is_whole_day(day, riders, hill, courses[i]) }
   require every i in 1..days.size {
     takes_a_cure(days[i - 1], courses[i - 1], courses[i], thrill_wanted)
+      or (has_one_daredevil(riders)
+        and takes_the_nudge(days[i - 1], courses[i - 1], courses[i], thrill_wanted))
   }
 
   claim courses[courses.size - 1] != courses[0]
 
   // Each day improves on the one before, but the same course would give the same day.
   prove every i in 1..days.size { improves_on(days[i], days[i - 1], thrill_wanted) } by {
-    a_cure_improves_the_day(hill, thrill_wanted, courses[i - 1], days[i - 1], courses[i], days[i])
+    if takes_a_cure(days[i - 1], courses[i - 1], courses[i], thrill_wanted) {
+      a_cure_improves_the_day(hill, thrill_wanted, courses[i - 1], days[i - 1], courses[i], days[i])
+    } else {
+      a_nudge_improves_the_day(
+        hill,
+        thrill_wanted,
+        courses[i - 1],
+        days[i - 1],
+        courses[i],
+        days[i],
+      )
+    }
   }
 
   the_last_day_is_the_best(days, days.size - 1, thrill_wanted)
@@ -253,4 +298,18 @@ spec fn takes_a_cure(day: Day, course: Course, changed: Course, thrill_wanted: I
   bend = changed.bends.get(fall.index) else return false
   is_reshaped(changed.bends, course.bends, fall.index, bend.width, bend.tilt)
     and fall.is_cured_by(bend.width, bend.tilt)
+}
+
+// The day's advice names a nudge, and `changed` is what its button makes of the course.
+spec fn takes_the_nudge(day: Day, course: Course, changed: Course, thrill_wanted: Int) -> Bool {
+  :shortfall(shortfall) = examine(day, course, thrill_wanted) else return false
+  tip = shortfall.best_tip() else return false
+  is_nudged(changed.bends, course.bends, tip.index, tip.nudge)
+}
+
+// With two, a nudge for one could take thrill from the other.
+spec fn has_one_daredevil(riders: [Rider]) -> Bool {
+  every i, one in riders {
+    every j, other in riders { i == j or one.role != :daredevil or other.role != :daredevil }
+  }
 }

@@ -5,7 +5,7 @@ import ./goals { is_won }
 import ./link { code_for, read_code }
 import ./point { point }
 import ./report { result_of, trouble_spot }
-import ./rider { queue }
+import ./rider { daredevil_position, queue }
 import ./run { Outcome }
 import ./sled { Sled }
 import ./track { survey }
@@ -356,3 +356,7 @@ test "the table and the advice both say where a mishap is" (layout: Layout, seed
     }
   }
 }
+
+// The proof that advice never circles needs there to be just one, and the Thrill tab starts on him.
+expect queue.count(rider => rider.role == :daredevil) == 1
+expect queue[daredevil_position].role == :daredevil

@@ -72,6 +72,8 @@ fn apportion(total: Int, amounts: [F64]) -> List<Int> {
   // The sort is stable, so the upper bend comes first on a tie.
   order = List.filled_by(amounts.size, bend => bend).sorted_by(bend => -fraction(amounts[bend]))
   for place, bend in order {
+    invariant shares.sum() == total - left_over + place * for_all + min(place, extras)
+
     shares[bend] += for_all + if place < extras { 1 } else { 0 }
   }
 

@@ -39,6 +39,15 @@ pub fn Shortfall.thrill_after(self, index: Size, nudge: Nudge) -> Int? {
 
   changed = try nudge.applied_to(@bends, index)
   day = send_down(@riders, survey(@hill, changed))
+  prove every course: Course {
+    every seen: Day {
+      if @is_retried_on(seen, course, index, nudge) { identical(seen.runs[..], day.runs[..]) }
+    }
+  } by {
+    prove identical(course, changed)
+    later_riders_change_nothing(day, seen, day.runs.size)
+  }
+
   for position, run in day.runs {
     if @finished[position] and run.outcome != :finished { return none }
   }
@@ -67,9 +76,18 @@ pub spec fn Shortfall.is_helped_on(self, day: Day) -> Bool {
 
 // The helping nudge that gives most. On a tie it's the upper bend's, and then the earlier nudge.
 pub fn Shortfall.best_tip(self) -> Tip? {
+  claim @is_true(result)
+  claim every index in 0..@bends.size {
+    every nudge: Nudge { @is_covered_by(result, index, nudge) }
+  }
+
   var best: Tip? = none
   for index in 0..@bends.size {
-    for nudge in Nudge.all {
+    invariant @is_true(best) and @is_best_before(best, index, 0)
+
+    for done, nudge in Nudge.all {
+      invariant @is_true(best) and @is_best_before(best, index, done)
+
       thrill = @thrill_after(index, nudge) else continue
       if best is some(tip) and tip.thrill >= thrill { continue }
       best = Tip { index, nudge, thrill }
@@ -77,4 +95,34 @@ pub fn Shortfall.best_tip(self) -> Tip? {
   }
 
   best
+}
+
+// The tip's nudge helps, and gives just that thrill.
+spec fn Shortfall.is_true(self, best: Tip?) -> Bool {
+  tip = best else return true
+  tip.index < @bends.size and @thrill_after(tip.index, tip.nudge) == some(tip.thrill)
+}
+
+// The search has tried the bends above `next`, and the first `done` nudges of that one.
+spec fn Shortfall.is_best_before(self, best: Tip?, next: Int, done: Int) -> Bool {
+  (if best is some(tip) {
+    tip.index < next or (tip.index == next and Int(tip.nudge) < done)
+  })
+    and every index in 0..@bends.size {
+      every nudge: Nudge {
+        if index < next or (index == next and Int(nudge) < done) {
+          @is_covered_by(best, index, nudge)
+        }
+      }
+    }
+}
+
+// If this nudge helps, there's a tip. It gives more, or as much and comes no later in the order.
+spec fn Shortfall.is_covered_by(self, best: Tip?, index: Size, nudge: Nudge) -> Bool {
+  require index < @bends.size
+
+  thrill = @thrill_after(index, nudge) else return true
+  tip = best else return false
+  comes_first = tip.index < index or (tip.index == index and Int(tip.nudge) <= Int(nudge))
+  tip.thrill > thrill or (tip.thrill == thrill and comes_first)
 }

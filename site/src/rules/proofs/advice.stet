@@ -1,4 +1,4 @@
-// Lemmas that show that cures never go round in a circle.
+// Lemmas that show that the advice never goes round in a circle.
 part of advice
 
 // The rider who is advised on the earlier day does better on the later one, at no cost to anyone
@@ -8,11 +8,17 @@ spec fn is_an_advance(later: Day, earlier: Day, position: Int, thrill_wanted: In
   now = later.runs.get(position) else return false
   later.riders == earlier.riders
     and later.runs.size == earlier.runs.size
-    and was.outcome != :finished
-    and (now.outcome == :finished or now.last().along > was.last().along)
+    and not is_content(was, thrill_wanted)
+    and is_better(now, was)
     and every other, run in later.runs {
       if comes_before(other, position, later.riders) { is_content(run, thrill_wanted) }
     }
+}
+
+// The rider gets further or, having finished before, finishes with more thrill.
+spec fn is_better(now: Run, was: Run) -> Bool {
+  if was.outcome == :finished { return now.outcome == :finished and now.thrill > was.thrill }
+  now.outcome == :finished or now.last().along > was.last().along
 }
 
 spec fn improves_on(later: Day, earlier: Day, thrill_wanted: Int) -> Bool {
@@ -34,6 +40,25 @@ proof fn a_cure_improves_the_day(
 
   if examine(day, course, thrill_wanted) is :fall(fall) {
     prove is_an_advance(next, day, fall.position, thrill_wanted)
+  }
+}
+
+proof fn a_nudge_improves_the_day(
+  hill: Hill,
+  thrill_wanted: Int,
+  course: Course,
+  day: Day,
+  changed: Course,
+  next: Day,
+) {
+  require survey(hill, course) returns _, survey(hill, changed) returns _
+  require is_whole_day(day, day.riders, hill, course), is_whole_day(next, day.riders, hill, changed)
+  require has_one_daredevil(day.riders), takes_the_nudge(day, course, changed, thrill_wanted)
+  claim improves_on(next, day, thrill_wanted)
+
+  a_nudge_keeps_its_promise(hill, thrill_wanted, course, day, changed, next)
+  if examine(day, course, thrill_wanted) is :shortfall(shortfall) {
+    prove is_an_advance(next, day, shortfall.position, thrill_wanted)
   }
 }
 
