@@ -65,6 +65,22 @@ fn apportion(total: Int, amounts: [F64]) -> List<Int> {
   require amounts.size > 0
   claim result.size == amounts.size and result.sum() == total
 
+  // With at most a point left for each, every share is its amount rounded down, or one more.
+  spec floors = amounts.map(amount => amount.floor().to_int_clamped())
+  claim if 0 <= total - floors.sum() <= amounts.size {
+    every bend, share in result { floors[bend] <= share <= floors[bend] + 1 }
+  }
+
+  // No bend gets a point ahead of one with a larger fraction, or of an upper one with the same.
+  claim every lucky in 0..amounts.size {
+    every other in 0..amounts.size {
+      if result[lucky] - floors[lucky] > result[other] - floors[other] {
+        (won, lost) = (fraction(amounts[lucky]), fraction(amounts[other]))
+        not (lost > won or (lost == won and other < lucky))
+      }
+    }
+  }
+
   var shares = amounts.map(amount => amount.floor().to_int_clamped())
   left_over = total - shares.sum()
   (for_all, extras) = (left_over.floor_div(amounts.size), left_over.floor_mod(amounts.size))
@@ -73,6 +89,10 @@ fn apportion(total: Int, amounts: [F64]) -> List<Int> {
   order = List.filled_by(amounts.size, bend => bend).sorted_by(bend => -fraction(amounts[bend]))
   for place, bend in order {
     invariant shares.sum() == total - left_over + place * for_all + min(place, extras)
+    invariant every i, other in order {
+      shares[other]
+        == floors[other] + if i >= place { 0 } else if i < extras { for_all + 1 } else { for_all }
+    }
 
     shares[bend] += for_all + if place < extras { 1 } else { 0 }
   }
