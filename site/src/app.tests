@@ -1,5 +1,5 @@
 import test_tabs { BrowserTab, css, role }
-import ./helpers { color_on, handles, open_game, pixel_of }
+import ./helpers { at_sunset, color_on, handles, nearly_won, open_game, pixel_of, shape }
 import ./rules/link { read_code }
 import ./rules/point { Point, point }
 
@@ -105,6 +105,32 @@ test "a course can be built from nothing by the keyboard alone" {
   tab_to(tab, role(:button, "Share"))
   tab.press("enter")
   expect tab.value(css("#link")).ends_with("?run={code}")
+}
+
+test "the thrill can be read and raised by the keyboard alone" {
+  set_time_limit(120s)
+  tab = at_sunset(nearly_won)
+  tab_to(tab, css(".legend button", text: "Thrill"))
+  tab.press("enter")
+  tab_to(tab, role(:tab, "Riders"))
+  press_times(tab, 2, "left", "right")
+  tab_to(tab, "Bend 3: 16 thrill")
+  tab.press("space")
+  expect shape(tab) == ["7 m", "19°"]
+  tab_to(tab, "Yuki")
+  tab.press("enter")
+  expect tab.is_visible("Where Yuki earned thrill") and tab.has_text(css(".total"), "Yuki")
+  tab_to(tab, "Try it")
+  tab.press("enter")
+  expect shape(tab) == ["7 m", "24°"]
+  tab.press("ctrl+z")
+  expect shape(tab) == ["8 m", "24°"]
+}
+
+test "the help explains the thrill" {
+  tab = open_game()
+  tab.click("How to play")
+  expect ["Thrill tab", "Thrill view", "Try it"].all(part => tab.has_text(role(:dialog), part))
 }
 
 test "the page fits a phone and a small laptop, at the end of a day" {

@@ -22,6 +22,14 @@ pub view HelpDialog(on.close) {
         </li>
         <li><b>"Long crossings are flat. "</b>"They slow everyone, and Pip may stall on one."</li>
         <li><b>"Riders brake by their own nerve, "</b>"and only for what they can see ahead."</li>
+        <li>
+          <b>"Thrill comes from fast, hard cornering. "</b>
+          "The Thrill tab has each bend's share, for Bruno or the rider you pick, and its gain or loss since the last different course that you sent. Click a bar to select its bend. The hill's Thrill view draws that rider's line, brighter the faster it earned."
+        </li>
+        <li>
+          <b>"If Bruno wants more, "</b>
+          "the advice names the small change that gives him most, with everyone who finished still finishing. “Try it” makes the change, and then you send the riders. Undo takes it back."
+        </li>
       </ul>
       <p class="muted">
         "The arrow keys move a bend whose number has the focus, and Shift moves it further."
