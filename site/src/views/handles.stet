@@ -3,6 +3,7 @@ import ../picture/camera { picture_height, picture_width }
 import ../rules/course { Bend }
 import ../rules/point { point }
 import ../state/replay
+import ../state/viewing
 import ../state/workshop
 
 pub view Handles(on.grab: Int) {
@@ -13,6 +14,9 @@ pub view Handles(on.grab: Int) {
 
 view Handle(index: Int, bend: Bend, on.grab) {
   live spot = workshop.camera.project(point(bend.x, bend.y))
+
+  // A number would hide the sleds, or the brightest part of the Thrill view's line.
+  live is_faint = replay.is_current and (not replay.is_over or viewing.overlay == :thrill)
 
   fn nudge(event: KeyEvent) {
     (across, down) = match event.key {
@@ -32,7 +36,7 @@ view Handle(index: Int, bend: Bend, on.grab) {
   <button
     id="bend-{index}"
     class="plain handle"
-    class.faint={replay.is_current and not replay.is_over}
+    class.faint={@is_faint}
     aria-label="Bend {index + 1}"
     aria-pressed={workshop.selected == index}
     style.left="{100.0 * @spot.x / picture_width}%"

@@ -107,6 +107,14 @@ test "Pip's whole line is dull in the Thrill view, with no beads for braking" {
   for tick in 0..trail.size by 30 { expect color_on(tab, "trails", trail[tick].place) == dull }
 }
 
+test "the bends' numbers fade in the Thrill view, until the course is changed" {
+  set_time_limit(120s)
+  tab = thrill_view()
+  expect tab.count(css(".handle.faint")) == 4
+  slide(tab, "Tilt", 30)
+  expect tab.count(css(".handle.faint")) == 0
+}
+
 test "a day's tracks fade when the course changes, and stay on their own volcano" {
   tab = open_game()
   tab.click("Skip to sunset")
