@@ -44,7 +44,6 @@ pub fn Shortfall.thrill_after(self, index: Size, nudge: Nudge) -> Int? {
       if @is_retried_on(seen, course, index, nudge) { identical(seen.runs[..], day.runs[..]) }
     }
   } by {
-    prove identical(course, changed)
     later_riders_change_nothing(day, seen, day.runs.size)
   }
 
@@ -83,8 +82,6 @@ pub fn Shortfall.best_tip(self) -> Tip? {
 
   var best: Tip? = none
   for index in 0..@bends.size {
-    invariant @is_true(best) and @is_best_before(best, index, 0)
-
     for done, nudge in Nudge.all {
       invariant @is_true(best) and @is_best_before(best, index, done)
 
