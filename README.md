@@ -116,9 +116,18 @@ first on a tie.
   Watching again and visiting another volcano keep the comparison, and a reload forgets it.
 - The view's line is dull where it earned nothing, and brighter the more it earned in a second. The
   scale is the same for every rider and day. The view leaves out other riders' lines and mishaps,
-  and the beads that show braking.
+  and the beads that show braking. The bends' numbers fade in it, until you change the course.
 
 **On a course with bends, a rider's shares add up to exactly their thrill in the table.**
+
+- Proved: there's one share for each bend, and they add up to the run's thrill. If at most a point
+  is left for each bend, every share is its amount rounded down, or one more. No bend gets a point
+  ahead of a larger fraction, or of an upper bend with the same.
+- Proved: of the numbers, a moment goes to the nearest, or the upper on a tie. A gain is the
+  difference between two shares, and there's none if the days had different numbers of bends.
+- Only tested: where the numbers stand, adding up each bend's moments, and that this leaves at most
+  a point for each bend. One test compares the shares on drawn courses with a plain version of the
+  rule. Which day is compared with, and all that the tab and the view show, are only tested too.
 
 ## The advice
 
@@ -158,9 +167,6 @@ line reads "Working out what would help…" until they're over.
   "too slow" when it's more.
 - Proved: after trials, the steam is blamed just when the rule above says so. Its trial has the same
   course, slope, boulders and lava, and no steam anywhere.
-- Proved: taking the advised cure again and again never brings back a course that you've had,
-  whichever of the cures you pick. That doesn't cover moving a bend, or a slider that's left short
-  of a cure or past it. The advice says which way to go, but not how far.
 - Those proofs are about trials that return, and a trial's survey is only tested to.
 - Only tested: which bend a mishap is blamed on, both on the day and in a trial, and whether it's
   before or after that bend. That's measured from the first whole meter at or past the bend's
@@ -189,7 +195,27 @@ a whole new day, Bruno's thrill is a higher whole number and everyone who finish
 
 **After "Try it", Bruno gets exactly the thrill that was promised, and nobody who finished fails to.**
 
+- Proved: a nudge takes one bend one whole step, and changes nothing else. It's refused only if
+  that wouldn't be a course. Its trial's verdict is what a whole day on that course would show.
+- Proved: the search finds the helping nudge that gives most, with ties as above, and finds none
+  only if none helps. The words end with that nudge and its thrill, and the button gets the same
+  nudge. With none, it gets nothing.
+- Proved: a day on the nudged course gives Bruno just that thrill, which is more than he had, and
+  everyone who finished still finishes. As with cures, this is about trials that return.
+- Only tested: each nudge's wording, the first sentence, that left, right, up and down match the
+  screen, and all that the button does. So is that a trial, which runs as Wasm, agrees with the day
+  that the page then sends, and that it earns nothing. One test compares the advice on drawn courses
+  with running the whole day after every nudge.
+- Measured by hand: on the slowest courses that a search found, with 13 and 16 bends, the advice
+  showed 0.3 to 0.6 s after a click on "Skip to sunset". If the worker can't load, the page pauses
+  for most of a second to run the trials itself. No real phone was timed.
+
 **Taking the advice again and again, cures and nudges in any mix, never brings back a course.**
+
+- Proved, for the advised nudge and whichever of the cures you pick, in a queue with one daredevil.
+  A test checks that Bruno is the only one. That doesn't cover "Move the bend", steering round a
+  stall or an obstacle, or a slider that's left short of a cure or past it. Such advice says where
+  to look or which way to go, but not how far.
 
 ## What the brief left open
 
