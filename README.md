@@ -22,8 +22,8 @@ It's written in Stet, whose pages are experimental. It has been tried only in Ch
   stall and spill. You can also see the packed ground, each rider's speed and, by clicking a name,
   where they braked. A line of advice names the bend at fault. If a stall or spill is more than 20 m
   along the track from that bend's number, the table and the advice say "before" or "after" the bend.
-- **Find the thrill.** The Thrill tab has a bar for each bend, and the Thrill view of the hill lights
-  a rider's line where it earned. If Bruno wanted more, the advice names the small change that gives
+- **Find the thrill.** The Thrill tab has a bar for each bend, and the hill's Thrill view lights a
+  rider's line where it earned. If Bruno wanted more, the advice names the small change that gives
   him most, and "Try it" makes it.
 - **Win three volcanoes.** There's a star for bringing both beginners down, one for Bruno finishing
   with enough thrill, and one for all ten finishing. The first two win the hill.
@@ -179,10 +179,11 @@ line reads "Working out what would help…" until they're over.
 
 ## The advice on thrill
 
-A *nudge* changes one bend by one step. In order, the eight are to narrow or widen it by 1 m, to tilt
-it by 3° less or more, and to move it left, right, up or down by 2 m. One that would pass a slider's
-end, leave the slope or come too near a neighbor isn't tried, even in part. A nudge *helps* if, over
-a whole new day, Bruno's thrill is a higher whole number and everyone who finished still finishes.
+A *nudge* changes one bend by one step. In order, the eight are to narrow or widen it by 1 m, to
+tilt it by 3° less or more, and to move it left, right, up or down by 2 m. One that would pass a
+slider's end, leave the slope or come too near a neighbor isn't tried, even in part. A nudge *helps*
+if, over a whole new day, Bruno's thrill is a higher whole number and everyone who finished still
+finishes.
 
 - When Bruno wanted more thrill, the advice names the helping nudge that gives him most, and his new
   thrill. On a tie it takes the upper bend, and then the order above. If none helps, it says to try
@@ -193,7 +194,7 @@ a whole new day, Bruno's thrill is a higher whole number and everyone who finish
 - A day that the game only tried out earns no star or record, and is never the one compared with.
 - The advice shows within a second of sunset, and the page stays responsive meanwhile.
 
-**After "Try it", Bruno gets exactly the thrill that was promised, and nobody who finished fails to.**
+**After "Try it", Bruno gets exactly the promised thrill, and nobody who finished fails to.**
 
 - Proved: a nudge takes one bend one whole step, and changes nothing else. It's refused only if
   that wouldn't be a course. Its trial's verdict is what a whole day on that course would show.
