@@ -22,6 +22,7 @@ It's written in Stet, whose pages are experimental. It has been tried only in Ch
   stall and spill. You can also see the packed ground, each rider's speed and, by clicking a name,
   where they braked. A line of advice names the bend at fault. If a stall or spill is more than 20 m
   along the track from that bend's number, the table and the advice say "before" or "after" the bend.
+  If a bend needs moving, the advice says which way when a small move helps, and "Try it" moves it.
 - **Find the thrill.** The Thrill tab has a bar for each bend, and the hill's Thrill view lights a
   rider's line where it earned. If Bruno wanted more, the advice names the small change that gives
   him most, and "Try it" makes it.
@@ -141,8 +142,8 @@ those who come after.
 - If some tilt is a cure, it says "Tilt it more" or "Tilt it less", toward the cure that's nearest
   to the present tilt. On a tie, it says less.
 - It mentions widening when some greater width is a cure, and not otherwise.
-- If there's no such tilt or width, it says to move the bend. It never suggests narrowing, even if
-  only that would be a cure.
+- If there's no such tilt or width, it says to move a bend, as "The advice on moving a bend" tells.
+  It never suggests narrowing, even if only that would be a cure.
 - The button after it goes to the control that's suggested first. On a day that wins a hill, the
   button to the next hill takes its place. Old Smoky is the last, so it keeps the advice's button.
 - "The steam is to blame." comes before the suggestion just when, on the same course with no steam
@@ -194,7 +195,7 @@ finishes.
 - A day that the game only tried out earns no star or record, and is never the one compared with.
 - The advice shows within a second of sunset, and the page stays responsive meanwhile.
 
-**After "Try it", Bruno gets exactly the promised thrill, and nobody who finished fails to.**
+**After this "Try it", Bruno gets exactly the promised thrill, and nobody who finished fails to.**
 
 - Proved: a nudge takes one bend one whole step, and changes nothing else. It's refused only if
   that wouldn't be a course. Its trial's verdict is what a whole day on that course would show.
@@ -210,6 +211,28 @@ finishes.
 - Measured by hand: on the slowest courses that a search found, with 13 and 16 bends, the advice
   showed 0.3 to 0.6 s after a click on "Skip to sunset". If the worker can't load, the page pauses
   for most of a second to run the trials itself. No real phone was timed.
+
+## The advice on moving a bend
+
+After a stall, or a spill off an edge that no slider cures, the game tries the four nudges that move
+a bend, on the named bend and on the one above it. A run that doesn't finish ends some meters
+*short*, measured along its own track and rounded up. A spill on the finish line is 0 m short. A
+move gets the rider *closer* if, over a whole new day, they finish or end fewer meters short,
+whether by a stall or a spill.
+
+- The advice names the move that gets the rider closest, and says that they finish or how many
+  meters they gain. Finishing beats any distance. On a tie it takes the upper bend, and then left,
+  right, up and down.
+- Like a cure, a move has to spare everyone who comes before that rider in the advice's order, and
+  may harm those who come after. Otherwise the advice could circle: on
+  `step_-18.66.13.18_20.106.10.11`, moving bend 1 left gains Bruno most but stalls Pip, whose best
+  move is to put it back.
+- "Try it" works as it does for thrill, and gives way to the button to the next hill.
+- If no move will do, the advice ends "Point that stretch more steeply downhill." or "Move the
+  bend.", and its button goes to the named bend. No moves are tried for a boulder or lava.
+- The advice shows within a second of sunset.
+
+**After this "Try it", the rider finishes or ends exactly that much closer, as promised.**
 
 **Taking the advice again and again, cures and nudges in any mix, never brings back a course.**
 
