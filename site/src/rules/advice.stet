@@ -1,6 +1,6 @@
 // What to tell the player about a day that's over.
 import ./course { Course, is_reshaped }
-import ./cure { Fall, Tilting, comes_before, is_content, is_whole_day }
+import ./cure { Mishap, Tilting, comes_before, is_content, is_whole_day }
 import ./day { Day, later_riders_change_nothing }
 import ./goals { Goal }
 import ./hill { Hill }
@@ -21,7 +21,7 @@ pub data Advice { text: Text, bend: Size? = none, control: Control = :handle, nu
 
 // The advice on a fall or a shortfall takes dozens of trial days to work out, so it's left to
 // `advise_on` and `advise_on_thrill`.
-pub type Finding = perfect | plain(Advice) | fall(Fall) | shortfall(Shortfall)
+pub type Finding = perfect | plain(Advice) | fall(Mishap) | shortfall(Shortfall)
 
 // How much a run matters to the advice. It's 0 if the run spoiled nothing.
 spec fn urgency(run: Run, thrill_wanted: Int) -> Int {
@@ -109,7 +109,7 @@ pub fn examine(day: Day, course: Course, thrill_wanted: Int) -> Finding {
     bend = trouble_spot(run, day.track)
     if run.outcome is :spilled(:flew_off) | :spilled(:slid_in) and bend is some(index) {
       (riders, track, bends) = (day.riders, day.track, course.bends)
-      return :fall(Fall { run, riders, position, thrill_wanted, track, bends, index })
+      return :fall(Mishap { run, riders, position, thrill_wanted, track, bends, index })
     }
 
     return :plain(Advice { text: mishap(run, day.track, bend), bend })
@@ -163,7 +163,7 @@ fn mishap(run: Run, track: Track, bend: Size?) -> Text {
 
 fn last_speed(run: Run) -> Text { "{kilometers_an_hour(run.last().speed)} km/h" }
 
-pub fn advise_on(fall: Fall) -> Advice {
+pub fn advise_on(fall: Mishap) -> Advice {
   // The button never leads to a slider that can't cure the spill.
   claim (result.control == :tilt) == fall.has_curing_tilt()
   claim if result.control == :width { fall.is_cured_by_widening() }
@@ -193,7 +193,7 @@ pub fn advise_on(fall: Fall) -> Advice {
 }
 
 // How the advice ends, from the full stop before its last sentence.
-spec fn suggestion_for(fall: Fall) -> [u8] {
+spec fn suggestion_for(fall: Mishap) -> [u8] {
   can_widen = fall.is_cured_by_widening()
   or_widen = if can_widen { ", or widen it." } else { "." }
   match fall.tilting_that_cures() {
@@ -205,8 +205,8 @@ spec fn suggestion_for(fall: Fall) -> [u8] {
 
 // Flying off sounds like too little tilt, and sliding in like too much, so neither is said where
 // the cure is the other way.
-fn account(fall: Fall, tilting: Tilting) -> Text {
-  Fall { run, track, index, .. } = fall
+fn account(fall: Mishap, tilting: Tilting) -> Text {
+  Mishap { run, track, index, .. } = fall
   (name, speed) = (run.rider.name, last_speed(run))
   match (run.outcome, tilting) {
     (:spilled(:flew_off), :more | :neither) =>

@@ -177,12 +177,20 @@ test "a bend in steam gets the usual advice and the usual button" {
 }
 
 // Pip's run ends like this, at 36 km/h and `past` meters beyond the course's only bend.
-fn staged(outcome: Outcome, past: F64) -> Fall {
+fn staged(outcome: Outcome, past: F64) -> Mishap {
   course = laid_out([(16, 86, 8, 20)])
   track = survey(Volcano.ember.hill(), course)
   last = Sled { along: F64(track.meter_of_bend(0)) + past, speed: 10.0, place: point(0, 0) }
   run = Run { rider: queue[0], outcome, trail: [last], thrill: 0 }
-  Fall { run, riders: queue, position: 0, thrill_wanted: 70, track, bends: course.bends, index: 0 }
+  Mishap {
+    run,
+    riders: queue,
+    position: 0,
+    thrill_wanted: 70,
+    track,
+    bends: course.bends,
+    index: 0,
+  }
 }
 
 test "each way of going off an edge is told as before, at or after its bend" {

@@ -11,9 +11,9 @@ import ./track { Track, survey }
 
 const tilt_span = most_tilt - least_tilt
 
-// The run of `riders[position]`, which went off an edge at `bends[index]`. The bends are a
-// course's, since a Course itself can't be passed to Wasm.
-pub data Fall {
+// The run of `riders[position]`, which ended early at `bends[index]`. The bends are a course's,
+// since a Course itself can't be passed to Wasm.
+pub data Mishap {
   run: Run,
   riders: List<Rider>,
   position: Size,
@@ -23,14 +23,14 @@ pub data Fall {
   index: Size,
 } where position < riders.size and index < bends.size
 
-pub fn Fall.bend(self) -> Bend { @bends[@index] }
+pub fn Mishap.bend(self) -> Bend { @bends[@index] }
 
-fn Fall.course(self) -> Course {
+fn Mishap.course(self) -> Course {
   Course.of(@bends) else panic("the bends are too close together")
 }
 
 // Whether shaping the bend like this helps the rider, and spares everyone who comes before them.
-pub fn Fall.is_cured_by(self, width: Width, tilt: Tilt) -> Bool {
+pub fn Mishap.is_cured_by(self, width: Width, tilt: Tilt) -> Bool {
   // The verdict is what the player would see, on setting the sliders and sending everyone again.
   claim every course: Course {
     every seen: Day {
@@ -60,7 +60,7 @@ pub fn Fall.is_cured_by(self, width: Width, tilt: Tilt) -> Bool {
 }
 
 // Whether the rider would do better on the same course, with no steam all day.
-pub fn Fall.is_caused_by_steam(self) -> Bool {
+pub fn Mishap.is_caused_by_steam(self) -> Bool {
   claim every course: Course {
     every seen: Day {
       if @is_retried_without_steam(seen, course) { result == @does_better_on(seen) }
@@ -82,7 +82,7 @@ pub fn Fall.is_caused_by_steam(self) -> Bool {
   @is_helped_on(day)
 }
 
-fn Fall.is_helped_on(self, day: Day) -> Bool {
+fn Mishap.is_helped_on(self, day: Day) -> Bool {
   retry = day.runs[@position]
   if retry.outcome is :spilled(_) and trouble_spot(retry, day.track) == @index { return false }
 
@@ -102,12 +102,12 @@ table rank(role: Role) -> Int {
   :regular   => 3
 }
 
-fn Fall.must_spare(self, other: Size) -> Bool {
+fn Mishap.must_spare(self, other: Size) -> Bool {
   (rank(@riders[other].role), other) < (rank(@riders[@position].role), @position)
 }
 
 // Later riders make no difference to earlier ones, so a trial stops after the last one who matters.
-fn Fall.riders_to_try(self) -> Size {
+fn Mishap.riders_to_try(self) -> Size {
   claim @position < result <= @riders.size
   claim every later in result..@riders.size { not comes_before(later, @position, @riders) }
 
@@ -127,12 +127,12 @@ pub spec fn comes_before(one: Int, other: Int, riders: [Rider]) -> Bool {
 }
 
 // Everyone has gone down again, with only that bend's sliders changed.
-spec fn Fall.is_retried_on(self, day: Day, changed: Course, width: Width, tilt: Tilt) -> Bool {
+spec fn Mishap.is_retried_on(self, day: Day, changed: Course, width: Width, tilt: Tilt) -> Bool {
   is_reshaped(changed.bends, @bends, @index, width, tilt)
     and is_whole_day(day, @riders, @track.hill, changed)
 }
 
-spec fn Fall.is_retried_without_steam(self, day: Day, course: Course) -> Bool {
+spec fn Mishap.is_retried_without_steam(self, day: Day, course: Course) -> Bool {
   course.bends == @bends and is_whole_day(day, @riders, @track.hill.without_steam(), course)
 }
 
@@ -143,7 +143,7 @@ pub spec fn is_whole_day(day: Day, riders: [Rider], hill: Hill, course: Course) 
 }
 
 // On this day the rider does better, and everyone who comes before them is still content.
-spec fn Fall.is_cured_on(self, day: Day) -> Bool {
+spec fn Mishap.is_cured_on(self, day: Day) -> Bool {
   @does_better_on(day) and every other, run in day.runs {
     if comes_before(other, @position, @riders) { is_content(run, @thrill_wanted) }
   }
@@ -154,7 +154,7 @@ pub spec fn is_content(run: Run, thrill_wanted: Int) -> Bool {
 }
 
 // On this day, the rider gets further down the course, and doesn't spill at the same bend.
-spec fn Fall.does_better_on(self, day: Day) -> Bool {
+spec fn Mishap.does_better_on(self, day: Day) -> Bool {
   retry = day.runs.get(@position) else return false
   match retry.outcome {
     :finished => true
@@ -165,7 +165,7 @@ spec fn Fall.does_better_on(self, day: Day) -> Bool {
 }
 
 // `change` is in degrees from the present tilt.
-pub fn Fall.is_cured_by_tilting(self, change: Int) -> Bool {
+pub fn Mishap.is_cured_by_tilting(self, change: Int) -> Bool {
   // The searches' claims are stated in this, so it has to say which way is more.
   claim result == any tilt: Tilt {
     tilt - @bends[@index].tilt == change and @is_cured_by(@bends[@index].width, tilt)
@@ -174,7 +174,7 @@ pub fn Fall.is_cured_by_tilting(self, change: Int) -> Bool {
   Tilt.of(@bend().tilt + change) is some(tilt) and @is_cured_by(@bend().width, tilt)
 }
 
-pub spec fn Fall.has_curing_tilt(self) -> Bool {
+pub spec fn Mishap.has_curing_tilt(self) -> Bool {
   any tilt: Tilt {
     tilt != @bends[@index].tilt and @is_cured_by_tilting(tilt - @bends[@index].tilt)
   }
@@ -183,7 +183,7 @@ pub spec fn Fall.has_curing_tilt(self) -> Bool {
 pub type Tilting = less | more | neither
 
 // The way to the cure that's nearest to the present tilt. On a tie, it's less.
-pub fn Fall.tilting_that_cures(self) -> Tilting {
+pub fn Mishap.tilting_that_cures(self) -> Tilting {
   claim (result == :neither) == not @has_curing_tilt()
 
   claim if result == :less {
@@ -206,7 +206,7 @@ pub fn Fall.tilting_that_cures(self) -> Tilting {
   :neither
 }
 
-pub fn Fall.is_cured_by_widening(self) -> Bool {
+pub fn Mishap.is_cured_by_widening(self) -> Bool {
   claim result == any wider: Width {
     wider > @bends[@index].width and @is_cured_by(wider, @bends[@index].tilt)
   }
