@@ -40,7 +40,7 @@ pub fn Mishap.is_cured_by(self, width: Width, tilt: Tilt) -> Bool {
 
   var changed = @course()
   changed.shape(@index, width, tilt)
-  day = send_down(@riders[..@riders_to_try()], survey(@track.hill, changed))
+  day = @trial_on(changed)
   prove every course: Course {
     every seen: Day {
       if @is_retried_on(seen, course, width, tilt) {
@@ -52,11 +52,21 @@ pub fn Mishap.is_cured_by(self, width: Width, tilt: Tilt) -> Bool {
     later_riders_change_nothing(day, seen, day.runs.size)
   }
 
+  @is_harmless_on(day) and @is_helped_on(day)
+}
+
+// The day on a changed course, as far as the last rider who matters.
+pub fn Mishap.trial_on(self, changed: Course) -> Day {
+  send_down(@riders[..@riders_to_try()], survey(@track.hill, changed))
+}
+
+// Whether a trial spares everyone who comes before the rider.
+pub fn Mishap.is_harmless_on(self, day: Day) -> Bool {
   for other, run in day.runs {
     if @must_spare(other) and spoils_a_goal(run, @thrill_wanted) { return false }
   }
 
-  @is_helped_on(day)
+  true
 }
 
 // Whether the rider would do better on the same course, with no steam all day.

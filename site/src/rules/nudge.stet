@@ -1,4 +1,4 @@
-// The smallest changes to a course that the advice on thrill may suggest.
+// The smallest changes to a course that the advice may suggest.
 import ./course { Across, Bend, Course, Down, Tilt, Width, reach }
 
 // They're in the order that settles a tie. The last four columns are what's added to the bend.
@@ -14,6 +14,8 @@ pub table Nudge | verb: Str | how: Str       | width: Int | tilt: Int | x: Int |
 }
 
 pub fn Nudge.words(self, index: Size) -> Text { "{@verb} bend {index + 1} {@how}" }
+
+pub fn Nudge.is_a_move(self) -> Bool { self is :left | :right | :up | :down }
 
 // Returns none if the whole step can't be taken. `Course.move` would take a part of it.
 pub fn Nudge.applied_to(self, bends: [Bend], index: Size) -> Course? {
