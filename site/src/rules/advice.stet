@@ -4,6 +4,7 @@ import ./cure { Mishap, Tilting, comes_before, is_content, is_whole_day }
 import ./day { Day, later_riders_change_nothing }
 import ./goals { Goal }
 import ./hill { Hill }
+import ./move { Move, best_move }
 import ./nudge { Nudge, is_nudged }
 import ./report { kilometers_an_hour, place_of, trouble_spot }
 import ./rider { Rider }
@@ -19,9 +20,9 @@ pub type Control = handle | tilt | width
 // `control` is where the button after the advice leads, and `nudge` is what it does to the bend.
 pub data Advice { text: Text, bend: Size? = none, control: Control = :handle, nudge: Nudge? = none }
 
-// The advice on a fall or a shortfall takes dozens of trial days to work out, so it's left to
-// `advise_on` and `advise_on_thrill`.
-pub type Finding = perfect | plain(Advice) | fall(Mishap) | shortfall(Shortfall)
+// The advice on a fall, a stall or a shortfall takes trial days to work out, so it's left to
+// `advise_on`, `advise_on_stall` and `advise_on_thrill`. A fall is a spill off an edge.
+pub type Finding = perfect | plain(Advice) | fall(Mishap) | stall(Mishap) | shortfall(Shortfall)
 
 // How much a run matters to the advice. It's 0 if the run spoiled nothing.
 spec fn urgency(run: Run, thrill_wanted: Int) -> Int {
@@ -55,15 +56,19 @@ pub fn examine(day: Day, course: Course, thrill_wanted: Int) -> Finding {
   claim (result is :perfect) == every run in day.runs { urgency(run, thrill_wanted) == 0 }
 
   // The trials get the rider at fault, and this day's queue, goal, track and bends.
-  claim if result is :fall(fall) {
-    is_most_urgent(fall.position, day.runs, thrill_wanted)
-      and identical(fall.run, day.runs[fall.position])
-      and fall.riders == day.riders
-      and fall.thrill_wanted == thrill_wanted
-      and identical(fall.track, day.track)
-      and fall.bends == course.bends
-      and went_off_an_edge(fall.run)
-      and trouble_spot(fall.run, day.track) == fall.index
+  claim if result is :fall(found) | :stall(found) {
+    is_most_urgent(found.position, day.runs, thrill_wanted)
+      and identical(found.run, day.runs[found.position])
+      and found.riders == day.riders
+      and found.thrill_wanted == thrill_wanted
+      and identical(found.track, day.track)
+      and found.bends == course.bends
+      and (if result is :fall(_) {
+        went_off_an_edge(found.run)
+      } else {
+        found.run.outcome == :stalled
+      })
+      and trouble_spot(found.run, day.track) == found.index
   }
 
   // So do the trials for more thrill, which are for a daredevil who finished. They know who else
@@ -87,7 +92,7 @@ pub fn examine(day: Day, course: Course, thrill_wanted: Int) -> Finding {
         and advice.text.starts_with("{run.rider.name} ")
         and run.outcome != :finished
         and advice.bend == trouble_spot(run, day.track)
-        and not (went_off_an_edge(run) and advice.bend is not none)
+        and not ((went_off_an_edge(run) or run.outcome == :stalled) and advice.bend is not none)
     }
   }
 
@@ -107,9 +112,10 @@ pub fn examine(day: Day, course: Course, thrill_wanted: Int) -> Finding {
     }
 
     bend = trouble_spot(run, day.track)
-    if run.outcome is :spilled(:flew_off) | :spilled(:slid_in) and bend is some(index) {
+    if run.outcome is :stalled | :spilled(:flew_off) | :spilled(:slid_in) and bend is some(index) {
       (riders, track, bends) = (day.riders, day.track, course.bends)
-      return :fall(Mishap { run, riders, position, thrill_wanted, track, bends, index })
+      found = Mishap { run, riders, position, thrill_wanted, track, bends, index }
+      return if run.outcome == :stalled { :stall(found) } else { :fall(found) }
     }
 
     return :plain(Advice { text: mishap(run, day.track, bend), bend })
@@ -157,8 +163,27 @@ fn mishap(run: Run, track: Track, bend: Size?) -> Text {
       "{name} flew off the straight at {last_speed(run)}. Add a bend to slow things down."
     :spilled(:hit_boulder) => "{name} hit a boulder {place}. Steer the course round it."
     :spilled(:hit_lava) => "{name} bailed out at the lava {place}. Steer the course round it."
-    else => "{name} ran out of speed {place}. Point that stretch more steeply downhill."
+    else => "{account_of_stall(name, place)} Point that stretch more steeply downhill."
   }
+}
+
+fn account_of_stall(name: Str, place: Str) -> Text { "{name} ran out of speed {place}." }
+
+pub fn advise_on_stall(stall: Mishap) -> Advice {
+  Mishap { run, track, index, .. } = stall
+  move = best_move(stall) else return Advice { text: mishap(run, track, index), bend: index }
+  name = run.rider.name
+  advise_moving(account_of_stall(name, place_of(run, track, index, "near ")), name, move)
+}
+
+fn advise_moving(opening: Str, name: Str, move: Move) -> Advice {
+  Move { index, nudge, gain } = move
+  promise = match gain {
+    :finishes => "finishes"
+    :closer(meters) => "gets {meters} m closer to the finish"
+  }
+
+  Advice { text: "{opening} {nudge.words(index)}, and {name} {promise}.", bend: index, nudge }
 }
 
 fn last_speed(run: Run) -> Text { "{kilometers_an_hour(run.last().speed)} km/h" }

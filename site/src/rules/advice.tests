@@ -20,6 +20,7 @@ pub fn advice_for(volcano: Volcano, course: Course) -> Advice? {
     :perfect => none
     :plain(advice) => advice
     :fall(fall) => advise_on(fall)
+    :stall(stall) => advise_on_stall(stall)
     :shortfall(shortfall) => advise_on_thrill(shortfall)
   }
 }

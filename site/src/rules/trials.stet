@@ -6,4 +6,6 @@ import ./shortfall { Shortfall }
 
 export fn advise_on(fall: Mishap) -> Advice { advice.advise_on(fall) }
 
+export fn advise_on_stall(stall: Mishap) -> Advice { advice.advise_on_stall(stall) }
+
 export fn advise_on_thrill(shortfall: Shortfall) -> Advice { advice.advise_on_thrill(shortfall) }

@@ -38,7 +38,7 @@ test "banking the first course wins the hill, and leads to the next" {
   expect tab.is_visible("Bruno finishes with 100 thrill")
 }
 
-test "a stall leads to the bend's handle, since no slider would cure it" {
+test "a stall names a move that can be tried, and one Undo puts it back" {
   set_time_limit(120s)
   tab = open_game()
   tab.click("Giant's Step")
@@ -46,9 +46,69 @@ test "a stall leads to the bend's handle, since no slider would cure it" {
   tab.click("Skip to sunset")
   expect tab.texts(css(".result"))[0] == "Stalled after bend 2"
   expect tab.texts(css(".result"))[9] == "Spilled at bend 2"
-  expect tab.has_text(css(".remark"), "Pip ran out of speed after bend 2.")
-  tab.click("Move bend 2")
-  expect tab.is_focused("Bend 2")
+  wait(1s)
+  advice = "Pip ran out of speed after bend 2. Move bend 1 left by 2 m, and Pip finishes."
+  expect remark(tab) == "{advice} Try it"
+
+  tab.click("Edit bend 3")
+  tab.click("Try it")
+  expect tab.is_focused("Bend 1") and shape(tab) == ["9 m", "25°"]
+  expect remark(tab) == "Before your change: {advice}"
+  expect code_of(tab) == "step_17.52.9.25_-17.86.8.15_26.124.8.15"
+  send(tab)
+  expect tab.texts(css(".result"))[0].starts_with("Finished")
+  tab.click("Undo")
+  expect code_of(tab) == "step_19.52.9.25_-17.86.8.15_26.124.8.15" and tab.is_disabled("Undo")
+}
+
+test "a move that only gets a stalled rider closer says by how much" {
+  set_time_limit(120s)
+  (code, place, move, meters, moved) = each(
+    (
+      "ember_20.55.6.30_-21.82.9.28_6.116.10.34",
+      "near bend 2",
+      "1 left",
+      65,
+      "ember_18.55.6.30_-21.82.9.28_6.116.10.34",
+    ),
+    (
+      "ember_20.49.7.29_-20.91.9.28_24.115.8.17",
+      "after bend 2",
+      "2 right",
+      3,
+      "ember_20.49.7.29_-18.91.9.28_24.115.8.17",
+    ),
+    ("ember_60.100.14.0", "after bend 1", "1 left", 3, "ember_58.100.14.0"),
+  )
+
+  tab = at_sunset(code)
+  expect remark(tab)
+    == "Pip ran out of speed {place}. Move bend {move} by 2 m, "
+      + "and Pip gets {meters} m closer to the finish. Try it"
+  tab.click("Try it")
+  expect code_of(tab) == moved
+}
+
+test "a stall that no move helps leads to the bend's handle, since no slider would cure it" {
+  set_time_limit(120s)
+  tab = at_sunset("ember_-51.117.11.4")
+  expect remark(tab)
+    == "Pip ran out of speed after bend 1. Point that stretch more steeply downhill. Move bend 1"
+  tab.click("Move bend 1")
+  expect tab.is_focused("Bend 1")
+}
+
+test "no move is named for a boulder, or for a spill that a slider cures" {
+  set_time_limit(120s)
+  (code, words) = each(
+    ("step_0.58.8.10", "Pip hit a boulder near bend 1. Steer the course round it. Move bend 1"),
+    (
+      "ember_11.44.8.24_-15.72.8.18_19.102.7.6_-12.130.7.6",
+      "Bruno flew off bend 2 at 56 km/h. Tilt it more. Fix bend 2",
+    ),
+  )
+
+  expect remark(at_sunset(code)) == words
 }
 
 test "a spill that only widening cures leads to the width" {
