@@ -192,9 +192,14 @@ pub fn advise_on(fall: Mishap) -> Advice {
   // The button never leads to a slider that can't cure the spill.
   claim (result.control == :tilt) == fall.has_curing_tilt()
   claim if result.control == :width { fall.is_cured_by_widening() }
-  claim result.bend == some(fall.index)
 
-  // It names the rider and the bend, and then suggests just the cures that were found.
+  // It makes a move just when no slider can, and some move helps.
+  claim match move_for(fall) {
+    some(move) => result.bend == some(move.index) and result.nudge == some(move.nudge)
+    none => result.bend == some(fall.index) and result.nudge is none
+  }
+
+  // It names the rider and the bend, and then suggests just what was found.
   claim result.text.starts_with("{fall.run.rider.name} ")
   claim result.text.contains("bend {fall.index + 1}")
   claim result.text.ends_with(suggestion_for(fall))
@@ -213,18 +218,36 @@ pub fn advise_on(fall: Mishap) -> Advice {
 
   tilting = fall.tilting_that_cures()
   blame = if fall.is_caused_by_steam() { " The steam is to blame." } else { "" }
+  opening = "{account(fall, tilting)}{blame}"
   (words, control) = remedy(tilting, fall.is_cured_by_widening())
-  Advice { text: "{account(fall, tilting)}{blame} {words}", bend: fall.index, control }
+  if control == :handle and best_move(fall) is some(move) {
+    return advise_moving(opening, fall.run.rider.name, move)
+  }
+
+  Advice { text: "{opening} {words}", bend: fall.index, control }
+}
+
+spec fn move_for(fall: Mishap) -> Move? {
+  if fall.has_curing_tilt() or fall.is_cured_by_widening() { none } else { best_move(fall) }
 }
 
 // How the advice ends, from the full stop before its last sentence.
 spec fn suggestion_for(fall: Mishap) -> [u8] {
+  if move_for(fall) is some(move) { return suggestion_to(move, fall.run.rider.name) }
   can_widen = fall.is_cured_by_widening()
   or_widen = if can_widen { ", or widen it." } else { "." }
   match fall.tilting_that_cures() {
     :less => ". Tilt it less" + or_widen
     :more => ". Tilt it more" + or_widen
     :neither => if can_widen { ". Widen it." } else { ". Move the bend." }
+  }
+}
+
+spec fn suggestion_to(move: Move, name: Str) -> [u8] {
+  words = move.nudge.words(move.index)
+  match move.gain {
+    :finishes => ". {words}, and {name} finishes."
+    :closer(meters) => ". {words}, and {name} gets {meters} m closer to the finish."
   }
 }
 

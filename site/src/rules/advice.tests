@@ -104,7 +104,8 @@ test "tilting isn't mentioned where no tilt is a cure" {
 
 test "a bend that neither slider can cure is to be moved" {
   code = "ember_-12.38.10.14_7.60.7.17_-8.81.5.13_17.104.11.22_-14.132.6.23"
-  expect suggestion(code, "Bruno", 2) == "Move the bend."
+  expect suggestion(code, "Bruno", 2)
+    == "Move bend 2 left by 2 m, and Bruno gets 2 m closer to the finish."
 }
 
 test "with cures on both sides, the nearer one wins, and less on a tie" {
@@ -144,7 +145,8 @@ test "a tilt that helps Mo and spills Pip is no cure" {
 }
 
 test "nothing that loses the hill is a cure for Kofi, though Mo and Bruno start after him" {
-  expect suggestion("step_-13.60.6.17_3.95.5.29_-25.136.4.36", "Kofi", 1) == "Move the bend."
+  expect suggestion("step_-13.60.6.17_3.95.5.29_-25.136.4.36", "Kofi", 1)
+    == "Move bend 1 down by 2 m, and Kofi gets 2 m closer to the finish."
 }
 
 // The widths that are cures, and the tilts.
@@ -165,9 +167,11 @@ test "the cures are just the settings that spare those who come first" {
 
 test "a bend in steam gets the usual advice and the usual button" {
   expect advice_at("smoky_8.68.8.36_-20.106.4.30") == Advice {
-    text: "Pip flew off after bend 2 at 35 km/h. Move the bend.",
-    bend: 1,
+    text: "Pip flew off after bend 2 at 35 km/h. "
+      + "Move bend 1 up by 2 m, and Pip gets 1 m closer to the finish.",
+    bend: 0,
     control: :handle,
+    nudge: :up,
   }
 
   expect advice_at("smoky_21.64.4.5_-14.92.8.20_20.128.8.15") == Advice {
@@ -282,8 +286,8 @@ fn drawn_case(layout: Layout, seed: u64) -> Case {
     day = day_on(volcano, course)
     if layout == :near_a_win and not is_won(day.runs, volcano.thrill_wanted) { continue }
     advice = advice_for(volcano, course) else continue
-    bend = advice.bend else continue
     position = queue.find_where(rider => advice.text.starts_with(rider.name)) else panic("nobody")
+    bend = trouble_spot(day.runs[position], day.track) else continue
     if day.runs[position].outcome is :spilled(:flew_off) | :spilled(:slid_in) {
       return Case { volcano, course, day, position, bend }
     }
@@ -342,6 +346,8 @@ test "the advice for going off an edge agrees with trying every setting" (
   expect words.contains("tilt it less") == (nearest is some(tilt) and tilt < bend.tilt)
   expect words.contains("tilt it more") == (nearest is some(tilt) and tilt > bend.tilt)
   expect words.contains("widen") == can_widen
+  expect words.contains("bend {case.bend + 1}")
+  expect advice.nudge is not none or advice.bend == case.bend
   expect words.contains("move") == (nearest is none and not can_widen)
   expect advice.control
     == if nearest is not none { :tilt } else if can_widen { :width } else { :handle }

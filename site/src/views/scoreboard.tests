@@ -119,12 +119,23 @@ test "a spill that only widening cures leads to the width" {
   expect shape(tab) == ["5 m", "26°"] and tab.is_focused("Width")
 }
 
-test "a spill that neither slider cures leads to the bend's handle" {
+test "a spill that neither slider cures names a move, which may be of the bend above" {
   set_time_limit(120s)
-  tab = at_sunset("ember_-12.38.10.14_7.60.7.17_-8.81.5.13_17.104.11.22_-14.132.6.23")
-  expect tab.has_text(css(".remark"), "Move the bend.")
-  tab.click("Move bend 2")
-  expect tab.is_focused("Bend 2")
+  tab = at_sunset("smoky_20.58.9.25_-14.90.8.25_20.128.8.15")
+  expect remark(tab)
+    == "Bruno flew off bend 3 at 57 km/h. Move bend 2 left by 2 m, "
+      + "and Bruno gets 3 m closer to the finish. Try it"
+  tab.click("Try it")
+  expect tab.is_focused("Bend 2") and shape(tab) == ["8 m", "25°"]
+  expect code_of(tab) == "smoky_20.58.9.25_-16.90.8.25_20.128.8.15"
+}
+
+test "a spill that no slider or move helps leads to the bend's handle" {
+  set_time_limit(120s)
+  tab = at_sunset("smoky_19.60.8.8_-11.107.11.-1")
+  expect remark(tab) == "Bruno flew off bend 1 at 68 km/h. Move the bend. Move bend 1"
+  tab.click("Move bend 1")
+  expect tab.is_focused("Bend 1")
 }
 
 test "where more tilt would spill Mo, the advice for Bruno leads to a width that keeps both on" {
@@ -141,8 +152,10 @@ test "where more tilt would spill Mo, the advice for Bruno leads to a width that
 test "a winning day's advice doesn't lose the hill, and its button leads to the next" {
   set_time_limit(120s)
   tab = at_sunset("step_-13.60.6.17_3.95.5.29_-25.136.4.36")
-  expect tab.texts(css(".remark"))
-    == ["Giant's Step is yours! Kofi flew off bend 1 at 55 km/h. Move the bend. On to Old Smoky"]
+  expect tab.texts(css(".remark")) == [
+    "Giant's Step is yours! Kofi flew off bend 1 at 55 km/h. Move bend 1 down by 2 m, "
+      + "and Kofi gets 2 m closer to the finish. On to Old Smoky",
+  ]
 }
 
 test "steam is blamed before the suggestion, and the button follows the suggestion" {
@@ -214,16 +227,19 @@ test "a day that's sent while another's advice is worked out gets its own advice
   expect tab.has_text(css(".remark"), "Tilt it more")
 }
 
-// Searches for long days with no cure found these. They take 59 and 66 trials of all ten riders.
+// Searches for long days with no cure found these. They take 59 and 66 trials of all ten riders,
+// and then eight for the moves.
 test "the slowest advice that's known is worked out in full" {
   set_time_limit(120s)
-  (code, speed) = each(
-    ("ember_24.37.10.15_-16.71.5.17_21.101.5.16_-18.140.11.-2", 45),
-    ("ember_24.33.5.26_-17.70.6.24_21.101.6.25_-17.138.4.13", 52),
+  (code, speed, meters) = each(
+    ("ember_24.37.10.15_-16.71.5.17_21.101.5.16_-18.140.11.-2", 45, 1),
+    ("ember_24.33.5.26_-17.70.6.24_21.101.6.25_-17.138.4.13", 52, 3),
   )
 
-  expect at_sunset(code).texts(css(".remark"))
-    == ["Bruno flew off bend 4 at {speed} km/h. Move the bend. Move bend 4"]
+  expect at_sunset(code).texts(css(".remark")) == [
+    "Bruno flew off bend 4 at {speed} km/h. Move bend 4 right by 2 m, "
+      + "and Bruno gets {meters} m closer to the finish. Try it",
+  ]
 }
 
 // Everyone finishes here, and Bruno's 91 thrill would be enough on Little Ember.
