@@ -294,7 +294,7 @@ fn drawn_case(layout: Layout, seed: u64) -> Case {
   }
 }
 
-const order_of_advice: List<Text> = [
+pub const order_of_advice: List<Text> = [
   "Pip", "Mo", "Bruno", "Hana", "Oskar", "Nell", "Dev", "Greta", "Kofi", "Yuki",
 ]
 

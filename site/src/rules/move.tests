@@ -1,9 +1,12 @@
-import ./advice { day_on }
+import random
+import ./advice { Advice, Layout, advice_for, day_on, drawn_course, order_of_advice }
+import ./course { Bend }
 import ./goals { is_won }
-import ./link { read_code }
+import ./link { code_for, read_code }
 import ./point { point }
 import ./report { trouble_spot }
 import ./rider { queue }
+import ./shortfall { taken }
 import ./sled { Sled }
 
 fn mishap_at(code: Str, name: Str) -> Mishap {
@@ -91,4 +94,85 @@ test "a move for Kofi mustn't lose the hill, though Mo and Bruno start after him
   expect short_at(right, "Kofi") == 106 and not wins(right)
   expect short_at(down, "Kofi") == 110 and wins(down)
   expect best_move(mishap_at(code, "Kofi")) == Move { index: 0, nudge: :down, gain: :closer(2) }
+}
+
+// Draws courses until the advice on one is to move a bend, whether or not it says which way.
+fn drawn_advice(layout: Layout, seed: u64) -> (Text, Advice) {
+  var dice = random.new(seed)
+  loop {
+    (volcano, course) = drawn_course(layout, edit dice)
+    advice = advice_for(volcano, course) else continue
+    if advice.text.contains("thrill") { continue }
+    if advice.text.contains(". Move ") or advice.text.contains("ran out of speed") {
+      return (code_for(volcano, course), advice)
+    }
+  }
+}
+
+// The meters short, as the ticket words it, and -1 for a finish. It's none if the code isn't a
+// course, or the day is spoiled for someone whom the advice takes before this rider.
+fn plain_short(code: Str, name: Str) -> Int? {
+  (volcano, course) = try read_code(code)
+  day = day_on(volcano, course)
+  for other in order_of_advice {
+    run = day.runs.first_where(it => it.rider.name == other) else panic("nobody")
+    if other == name {
+      if run.outcome == :finished { return -1 }
+      return max((day.track.length() - run.last().along).ceil().to_int_clamped(), 0)
+    }
+
+    if run.outcome != :finished { return none }
+    if other == "Bruno" and run.thrill < volcano.thrill_wanted { return none }
+  }
+
+  panic("nobody")
+}
+
+// Does what a player would: types each moved course into a link, and sends everyone down. It gives
+// the words for the best, and its code.
+fn plain_move(code: Str, name: Str) -> (Text, Text)? {
+  (_, course) = try read_code(code)
+  named = mishap_at(code, name).index
+  before = plain_short(code, name) else panic("the advice is for the wrong rider")
+  var least = before, best: (Text, Text)? = none
+  for index, Bend { x, y, width, tilt } in course.bends {
+    if index != named and index != named - 1 { continue }
+    for (way, place) in [
+      ("left", "{x - 2}.{y}"),
+      ("right", "{x + 2}.{y}"),
+      ("up", "{x}.{y - 2}"),
+      ("down", "{x}.{y + 2}"),
+    ] {
+      var parts: List<Text> = code.split('_').list().map(part => "{part}")
+      parts[index + 1] = "{place}.{width}.{tilt}"
+      after = plain_short(parts.join("_"), name) else continue
+      if after >= least { continue }
+      least = after
+      promise = if after == -1 {
+        "finishes"
+      } else {
+        "gets {before - after} m closer to the finish"
+      }
+
+      best = ("Move bend {index + 1} {way} by 2 m, and {name} {promise}.", parts.join("_"))
+    }
+  }
+
+  best
+}
+
+test "the advice on moving a bend agrees with trying every move" (is_near_a_win: Bool, seed: u64) {
+  set_time_limit(120s)
+  (code, advice) = drawn_advice(if is_near_a_win { :near_a_win } else { :slalom }, seed)
+  (volcano, course) = read_code(code) else panic("the link is damaged")
+  (name, _) = advice.text.cut(' ')
+  Mishap { run, index, .. } = mishap_at(code, name)
+  if plain_move(code, name) is some((words, moved)) {
+    expect advice.text.ends_with(". {words}")
+    expect taken(advice, course).map(it => code_for(volcano, it)) == moved
+  } else {
+    is_stall = run.outcome == :stalled
+    words = if is_stall { "Point that stretch more steeply downhill." } else { "Move the bend." }
+    expect advice.text.ends_with(". {words}") and advice.bend == index and advice.nudge is none
+  }
 }

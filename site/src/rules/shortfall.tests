@@ -117,6 +117,6 @@ test "the advice on thrill agrees with trying every nudge" (seed: u64) {
   expect taken(advice, course).map(nudged => code_for(volcano, nudged)) == tip?.1
 }
 
-fn taken(advice: Advice, course: Course) -> Course? {
+pub fn taken(advice: Advice, course: Course) -> Course? {
   (try advice.nudge).applied_to(course.bends, try advice.bend)
 }
