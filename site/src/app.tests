@@ -133,6 +133,12 @@ test "the help explains the thrill" {
   expect ["Thrill tab", "Thrill view", "Try it"].all(part => tab.has_text(role(:dialog), part))
 }
 
+test "the help explains the advice on moving a bend" {
+  tab = open_game()
+  tab.click("How to play")
+  expect tab.has_text(role(:dialog), "the 2 m move that gets that rider closest to the finish")
+}
+
 test "the page fits a phone and a small laptop, at the end of a day" {
   set_time_limit(120s)
   tab = open_game()

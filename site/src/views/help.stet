@@ -30,6 +30,10 @@ pub view HelpDialog(on.close) {
           <b>"If Bruno wants more, "</b>
           "the advice names the small change that gives him most, with everyone who finished still finishing. “Try it” makes the change, and then you send the riders. Undo takes it back."
         </li>
+        <li>
+          <b>"If a bend needs moving, "</b>
+          "after a stall or a spill that no slider cures, the advice names the 2 m move that gets that rider closest to the finish, if one will do. “Try it” moves the bend."
+        </li>
       </ul>
       <p class="muted">
         "The arrow keys move a bend whose number has the focus, and Shift moves it further."

@@ -89,6 +89,27 @@ test "a move that only gets a stalled rider closer says by how much" {
   expect code_of(tab) == moved
 }
 
+// Reads the end of Pip's curve off the speed chart, whose plot is 380 wide.
+fn pips_meters_short(tab: BrowserTab) -> Int {
+  tab.click(role(:tab, "Speeds"))
+  label = tab.texts(css("svg text")).first_where(it => it.starts_with("Finish, ")) else ""
+  length = label.words().list()[1].to_float() else panic("the finish has no distance")
+  points = tab.attribute(css(".curve:first-of-type polyline"), "points") else ""
+  (x, _) = (points.cut_last(' ').1 else "").cut(',')
+  share = (x.to_float() else panic("the curve has no end")) / 380.0
+  (length * (1.0 - share)).ceil().to_int_clamped()
+}
+
+// The trials run as Wasm, and the day that's sent as JavaScript.
+test "the day that's sent after a move ends as much closer as was promised" {
+  set_time_limit(120s)
+  tab = at_sunset("ember_20.55.6.30_-21.82.9.28_6.116.10.34")
+  expect remark(tab).contains("65 m closer") and pips_meters_short(tab) == 104
+  tab.click("Try it")
+  send(tab)
+  expect remark(tab).starts_with("Pip was too slow for the bank") and pips_meters_short(tab) == 39
+}
+
 test "a stall that no move helps leads to the bend's handle, since no slider would cure it" {
   set_time_limit(120s)
   tab = at_sunset("ember_-51.117.11.4")
