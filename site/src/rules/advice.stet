@@ -4,13 +4,13 @@ import ./cure { Mishap, Tilting, comes_before, is_content, is_whole_day }
 import ./day { Day, later_riders_change_nothing }
 import ./goals { Goal }
 import ./hill { Hill }
-import ./move { Move, best_move }
+import ./move { Move, best_move, is_gained_on, meters_short }
 import ./nudge { Nudge, is_nudged }
 import ./report { kilometers_an_hour, place_of, trouble_spot }
 import ./rider { Rider }
 import ./run { Run }
 import ./shortfall { Shortfall, Tip }
-import ./track { Track, survey }
+import ./track { Track, sliders_keep_the_line, survey }
 
 part proofs/advice
 
@@ -170,20 +170,36 @@ fn mishap(run: Run, track: Track, bend: Size?) -> Text {
 fn account_of_stall(name: Str, place: Str) -> Text { "{name} ran out of speed {place}." }
 
 pub fn advise_on_stall(stall: Mishap) -> Advice {
+  // The words and the button are both the best move's. With none, the button goes to the bend.
+  claim result.control == :handle
+  claim result.text.starts_with("{stall.run.rider.name} ")
+  claim match best_move(stall) {
+    some(move) => result.bend == some(move.index)
+      and result.nudge == some(move.nudge)
+      and result.text.ends_with(suggestion_to(move, stall.run.rider.name))
+    none => result.bend == some(stall.index) and result.nudge is none
+  }
+
   Mishap { run, track, index, .. } = stall
   move = best_move(stall) else return Advice { text: mishap(run, track, index), bend: index }
   name = run.rider.name
-  advise_moving(account_of_stall(name, place_of(run, track, index, "near ")), name, move)
+  opening = account_of_stall(name, place_of(run, track, index, "near "))
+  suggested = suggest_move(move, name)
+  Advice { ..suggested, text: "{opening} {suggested.text}" }
 }
 
-fn advise_moving(opening: Str, name: Str, move: Move) -> Advice {
+fn suggest_move(move: Move, name: Str) -> Advice {
+  claim ". " + result.text == suggestion_to(move, name)
+  claim result.bend == some(move.index) and result.nudge == some(move.nudge)
+  claim result.control == :handle
+
   Move { index, nudge, gain } = move
   promise = match gain {
     :finishes => "finishes"
     :closer(meters) => "gets {meters} m closer to the finish"
   }
 
-  Advice { text: "{opening} {nudge.words(index)}, and {name} {promise}.", bend: index, nudge }
+  Advice { text: "{nudge.words(index)}, and {name} {promise}.", bend: index, nudge }
 }
 
 fn last_speed(run: Run) -> Text { "{kilometers_an_hour(run.last().speed)} km/h" }
@@ -218,17 +234,33 @@ pub fn advise_on(fall: Mishap) -> Advice {
 
   tilting = fall.tilting_that_cures()
   blame = if fall.is_caused_by_steam() { " The steam is to blame." } else { "" }
-  opening = "{account(fall, tilting)}{blame}"
-  (words, control) = remedy(tilting, fall.is_cured_by_widening())
-  if control == :handle and best_move(fall) is some(move) {
-    return advise_moving(opening, fall.run.rider.name, move)
+  (opening, suggested) = (account(fall, tilting), suggest(fall, tilting))
+  prove not opening.ends_with("blame.") and opening.ends_with(".")
+  Advice { ..suggested, text: "{opening}{blame} {suggested.text}" }
+}
+
+// The advice's last sentence, and its button.
+fn suggest(fall: Mishap, tilting: Tilting) -> Advice {
+  proved require fall.tilting_that_cures() returns _, tilting == fall.tilting_that_cures()
+  claim ". " + result.text == suggestion_for(fall)
+  claim result.control == remedy(tilting, fall.is_cured_by_widening()).1
+  claim match move_for(fall) {
+    some(move) => result.bend == some(move.index) and result.nudge == some(move.nudge)
+    none => result.bend == some(fall.index) and result.nudge is none
   }
 
-  Advice { text: "{opening} {words}", bend: fall.index, control }
+  (words, control) = remedy(tilting, fall.is_cured_by_widening())
+  if control == :handle and best_move(fall) is some(move) {
+    return suggest_move(move, fall.run.rider.name)
+  }
+
+  prove ". " + words == suggestion_for(fall) by { cases tilting }
+  Advice { text: words, bend: fall.index, control }
 }
 
 spec fn move_for(fall: Mishap) -> Move? {
-  if fall.has_curing_tilt() or fall.is_cured_by_widening() { none } else { best_move(fall) }
+  if fall.tilting_that_cures() != :neither or fall.is_cured_by_widening() { return none }
+  best_move(fall)
 }
 
 // How the advice ends, from the full stop before its last sentence.
@@ -298,8 +330,26 @@ pub proof fn a_nudge_keeps_its_promise(
   }
 }
 
-// However many times a player takes the advice, by its nudge or by any cure for its fall, they
-// never come back to the course that they started from.
+// A player who tries the advised move and sends the riders sees that rider finish, or end just as
+// much closer as they were told. Everyone who comes before that rider is still content.
+pub proof fn a_move_keeps_its_promise(
+  hill: Hill,
+  thrill_wanted: Int,
+  course: Course,
+  day: Day,
+  changed: Course,
+  next: Day,
+) {
+  require survey(hill, course) returns _, survey(hill, changed) returns _
+  require is_whole_day(day, day.riders, hill, course), is_whole_day(next, day.riders, hill, changed)
+  require takes_the_move(day, course, changed, thrill_wanted)
+  claim if examine(day, course, thrill_wanted) is :fall(found) | :stall(found) {
+    best_move(found) is some(move) and is_gained_on(found, next, move.gain)
+  }
+}
+
+// However many times a player takes the advice, by its nudge, its move or any cure for its fall,
+// they never come back to the course that they started from.
 pub proof fn advice_never_circles(
   riders: [Rider],
   hill: Hill,
@@ -312,6 +362,7 @@ pub proof fn advice_never_circles(
   require every i, day in days { is_whole_day(day, riders, hill, courses[i]) }
   require every i in 1..days.size {
     takes_a_cure(days[i - 1], courses[i - 1], courses[i], thrill_wanted)
+      or takes_the_move(days[i - 1], courses[i - 1], courses[i], thrill_wanted)
       or (has_one_daredevil(riders)
         and takes_the_nudge(days[i - 1], courses[i - 1], courses[i], thrill_wanted))
   }
@@ -322,6 +373,8 @@ pub proof fn advice_never_circles(
   prove every i in 1..days.size { improves_on(days[i], days[i - 1], thrill_wanted) } by {
     if takes_a_cure(days[i - 1], courses[i - 1], courses[i], thrill_wanted) {
       a_cure_improves_the_day(hill, thrill_wanted, courses[i - 1], days[i - 1], courses[i], days[i])
+    } else if takes_the_move(days[i - 1], courses[i - 1], courses[i], thrill_wanted) {
+      a_move_improves_the_day(hill, thrill_wanted, courses[i - 1], days[i - 1], courses[i], days[i])
     } else {
       a_nudge_improves_the_day(
         hill,
@@ -345,6 +398,7 @@ spec fn takes_a_cure(day: Day, course: Course, changed: Course, thrill_wanted: I
   :fall(fall) = examine(day, course, thrill_wanted) else return false
   bend = changed.bends.get(fall.index) else return false
   is_reshaped(changed.bends, course.bends, fall.index, bend.width, bend.tilt)
+    and fall.is_cured_by(bend.width, bend.tilt) returns _
     and fall.is_cured_by(bend.width, bend.tilt)
 }
 
@@ -353,6 +407,13 @@ spec fn takes_the_nudge(day: Day, course: Course, changed: Course, thrill_wanted
   :shortfall(shortfall) = examine(day, course, thrill_wanted) else return false
   tip = shortfall.best_tip() else return false
   is_nudged(changed.bends, course.bends, tip.index, tip.nudge)
+}
+
+// The day's advice is about a fall or a stall, and `changed` has had the best move made.
+spec fn takes_the_move(day: Day, course: Course, changed: Course, thrill_wanted: Int) -> Bool {
+  examine(day, course, thrill_wanted) is :fall(found) | :stall(found)
+    and best_move(found) is some(move)
+    and is_nudged(changed.bends, course.bends, move.index, move.nudge)
 }
 
 // With two, a nudge for one could take thrill from the other.

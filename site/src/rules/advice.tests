@@ -62,6 +62,12 @@ test "steam is blamed for a spill that wouldn't happen without it" {
   }
 }
 
+test "steam is still blamed before a move" {
+  expect words_for("smoky_-30.73.4.0_22.99.6.-10")
+    == "Pip flew off bend 1 at 30 km/h. "
+      + "The steam is to blame. Move bend 1 right by 2 m, and Pip gets 2 m closer to the finish."
+}
+
 test "steam isn't blamed where the rider would fly off the bend anyway" {
   code = "smoky_23.67.8.17_-19.111.12.24"
   expect words_for(code) == "Bruno flew off bend 1 at 66 km/h. Tilt it more, or widen it."

@@ -152,9 +152,13 @@ pub spec fn is_whole_day(day: Day, riders: [Rider], hill: Hill, course: Course) 
     and identical(day.track, survey(hill, course))
 }
 
-// On this day the rider does better, and everyone who comes before them is still content.
 spec fn Mishap.is_cured_on(self, day: Day) -> Bool {
-  @does_better_on(day) and every other, run in day.runs {
+  @does_better_on(day) and @spares_the_earlier_on(day)
+}
+
+// Everyone who comes before the rider is still content.
+pub spec fn Mishap.spares_the_earlier_on(self, day: Day) -> Bool {
+  every other, run in day.runs {
     if comes_before(other, @position, @riders) { is_content(run, @thrill_wanted) }
   }
 }

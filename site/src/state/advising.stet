@@ -27,7 +27,8 @@ task run_trials {
   // If no worker can be loaded, the page has to pause and do the work itself.
   found = match asked {
     :fall(fall) => await worker.run(() => trials.advise_on(fall)) else advise_on(fall)
-    :stall(stall) => await worker.run(() => trials.advise_on_stall(stall)) else advise_on_stall(stall)
+    :stall(stall) =>
+      await worker.run(() => trials.advise_on_stall(stall)) else advise_on_stall(stall)
     :shortfall(shortfall) =>
       await worker.run(() => trials.advise_on_thrill(shortfall)) else advise_on_thrill(shortfall)
     :plain(_) | :perfect => return
