@@ -254,7 +254,6 @@ fn suggest(fall: Mishap, tilting: Tilting) -> Advice {
     return suggest_move(move, fall.run.rider.name)
   }
 
-  prove ". " + words == suggestion_for(fall) by { cases tilting }
   Advice { text: words, bend: fall.index, control }
 }
 

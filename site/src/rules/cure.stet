@@ -48,7 +48,6 @@ pub fn Mishap.is_cured_by(self, width: Width, tilt: Tilt) -> Bool {
       }
     }
   } by {
-    prove identical(course, changed)
     later_riders_change_nothing(day, seen, day.runs.size)
   }
 

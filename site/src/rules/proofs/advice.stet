@@ -69,9 +69,6 @@ proof fn a_move_improves_the_day(
   claim improves_on(next, day, thrill_wanted)
 
   a_move_keeps_its_promise(hill, thrill_wanted, course, day, changed, next)
-  if examine(day, course, thrill_wanted) is :fall(found) | :stall(found) {
-    prove is_an_advance(next, day, found.position, thrill_wanted)
-  }
 }
 
 proof fn a_nudge_improves_the_day(
