@@ -163,11 +163,11 @@ line reads "Working out what would help…" until they're over.
   only if no other tilt is a cure. The search over widths succeeds just when a greater width is a
   cure. The advice picks Tilt for its button just when some tilt is a cure, and Width just when only
   a greater width is.
-- Proved: the words start with that rider's name. After trials, they name the bend, and end by
-  suggesting just what was found. They never open with "flew off" when the cure is less tilt, or
-  "too slow" when it's more.
-- Proved: after trials, the steam is blamed just when the rule above says so. Its trial has the same
-  course, slope, boulders and lava, and no steam anywhere.
+- Proved: the words start with that rider's name. After the search for a cure, they name the bend,
+  and end by suggesting just what was found. They never open with "flew off" when the cure is less
+  tilt, or "too slow" when it's more.
+- Proved: after that search, the steam is blamed just when the rule above says so. Its trial has the
+  same course, slope, boulders and lava, and no steam anywhere.
 - Those proofs are about trials that return, and a trial's survey is only tested to.
 - Only tested: which bend a mishap is blamed on, both on the day and in a trial, and whether it's
   before or after that bend. That's measured from the first whole meter at or past the bend's
@@ -234,12 +234,26 @@ whether by a stall or a spill.
 
 **After this "Try it", the rider finishes or ends exactly that much closer, as promised.**
 
+- Proved: a move's trial gives the verdict that a whole day on the moved course would show. The
+  meters short are the distance left, rounded up, for a run that ends on its track.
+- Proved: of those two bends' moves, the search finds the one that gets the rider closest and spares
+  the earlier riders, with ties as above. It finds none only if none will do.
+- Proved: after a spill, a move is named only if no slider cures it. The words end with the move
+  that was found and its gain, and the button gets the same move. With none, it gets the named bend.
+- Proved: on a day on the moved course, the rider finishes or gains just those meters, and the
+  earlier riders are spared. As with cures, this is about trials that return.
+- Only tested: each move's wording, the rest of a stall's words, and all that the button does. So is
+  that a trial in Wasm agrees with the day that the page then sends. One test compares the advice on
+  drawn courses with running the whole day after every move.
+- Measured by hand: on the slowest courses that a search found, the advice showed about 0.2 s after
+  a click on "Skip to sunset". No real phone was timed.
+
 **Taking the advice again and again, cures and nudges in any mix, never brings back a course.**
 
-- Proved, for the advised nudge and whichever of the cures you pick, in a queue with one daredevil.
-  A test checks that Bruno is the only one. That doesn't cover "Move the bend", steering round a
-  stall or an obstacle, or a slider that's left short of a cure or past it. Such advice says where
-  to look or which way to go, but not how far.
+- Proved, for the advised nudge or move and whichever of the cures you pick, in a queue with one
+  daredevil. A test checks that Bruno is the only one. That doesn't cover "Move the bend", "Point
+  that stretch", steering round an obstacle, or a slider that's left short of a cure or past it.
+  Such advice says where to look or which way to go, but not how far.
 
 ## What the brief left open
 
