@@ -90,7 +90,7 @@ two for slopes whose sine is at most 1. That real days stay within those is only
 - Each bend is at least 8 m further down the hill than the one before. A new one is refused only if
   it would break that, however far to the side it is, and Add finds room whenever there is any. The
   sliders change only their own bend's width and tilt, and don't move the middle line. Moving a bend
-  keeps its shape.
+  keeps its width and tilt.
 - A day's stars and its win are just as "How to play" says. The only thrill that a day can record is
   the daredevil's, on a day that wins. An award never lowers a saved best, or changes a course.
 - The code in a link reads back as the same volcano and course.
@@ -121,14 +121,16 @@ first on a tie.
 
 **On a course with bends, a rider's shares add up to exactly their thrill in the table.**
 
-- Proved: there's one share for each bend, and they add up to the run's thrill. If at most a point
-  is left for each bend, every share is its amount rounded down, or one more. No bend gets a point
-  ahead of a larger fraction, or of an upper bend with the same.
-- Proved: of the numbers, a moment goes to the nearest, or the upper on a tie. A gain is the
-  difference between two shares, and there's none if the days had different numbers of bends.
-- Only tested: where the numbers stand, adding up each bend's moments, and that this leaves at most
-  a point for each bend. One test compares the shares on drawn courses with a plain version of the
-  rule. Which day is compared with, and all that the tab and the view show, are only tested too.
+- Proved: there's one share for each bend, and they add up to the run's thrill.
+- Proved: the points left over go to the largest fractions, upper bend first on a tie. No bend gets
+  two, unless more points are left over than there are bends.
+- Proved: the search for a moment's bend finds the nearest number, or the upper on a tie.
+- Proved: a gain is the difference between two shares, and there's none if the days had different
+  numbers of bends.
+- Only tested: where the numbers stand, adding up what each bend earned, and that no more points are
+  left over than there are bends. One test compares the shares on drawn courses with a plain version
+  of the rule. Which day is compared with, and all that the tab and the view show, are only tested
+  too.
 
 ## The advice
 
@@ -152,6 +154,13 @@ those who come after.
 The trials run in a worker, from the moment that the riders are sent. If sunset comes first, the
 line reads "Working out what would help…" until they're over.
 
+The proofs about advice, here and in the next two sections, share these gaps:
+
+- They assume that each trial comes to an end. Its runs are proved to, but not its survey.
+- They say which bend and which change the button is given. What it then does is only tested.
+- The words that name a nudge or a move, such as "Move bend 1 left by 2 m", are only tested.
+- Trials run as Wasm. That they agree with the day that the page then sends is only tested.
+
 **Advice never sends you to a slider that can't cure the spill that way.**
 
 - Proved: the advice is about the rider described above, and there's none just when no goal was
@@ -163,17 +172,16 @@ line reads "Working out what would help…" until they're over.
   only if no other tilt is a cure. The search over widths succeeds just when a greater width is a
   cure. The advice picks Tilt for its button just when some tilt is a cure, and Width just when only
   a greater width is.
-- Proved: the words start with that rider's name. After the search for a cure, they name the bend,
-  and end by suggesting just what was found. They never open with "flew off" when the cure is less
-  tilt, or "too slow" when it's more.
+- Proved: after a stall or a spill, the words start with that rider's name. After the search for a
+  cure, they name the bend, and end by suggesting just what was found. They never open with "flew
+  off" when the cure is less tilt, or "too slow" when it's more.
 - Proved: after that search, the steam is blamed just when the rule above says so. Its trial has the
   same course, slope, boulders and lava, and no steam anywhere.
-- Those proofs are about trials that return, and a trial's survey is only tested to.
 - Only tested: which bend a mishap is blamed on, both on the day and in a trial, and whether it's
   before or after that bend. That's measured from the first whole meter at or past the bend's
-  number, which is where the speed chart marks it. The rest of the words are only tested too, as is
-  that the button moves the focus. One test compares the advice on drawn courses with running the
-  whole day at every setting, and with no steam.
+  number, which is where the speed chart marks it. The rest of the words are only tested too. One
+  test compares the advice on drawn courses with running the whole day at every setting, and with no
+  steam.
 - Not tested: that the page runs the trials itself if the worker can't load. It was tried by hand.
 - Measured by hand: on the slowest course that a search found, the advice showed about 0.3 s after a
   click on "Skip to sunset".
@@ -200,25 +208,24 @@ finishes.
 - Proved: a nudge takes one bend one whole step, and changes nothing else. It's refused only if
   that wouldn't be a course. Its trial's verdict is what a whole day on that course would show.
 - Proved: the search finds the helping nudge that gives most, with ties as above, and finds none
-  only if none helps. The words end with that nudge and its thrill, and the button gets the same
-  nudge. With none, it gets nothing.
+  only if none helps. The words end with that nudge and its thrill, and the button is given the
+  same nudge. If none helps, it's given no bend or nudge.
 - Proved: a day on the nudged course gives Bruno just that thrill, which is more than he had, and
-  everyone who finished still finishes. As with cures, this is about trials that return.
-- Only tested: each nudge's wording, the first sentence, that left, right, up and down match the
-  screen, and all that the button does. So is that a trial, which runs as Wasm, agrees with the day
-  that the page then sends, and that it earns nothing. One test compares the advice on drawn courses
-  with running the whole day after every nudge.
+  everyone who finished still finishes.
+- Only tested: the first sentence, with Bruno's name and how much more he wanted. So is that left,
+  right, up and down match the screen, and that a trial earns no star or record. One test compares
+  the advice on drawn courses with running the whole day after every nudge.
 - Measured by hand: on the slowest courses that a search found, with 13 and 16 bends, the advice
   showed 0.3 to 0.6 s after a click on "Skip to sunset". If the worker can't load, the page pauses
   for most of a second to run the trials itself. No real phone was timed.
 
 ## The advice on moving a bend
 
-After a stall, or a spill off an edge that no slider cures, the game tries the four nudges that move
-a bend, on the named bend and on the one above it. A run that doesn't finish ends some meters
-*short*, measured along its own track and rounded up. A spill on the finish line is 0 m short. A
-move gets the rider *closer* if, over a whole new day, they finish or end fewer meters short,
-whether by a stall or a spill.
+After a stall, or a spill off an edge that neither tilting nor widening cures, the game tries the
+four nudges that move a bend, on the named bend and on the one above it. A run that doesn't finish
+ends some meters *short*, measured along its own track and rounded up. A spill on the finish line is
+0 m short. A move gets the rider *closer* if, over a whole new day, they finish or end fewer meters
+short, whether by a stall or a spill.
 
 - The advice names the move that gets the rider closest, and says that they finish or how many
   meters they gain. Finishing beats any distance. On a tie it takes the upper bend, and then left,
@@ -235,25 +242,29 @@ whether by a stall or a spill.
 **After this "Try it", the rider finishes or ends exactly that much closer, as promised.**
 
 - Proved: a move's trial gives the verdict that a whole day on the moved course would show. The
-  meters short are the distance left, rounded up, for a run that ends on its track.
-- Proved: of those two bends' moves, the search finds the one that gets the rider closest and spares
-  the earlier riders, with ties as above. It finds none only if none will do.
-- Proved: after a spill, a move is named only if no slider cures it. The words end with the move
-  that was found and its gain, and the button gets the same move. With none, it gets the named bend.
-- Proved: on a day on the moved course, the rider finishes or gains just those meters, and the
-  earlier riders are spared. As with cures, this is about trials that return.
-- Only tested: each move's wording, the rest of a stall's words, and all that the button does. So is
-  that a trial in Wasm agrees with the day that the page then sends. One test compares the advice on
-  drawn courses with running the whole day after every move.
+  meters short are the distance left along the track, rounded up.
+- Proved: of those two bends' moves that will do, the search finds the one that gets the rider
+  closest, with ties as above. It finds none only if none will do.
+- Proved: after a spill, a move is named only if neither another tilt nor a greater width cures it.
+  Narrowing the bend, or changing both sliders, isn't tried and might still cure it.
+- Proved: the words end with the move that was found and its gain, and the button is given the same
+  move. If none will do, it's given the named bend.
+- Proved: on a day on the moved course, the rider finishes or gains just those meters. Those who
+  come before them in the advice's order still finish, and Bruno has enough thrill if he's one of
+  those. Anyone else may do worse, even if they start earlier.
+- Only tested: the rest of a stall's words. One test compares the advice on drawn courses with
+  running the whole day after every move.
 - Measured by hand: on the slowest courses that a search found, the advice showed about 0.2 s after
   a click on "Skip to sunset". No real phone was timed.
 
 **Taking the advice again and again, cures and nudges in any mix, never brings back a course.**
 
-- Proved, for the advised nudge or move and whichever of the cures you pick, in a queue with one
-  daredevil. A test checks that Bruno is the only one. That doesn't cover "Move the bend", "Point
-  that stretch", steering round an obstacle, or a slider that's left short of a cure or past it.
-  Such advice says where to look or which way to go, but not how far.
+- Proved: that holds as long as each step is the advised nudge or move, or sets the sliders to a
+  cure. It relies on Bruno being the only daredevil, which is tested.
+- Not covered: a slider that's left short of a cure or past it. The advice doesn't say how far to
+  tilt, and going a degree at a time can circle, as on `ember_15.59.13.29_16.88.14.5`.
+- Not covered: "Move the bend", "Point that stretch" and steering round an obstacle, which say only
+  where to look.
 
 ## What the brief left open
 
