@@ -51,3 +51,56 @@ Each of these looks deliberate, but could mislead a player or lose their work.
 The other gaps that README.md names are as it says, and an earlier ticket accepted them: a reload
 empties Undo, a link that's cut short can open another course, a damaged save starts afresh, and
 narrowing is never suggested for a spill.
+
+## 2027-01-09, second review, of 656fad0
+
+**One small bug was found.** This review left the advice's rules to the first, and looked at
+editing, saving and the replay, on the built site in Chromium.
+
+### Bug: a slider's drag can save a setting that the player only passed through
+
+Use a mouse, on Little Ember's opening course, where bend 1 is 8 m wide and tilted 24°.
+
+1. Drag Width to 10 m.
+2. With no click between, press Tilt's bar at 40°, away from its knob. Drag back to 24° and let go.
+3. Reload.
+
+- **Right answer:** 10 m and 24°. The page showed that before the reload, and README.md says that
+  courses are saved.
+- **What it did:** bend 1 comes back tilted **40°**, with no warning and nothing to undo. A second
+  tab that's opened in place of step 3 shows 40° too.
+- **Undo goes wrong too, wherever the drag ends.** In step 2, let go at 30°, and then click Undo. It
+  should give 24°, as it does without step 1. It gives 40°, and the one drag takes two Undos.
+- **The advice leads to it.** Skip to sunset on Old Smoky's opening course, which says "Tilt it more,
+  or widen it", and click "Fix bend 2". Press Width's bar at 14 m, drag back to 8 m, let go and
+  reload. Bend 2 is 14 m wide.
+- **On a touch screen** steps 1 and 2 save the right tilt. But a drag of Tilt that the system cancels
+  is shown and not saved: after one from 24° to 44°, a visit to another volcano brought back 24°.
+  That cancel was simulated.
+
+### What was tried
+
+- **Over 10,000 random steps by mouse and keyboard,** mixing strokes, drags, sliders, Undo, Redo,
+  "Try it" and visits. Each was checked against a model of Undo and against the save. On 1,200 days,
+  the table, goals, advice, gains and canvases were checked against a fresh page's. Only the bug
+  above showed, and 6,400 of the steps, which avoided it, found nothing. The heap ended under 13 MB.
+- **The replay,** sought to the same moments in two orders, in each view of each volcano.
+- **Saving:** storage that's blocked or full, which the page reports, a frozen tab, coming Back
+  after another tab's edit, and 262 Undos in a row.
+- **Screens** of 17 sizes from 280 to 3,840 px wide. Only the 280 px one scrolls sideways. Also
+  pinches, slipping taps and a bend that's removed under a finger. All touch was emulated, and no
+  other browser was tried.
+
+### For the owner to decide
+
+The first review's seven questions are still open. These are new.
+
+8. **Should a phone that's on its side fit the hill to its screen?** This is a worse case of
+   question 3. At 844 × 390 the hill is 738 px tall and fills all but 12 px at each side, with "Send
+   the riders" below it. A swipe toward that button didn't scroll, and replaced two bends with one.
+   Upright, a pinch to zoom also redraws the course, and a swipe to scroll that starts on Tilt's bar
+   took it from 24° to -6°. Each was saved.
+9. **Should a tap be allowed to slip further?** At 390 px wide, a tap on the slope that slips 4 px
+   adds no bend and says nothing. On a bend's number, the same slip moves the bend by 1 m.
+10. **Should Add stay in one place?** On `ember`, which has no bends, click Add twice without moving
+    the mouse. The second click lands on Remove, which leaves no bends again.
