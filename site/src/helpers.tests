@@ -1,7 +1,10 @@
-import test_tabs { BrowserTab, TestColor, css, open_tab, wait }
+import json
+import test_tabs { BrowserTab, TestColor, css, open_blank_tab, open_tab, role, wait }
 import ./picture/camera { Camera, picture_width }
+import ./rules/course { Course }
 import ./rules/day { Day, send_down }
 import ./rules/point { Point, point }
+import ./rules/progress { Progress }
 import ./rules/rider { queue }
 import ./rules/timetable { schedule }
 import ./rules/track { survey }
@@ -9,6 +12,15 @@ import ./rules/volcano { Volcano }
 
 pub fn open_game() -> BrowserTab {
   tab = open_tab("/")
+  tab.set_frame_rate(10)
+  tab
+}
+
+pub fn open_on_a_phone(width: Int = 390, height: Int = 750) -> BrowserTab {
+  tab = open_blank_tab()
+  tab.add_touch_screen()
+  tab.resize(width, height)
+  tab.visit("/")
   tab.set_frame_rate(10)
   tab
 }
@@ -36,6 +48,44 @@ pub fn color_on(tab: BrowserTab, layer: Str, place: Point, volcano: Volcano = :e
 pub fn slide(tab: BrowserTab, label: Str, to: Int) {
   tab.type(label, "{to}")
   tab.press("enter")
+}
+
+// Where a setting is on a slider's bar, in pixels from its corner. The knob is 16 px across.
+pub fn pixel_on(tab: BrowserTab, slider: Str, setting: Int) -> Point {
+  (least, most) = if slider == "Width" { (4, 14) } else { (-10, 45) }
+  box = tab.bounding_box(slider)
+  share = F64(setting - least) / F64(most - least)
+  Point { x: 8.0 + (box.width - 16.0) * share, y: box.height / 2.0 }
+}
+
+// Presses a slider's bar at the first setting and moves through the rest, without letting go.
+pub fn slide_through(tab: BrowserTab, slider: Str, settings: [Int]) {
+  for i, setting in settings {
+    pixel = pixel_on(tab, slider, setting)
+    tab.point_at(slider, pixel.x, pixel.y)
+    if i == 0 { tab.pointer_down() }
+  }
+}
+
+// Little Ember's course, as a reload would find it.
+pub fn saved_course(tab: BrowserTab) -> Course {
+  text = tab.stored(:local, "cinder-run") else return Volcano.ember.first_course()
+  (json.try_decode<Progress>(text) else panic("the save is damaged")).course_on(:ember)
+}
+
+// Whether the page shows this course on Little Ember, from its numbers to its sliders' knobs.
+pub fn shows(tab: BrowserTab, course: Course) -> Bool {
+  number = tab.texts(css(`.chip[aria-pressed="true"]`))[0].to_int() else panic("a chip is blank")
+  bend = course.bends.get(number - 1) else return false
+  handles(tab) == course.bends.map(it => (Int(it.x), Int(it.y)))
+    and shape(tab) == ["{bend.width} m", "{bend.tilt}°"]
+    and (tab.value("Width"), tab.value("Tilt")) == ("{bend.width}", "{bend.tilt}")
+}
+
+// Little Ember's first course is shown and saved, and there's nothing to undo.
+pub fn is_untouched(tab: BrowserTab) -> Bool {
+  first = Volcano.ember.first_course()
+  shows(tab, first) and saved_course(tab) == first and tab.is_disabled(role(:button, "Undo"))
 }
 
 // The selected bend's width and tilt.

@@ -1,6 +1,9 @@
 import random
-import test_tabs { css, open_tab }
-import ../helpers { color_on, handles, open_game, shape, slide }
+import test_tabs { css, open_tab, wait }
+import ../helpers {
+  color_on, handles, is_untouched, open_game, open_on_a_phone, pixel_on, shape, slide,
+  slide_through,
+}
 import ../rules/course { Bend, bend_near, laid_out }
 import ../rules/hill { little_ember }
 import ../rules/link { code_for }
@@ -35,6 +38,63 @@ test "each change is one step to undo and redo, and so is starting over" {
   expect shape(tab) == ["5 m", "24°"]
   tab.click("Redo")
   expect shape(tab) == ["5 m", "-10°"]
+}
+
+test "a slider that's dragged back to where it began saves nothing" {
+  set_time_limit(120s)
+  tab = open_game()
+  slide_through(tab, "Width", [8, 10])
+  tab.pointer_up()
+  slide_through(tab, "Tilt", [40, 24])
+  tab.pointer_up()
+  tab.reload()
+  expect shape(tab) == ["10 m", "24°"]
+}
+
+test "a drag of one slider straight after the other is one step to undo" {
+  set_time_limit(120s)
+  tab = open_game()
+  slide_through(tab, "Width", [8, 10])
+  tab.pointer_up()
+  slide_through(tab, "Tilt", [40, 30])
+  tab.pointer_up()
+  expect shape(tab) == ["10 m", "30°"]
+  tab.click("Undo")
+  expect shape(tab) == ["10 m", "24°"]
+  tab.click("Undo")
+  expect is_untouched(tab)
+}
+
+test "after the advice has led to one slider, a drag of the other and back saves nothing" {
+  set_time_limit(120s)
+  tab = open_game()
+  tab.click("Old Smoky")
+  tab.click("Skip to sunset")
+  wait(1s)
+  tab.click("Fix bend 2")
+  slide_through(tab, "Width", [14])
+  expect shape(tab) == ["14 m", "20°"]
+  pixel = pixel_on(tab, "Width", 8)
+  tab.point_at("Width", pixel.x, pixel.y)
+  tab.pointer_up()
+  expect tab.is_disabled("Undo")
+  tab.reload()
+  tab.click("Edit bend 2")
+  expect shape(tab) == ["8 m", "20°"]
+}
+
+test "a slider's drag that the system cancels changes nothing, and the keys work afterward" {
+  set_time_limit(120s)
+  tab = open_on_a_phone()
+  (from, to) = (pixel_on(tab, "Tilt", 24), pixel_on(tab, "Tilt", 44))
+  tab.finger_down("Tilt", from.x, from.y)
+  tab.finger_move("Tilt", to.x, to.y)
+  expect shape(tab) == ["8 m", "44°"]
+  tab.cancel_touch()
+  expect is_untouched(tab)
+  tab.press_in("Tilt", "right")
+  tab.reload()
+  expect shape(tab) == ["8 m", "25°"]
 }
 
 test "every bend can be removed, and brought back" {
