@@ -3,7 +3,9 @@ import widgets/dialog { ConfirmDialog }
 import widgets/shortcuts
 import widgets/toasts { ToastList }
 import widgets/tooltips { Tooltips }
+import ./state/carving
 import ./state/commands { commands, obey }
+import ./state/workshop
 import ./views/bend_editor { BendEditor }
 import ./views/legend { Legend }
 import ./views/masthead { Masthead }
@@ -14,6 +16,9 @@ import ./views/slope { Slope }
 import ./views/transport { Transport }
 
 const config = site.Config { wasm: ["site/src/rules/trials"] }
+
+// A drag is saved when it's let go, and by nothing that happens on the way.
+claim never uses workshop.keep_draft except [carving.release, workshop.keep]
 
 task arrive { sharing.open_link() }
 

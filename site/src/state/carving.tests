@@ -1,0 +1,115 @@
+import random
+import test_tabs { BrowserTab, css, role }
+import ../helpers { is_untouched, open_game, pixel_of, pixel_on, saved_course, shows }
+import ../rules/course { Course }
+import ../rules/point { Point, point }
+import ../rules/sketch
+
+with test_tabs
+
+type Grip = width | tilt | number | slope
+
+// What happens in the middle of a drag.
+type Midway = nothing | send | skip | escape | lose_touch | delete | arrow_key
+
+// A drag through three pixels of `target`, and the course that it asks for.
+type Drag { target: Text, pixels: List<Point>, wanted: Course }
+
+// The sliders and the number are the first bend's. A third of their drags leave it as it is.
+fn drawn_drag(tab: BrowserTab, grip: Grip, course: Course, edit dice: random.Rng) -> Drag {
+  (bend, goes_back) = (course.bends[0], dice.below(3) == 0)
+  var wanted = copy course
+  (target, pixels) = match grip {
+    :width => {
+      width = if goes_back { bend.width } else { 5 + dice.below(8) }
+      wanted.shape(0, width, bend.tilt)
+      ("Width", [14, 4, width].map(it => pixel_on(tab, "Width", it)))
+    }
+    :tilt => {
+      tilt = if goes_back { bend.tilt } else { dice.below(30) }
+      wanted.shape(0, bend.width, tilt)
+      ("Tilt", [45, -10, tilt].map(it => pixel_on(tab, "Tilt", it)))
+    }
+    :number => {
+      x = if goes_back { bend.x } else { dice.below(20) }
+      wanted.move(0, x, bend.y)
+      (css(".slope"), [bend.x, -25, x].map(it => pixel_of(tab, point(it, bend.y))))
+    }
+    :slope => {
+      x = [-45, 45][dice.below(2)]
+      places = [point(x, 90), point(x, 110), point(x, 140)]
+      wanted = sketch.redraw(course, places)
+      (css(".slope"), places.map(it => pixel_of(tab, it)))
+    }
+  }
+
+  Drag { target, pixels, wanted }
+}
+
+fn Drag.begin(self, tab: BrowserTab, by_finger: Bool) {
+  if by_finger { return tab.finger_down(@target, @pixels[0].x, @pixels[0].y) }
+  @go_to(tab, 0, false)
+  tab.pointer_down()
+}
+
+fn Drag.go_to(self, tab: BrowserTab, stop: Size, by_finger: Bool) {
+  Point { x, y } = @pixels[stop]
+  if by_finger { tab.finger_move(@target, x, y) } else { tab.point_at(@target, x, y) }
+}
+
+// Makes the drag on a course that's saved as `before`, and returns the one that should be saved.
+fn Drag.make(self, tab: BrowserTab, before: Course, midway: Midway, by_finger: Bool) -> Course {
+  @begin(tab, by_finger)
+  @go_to(tab, 1, by_finger)
+  var wanted = copy before
+  match midway {
+    :nothing => {}
+    :send => tab.press("p")
+    :skip => tab.press("s")
+    :escape => tab.press("escape")
+    :lose_touch => {
+      tab.cancel_touch()
+      return before
+    }
+    :delete => {
+      tab.press("delete")
+      wanted.remove(0)
+    }
+    :arrow_key => {
+      tab.press_in("Bend 1", "down")
+      wanted.move(0, before.bends[0].x, before.bends[0].y + 1)
+    }
+  }
+
+  @go_to(tab, 2, by_finger)
+  expect saved_course(tab) == wanted
+  if by_finger { tab.finger_up() } else { tab.pointer_up() }
+  if midway is :nothing | :send | :skip { @wanted } else { wanted }
+}
+
+test "whatever happens during a drag, only its end is saved, as one step to undo or none" {
+  set_time_limit(240s)
+  (midway, seed) = (each(Midway.all), each(1, 2))
+  var dice = random.new(u64(10 * Int(midway) + seed)), grips = Grip.all.list()
+  dice.shuffle(edit grips)
+  tab = open_game()
+  var steps: List<Course> = [saved_course(tab)]
+  for grip in grips {
+    by_finger = midway == :lose_touch or (grip != :slope and dice.below(2) == 0)
+    before = saved_course(tab)
+    wanted = drawn_drag(tab, grip, before, edit dice).make(tab, before, midway, by_finger)
+    expect saved_course(tab) == wanted and shows(tab, wanted)
+    if wanted != before { steps.push(wanted) }
+    if midway == :delete {
+      tab.press("ctrl+z")
+      _ = steps.pop()
+    }
+  }
+
+  for earlier in reverse steps[..steps.size - 1] {
+    tab.click(role(:button, "Undo"))
+    expect saved_course(tab) == earlier and shows(tab, earlier)
+  }
+
+  expect is_untouched(tab)
+}
