@@ -102,6 +102,21 @@ and shows what they return, is only tested. So are the size of the forces on a s
 score, the goal cards, saving, Undo, refusing a link that isn't a course, gestures, keys and all
 that's drawn, and the fact that each volcano can be won with three stars.
 
+## Changing the course
+
+A drag of a slider, a number or the slope saves only where it ends. That's one step of Undo, or none
+if it leaves the course as it was.
+
+- A drag changes nothing if the system cancels it, you press Escape or the window loses the focus.
+- An edit by key during a drag, such as Delete, calls the drag off and changes the saved course.
+- Sending the riders during a drag sends them down the course on show, and the drag goes on.
+
+**Between drags, the course that you see is saved, unless you're told that saving failed.**
+
+- Checked by the compiler: no key, press or change of focus can save a drag as it stands.
+- Only tested: the rule itself, after every event of every page test. One test draws drags of each
+  kind, by mouse and finger, with a key or a cancel midway, and reads back the save and Undo.
+
 ## Thrill by bend
 
 Each moment's thrill belongs to the bend whose number is nearest along the track, or the upper one

@@ -1,6 +1,7 @@
 // What the pointer is doing to the course. Spots are in the picture's units.
+import browser
 import widgets/toasts
-import ../rules/course { Course, finish_y, gate_y }
+import ../rules/course { Course, Tilt, Width, finish_y, gate_y }
 import ../rules/point { Point, point }
 import ../rules/sketch
 import ./workshop
@@ -9,17 +10,23 @@ import ./workshop
 const click_radius = 8.0
 
 // `grip` is the way from the pointer to the middle of the bend's handle.
-type Tool = handle(index: Int, grip: Point) | pencil
+type Tool = handle(index: Int, grip: Point) | pencil | slider
 
 type Gesture {
   pointer: Int,
   tool: Tool,
   before: Course,
-  spots: List<Point>,
+  spots: List<Point> = [],
   has_moved: Bool = false,
 }
 
 var gesture: Gesture? = none
+
+// The browser goes on moving a slider that's held, even once its drag has been called off.
+var is_slider_held = false
+
+// Between drags, the course on show is the saved one.
+tested claim if @gesture is none { workshop.course == workshop.kept }
 
 pub live stroke: List<Point> = if @gesture is some(it) and it.tool is :pencil {
   it.spots
@@ -27,22 +34,52 @@ pub live stroke: List<Point> = if @gesture is some(it) and it.tool is :pencil {
   []
 }
 
-// A button that's let go in another window is never reported.
-task cancel_on_leaving {
-  loop {
-    await Window.wait_for(["blur"])
-    cancel()
-  }
+// A drag may end anywhere on the page.
+task hear_endings {
+  window.on_pointerup(event => release(event.pointer_id))
+  window.on_pointercancel(_ => cancel())
+  window.on_mouseup(_ => @is_slider_held = false)
+  window.on_touchend(lift)
+  window.on_touchcancel(lift)
+
+  // A button that's let go in another window is never reported.
+  window.on_blur(_ => cancel())
+  window.on_focus(_ => @is_slider_held = false)
+}
+
+fn lift(event: TouchEvent) {
+  if event.touches.is_empty() { @is_slider_held = false }
 }
 
 // A second finger is ignored while the first is down.
+fn make_way_for(pointer: Int) -> Bool {
+  if @gesture is some(other) and other.pointer != pointer { return false }
+  cancel()
+  true
+}
+
+pub fn hold_slider(pointer: Int) {
+  @is_slider_held = true
+  if make_way_for(pointer) {
+    @gesture = Gesture { pointer, tool: :slider, before: workshop.kept }
+  }
+}
+
+// A slider that isn't held has been set by a key or a screen reader, which is a whole step.
+pub fn slide(index: Size, width: Width, tilt: Tilt) {
+  dragging = going_on()
+  if dragging?.tool != :slider and (dragging is not none or @is_slider_held) { return }
+  var changed = copy workshop.kept
+  changed.shape(index, width, tilt)
+  if dragging is none { workshop.keep(changed) } else { workshop.try_out(changed) }
+}
+
 pub fn press(pointer: Int, spot: Point, held: Int?) {
-  if @gesture is some(other) and other.pointer != pointer { return }
-  workshop.keep_draft()
+  if not make_way_for(pointer) { return }
 
   var tool = Tool.pencil
   if held is some(index) {
-    bend = workshop.course.bends[index]
+    bend = workshop.kept.bends.get(index) else return
     tool = :handle(index, workshop.camera.project(point(bend.x, bend.y)) - spot)
     workshop.select(index)
   }
@@ -52,6 +89,7 @@ pub fn press(pointer: Int, spot: Point, held: Int?) {
 
 pub fn drag(pointer: Int, spot: Point) {
   var current = gesture_of(pointer) else return
+  if current.tool == :slider { return }
   current.spots.push(spot)
   if spot.distance_to(current.spots[0]) > click_radius { current.has_moved = true }
   if current.has_moved { workshop.try_out(current.outcome(spot)) }
@@ -70,9 +108,13 @@ pub fn cancel() {
 }
 
 // A gesture is over if the course has been changed under it, as by Undo.
-fn gesture_of(pointer: Int) -> Gesture? {
+fn going_on() -> Gesture? {
   if @gesture is some(it) and it.before != workshop.kept { cancel() }
-  current = try @gesture
+  @gesture
+}
+
+fn gesture_of(pointer: Int) -> Gesture? {
+  current = try going_on()
   if current.pointer == pointer { current } else { none }
 }
 

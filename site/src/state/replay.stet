@@ -76,7 +76,6 @@ task award_stars {
 
 // Starts a day on freshly raked cinders.
 pub fn open_hill() {
-  workshop.keep_draft()
   day = send_down(queue, workshop.track)
   timetable = schedule(day)
   fresh =

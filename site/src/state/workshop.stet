@@ -17,7 +17,8 @@ pub var volcano = @saved.value.last_visited
 pub live progress = @saved.value
 pub live kept = @progress.course_on(@volcano)
 
-// A change that's still being made, as during a drag. It's one step to undo once it's kept.
+// What a drag would make of the course. It's one step to undo once it's kept. Any other edit starts
+// from `kept`, so that it can't save what the drag was only passing through.
 var draft: Course? = none
 var edits = Map<Volcano, Edits>()
 var chosen_bend = 0
@@ -85,15 +86,16 @@ pub fn keep(changed: Course) {
 
 // Returns false if there's no room for it.
 pub fn add(bend: Bend) -> Bool {
-  var changed = copy @course
+  var changed = copy @kept
   @chosen_bend = changed.add(bend) else return false
   keep(changed)
   true
 }
 
 pub fn nudge(index: Size, across: Int, down: Int) {
-  var changed = copy @course
-  changed.move(index, changed.bends[index].x + across, changed.bends[index].y + down)
+  bend = @kept.bends.get(index) else return
+  var changed = copy @kept
+  changed.move(index, bend.x + across, bend.y + down)
   keep(changed)
 }
 
@@ -102,7 +104,8 @@ pub fn try_nudge(index: Size, advised: Nudge) {
 }
 
 pub fn remove_selected() {
-  var changed = copy @course
+  @draft = none
+  var changed = copy @kept
   changed.remove(@selected else return)
   keep(changed)
 }

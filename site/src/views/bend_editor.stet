@@ -2,6 +2,7 @@
 import icons { Icon }
 import ../rules/course { Bend, Tilt, Width, least_tilt, most_tilt, narrowest, widest }
 import ../rules/track { is_outside_on_left }
+import ../state/carving
 import ../state/workshop
 import ./cross_section { CrossSection }
 
@@ -52,12 +53,14 @@ view AddButton() {
 
 view Sliders(index: Int, bend: Bend) {
   fn reshape(width: Int, tilt: Int) {
-    var changed = copy workshop.course
-    changed.shape(index, Width.of(width) else return, Tilt.of(tilt) else return)
-    workshop.try_out(changed)
+    carving.slide(index, Width.of(width) else return, Tilt.of(tilt) else return)
   }
 
-  <div class="shape" on.change={workshop.keep_draft()} on.focusout={workshop.keep_draft()}>
+  fn hold(event: PointerEvent) {
+    if event.button == 0 { carving.hold_slider(event.id) }
+  }
+
+  <div class="shape">
     <CrossSection bend={bend} is_outside_on_left={is_outside_on_left(workshop.course, index)}/>
     <div class="sliders">
       <label for="width">"Width"</label>
@@ -67,6 +70,7 @@ view Sliders(index: Int, bend: Bend) {
         min={narrowest}
         max={widest}
         value={Int(bend.width)}
+        on.pointerdown={hold(event)}
         on.input={reshape(value, bend.tilt)}
       />
       <output for="width">"{bend.width} m"</output>
@@ -77,6 +81,7 @@ view Sliders(index: Int, bend: Bend) {
         min={least_tilt}
         max={most_tilt}
         value={Int(bend.tilt)}
+        on.pointerdown={hold(event)}
         on.input={reshape(bend.width, value)}
       />
       <output for="tilt">"{bend.tilt}°"</output>

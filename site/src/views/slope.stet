@@ -20,8 +20,6 @@ pub view Slope() {
     tabindex="-1"
     on.pointerdown={press(event)}
     on.pointermove={carving.drag(event.id, spot_of(event))}
-    on.pointerup={carving.release(event.id)}
-    on.pointercancel={carving.cancel()}
   >
     <Layers/>
     <Plume/>
