@@ -104,6 +104,27 @@ pub fn drag_through(tab: BrowserTab, places: [(Int, Int)]) {
   }
 }
 
+// A finger lands on a pixel of the target, and slides by `way` pixels before it lifts.
+pub fn swipe(tab: BrowserTab, target: Str, from: Point, way: Point) {
+  tab.finger_down(target, from.x, from.y)
+  tab.finger_move(target, from.x + way.x, from.y + way.y)
+  tab.finger_up()
+}
+
+// Two fingers land on pixels of their targets. One then slides by `way`, and the other against it.
+pub fn pinch(tab: BrowserTab, fingers: [(Text, Point)], way: Point) {
+  for i, (target, from) in fingers { tab.finger_down(target, from.x, from.y, finger: i + 1) }
+  for i, (target, from) in fingers {
+    to = if i == 0 { from + way } else { from - way }
+    tab.finger_move(target, to.x, to.y, finger: i + 1)
+  }
+
+  for i in 0..fingers.size { tab.finger_up(finger: i + 1) }
+}
+
+// How far down the window the hill is, which falls as the page scrolls.
+pub fn hill_top(tab: BrowserTab) -> F64 { tab.bounding_box(css(".slope")).y }
+
 // Where on Little Ember each bend's handle is, to the nearest meter.
 pub fn handles(tab: BrowserTab) -> List<(Int, Int)> {
   slope = tab.bounding_box(css(".slope"))

@@ -1,8 +1,8 @@
 import random
 import test_tabs { css, open_tab, wait }
 import ../helpers {
-  color_on, handles, is_untouched, open_game, open_on_a_phone, pixel_on, shape, slide,
-  slide_through,
+  color_on, handles, hill_top, is_untouched, open_game, open_on_a_phone, pixel_on, shape, slide,
+  slide_through, swipe,
 }
 import ../rules/course { Bend, bend_near, laid_out }
 import ../rules/hill { little_ember }
@@ -95,6 +95,15 @@ test "a slider's drag that the system cancels changes nothing, and the keys work
   tab.press_in("Tilt", "right")
   tab.reload()
   expect shape(tab) == ["8 m", "25°"]
+}
+
+test "a swipe up from a slider scrolls the page, and leaves the course alone" {
+  set_time_limit(120s)
+  tab = open_on_a_phone()
+  tab.scroll_by(css(".transport"), 0.0, 400.0)
+  before = hill_top(tab)
+  swipe(tab, "Tilt", pixel_on(tab, "Tilt", -8), point(0, -120))
+  expect is_untouched(tab) and hill_top(tab) < before - 60.0
 }
 
 test "every bend can be removed, and brought back" {

@@ -1,5 +1,8 @@
 import test_tabs { BrowserTab, css, open_blank_tab }
-import ../helpers { drag_through, handles, open_game, pixel_of, point_to, shape }
+import ../helpers {
+  drag_through, handles, hill_top, is_untouched, open_game, open_on_a_phone, pinch, pixel_of,
+  point_to, shape, swipe,
+}
 import ../rules/point { Point, point }
 
 with test_tabs
@@ -87,6 +90,24 @@ test "a second finger doesn't take over a drag, and a touch that's canceled chan
   expect handles(tab) == [(11, 44), (-15, 72), (30, 100), (-12, 130)]
   tab.cancel_touch()
   expect handles(tab) == at_first
+}
+
+// The swipe is clear of the numbers.
+fn swipe_up_the_hill(tab: BrowserTab) { swipe(tab, css(".slope"), point(80, 300), point(0, -200)) }
+
+test "a swipe up the hill scrolls the page, and leaves the course alone" {
+  set_time_limit(120s)
+  tab = open_on_a_phone()
+  before = hill_top(tab)
+  swipe_up_the_hill(tab)
+  expect is_untouched(tab) and hill_top(tab) < before - 100.0
+}
+
+test "a pinch on the hill leaves the course alone" {
+  set_time_limit(120s)
+  tab = open_on_a_phone()
+  pinch(tab, [(css(".slope"), point(80, 180)), (css(".slope"), point(80, 220))], point(0, -70))
+  expect is_untouched(tab)
 }
 
 fn on_a_phone(code: Str) -> BrowserTab {
