@@ -1,9 +1,12 @@
 import random
 import test_tabs { BrowserTab, css, role }
-import ../helpers { is_untouched, open_game, pixel_of, pixel_on, saved_course, shows }
+import ../helpers {
+  is_untouched, open_game, open_on_a_phone, pinch, pixel_of, pixel_on, saved_course, shows, swipe,
+}
 import ../rules/course { Course }
 import ../rules/point { Point, point }
 import ../rules/sketch
+import ../rules/volcano { Volcano }
 
 with test_tabs
 
@@ -112,4 +115,58 @@ test "whatever happens during a drag, only its end is saved, as one step to undo
   }
 
   expect is_untouched(tab)
+}
+
+// Where a finger may land.
+type Landing = slope | number | slider | text
+
+fn drawn_landing(tab: BrowserTab, landing: Landing, edit dice: random.Rng) -> (Text, Point) {
+  match landing {
+    // The numbers are all within 20 m of the middle.
+    :slope => {
+      place = point([-1, 1][dice.below(2)] * (38 + dice.below(15)), 60 + dice.below(85))
+      (css(".slope"), pixel_of(tab, place))
+    }
+    :number => {
+      bend = Volcano.ember.first_course().bends[dice.below(4)]
+      (css(".slope"), pixel_of(tab, point(bend.x, bend.y)))
+    }
+    :slider => {
+      slider = ["Width", "Tilt"][dice.below(2)]
+      (slider, pixel_on(tab, slider, 4 + dice.below(3)))
+    }
+    :text => (css(".remark"), point(40 + dice.below(200), 10))
+  }
+}
+
+// The window is tall enough to show both the hill and the sliders.
+test "no pinch changes the course, wherever its fingers land" {
+  set_time_limit(240s)
+  first = each(Landing.all)
+  var dice = random.new(u64(Int(first)))
+  tab = open_on_a_phone(height: 1000)
+  for second in Landing.all {
+    fingers = [drawn_landing(tab, first, edit dice), drawn_landing(tab, second, edit dice)]
+    tab.scroll_by(css(".transport"), 0.0, -1000.0)
+    pinch(tab, fingers, point(20 + dice.below(20), dice.below(80) - 40))
+    expect is_untouched(tab)
+  }
+}
+
+// A swipe along a slider is a drag of it, so those from a slider go up or down.
+test "no swipe changes the course, however short it is or whichever way it goes" {
+  set_time_limit(240s)
+  landing = each(Landing.slope, Landing.slider)
+  var dice = random.new(u64(Int(landing)))
+  tab = open_on_a_phone(height: 1000)
+  for length in if landing == :slope { [11, 14, 20, 60, 150] } else { [20, 30, 45, 60, 90] } {
+    for is_upward in [true, false] {
+      (target, from) = drawn_landing(tab, landing, edit dice)
+      angle = (dice.float() - 0.5) * if landing == :slope { 3.1 } else { 1.0 }
+      way = Point { x: angle.sin(), y: if is_upward { -angle.cos() } else { angle.cos() } }
+      tab.scroll_by(css(".transport"), 0.0, -1000.0)
+      swipe(tab, target, from, way * F64(length))
+      expect is_untouched(tab)
+    }
+  }
 }
