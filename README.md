@@ -16,6 +16,9 @@ It's written in Stet, whose pages are experimental. It has been tried only in Ch
 - **Shape the course.** Drag on the slope to draw, click it to add a bend, or drag a bend's number.
   Add puts a bend in the longest gap, and the arrow keys move a number that has the focus. Two
   sliders set each bend's width and tilt.
+- **On a touch screen,** a finger draws only after you press Draw, under the hill. That lasts for one
+  stroke, or until you press it again. Otherwise a swipe scrolls and a pinch zooms. Tapping to add a
+  bend and dragging a number need no button, and nor does a mouse.
 - **Send the riders,** and watch or skip to sunset. The slider under the hill goes back and forth
   through the day.
 - **Read the day.** Tracks run from blue in the morning to red in the evening, with a mark at each
@@ -116,6 +119,20 @@ if it leaves the course as it was.
 - Checked by the compiler: no key, press or change of focus can save a drag as it stands.
 - Only tested: the rule itself, after every event of every page test. One test draws drags of each
   kind, by mouse and finger, with a key or a cancel midway, and reads back the save and Undo.
+
+**Scrolling and zooming never change the course.**
+
+- Draw and the hill's edge are gold while Draw is on. Any stroke turns it off, even a canceled one.
+  A tap, a pinch or a drag of a number leaves it on.
+- A swipe up or down from a slider scrolls. One from a number drags that number.
+- A pinch changes nothing, even with Draw on or a finger on a number or a slider. Chromium won't
+  zoom from a slider. Once a number or a stroke is on the move, a second finger is ignored.
+- A finger that lands while the page is still gliding only stops it.
+- A double tap on the hill is two taps, and doesn't zoom.
+- A pen counts as a mouse. Where the browser scrolls with a pen, it needs Draw too.
+- Only tested: drawn swipes and pinches, from the slope, the numbers and the sliders.
+- Not tested: that a pinch zooms, and the finger that stops a glide. Both were tried by hand. All
+  touch was emulated in Chromium, and no real phone or pen was tried.
 
 ## Thrill by bend
 

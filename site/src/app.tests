@@ -139,6 +139,14 @@ test "the help explains the advice on moving a bend" {
   expect tab.has_text(role(:dialog), "the 2 m move that gets that rider closest to the finish")
 }
 
+test "the hint and the help both say when a finger draws" {
+  tab = open_game()
+  rule = "A finger draws only after you press"
+  expect tab.has_text(css(`[aria-label="Bends"]`), rule)
+  tab.click("How to play")
+  expect tab.has_text(role(:dialog), rule)
+}
+
 test "the page fits a phone and a small laptop, at the end of a day" {
   set_time_limit(120s)
   tab = open_game()

@@ -19,6 +19,9 @@ pub fn open_game() -> BrowserTab {
 pub fn open_on_a_phone(width: Int = 390, height: Int = 750) -> BrowserTab {
   tab = open_blank_tab()
   tab.add_touch_screen()
+
+  // A finger's every move waits for a frame, which comes sooner with no smoke to draw.
+  tab.set_reduced_motion(true)
   tab.resize(width, height)
   tab.visit("/")
   tab.set_frame_rate(10)

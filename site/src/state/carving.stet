@@ -9,8 +9,9 @@ import ./workshop
 // A press that strays less than this is a click.
 const click_radius = 8.0
 
-// `grip` is the way from the pointer to the middle of the bend's handle.
-type Tool = handle(index: Int, grip: Point) | pencil | slider
+// `grip` is the way from the pointer to the middle of the bend's handle. A bare finger can tap the
+// slope, but leaves a swipe to the browser.
+type Tool = handle(index: Int, grip: Point) | pencil | bare_finger | slider
 
 type Gesture {
   pointer: Int,
@@ -21,6 +22,9 @@ type Gesture {
 }
 
 var gesture: Gesture? = none
+
+// The Draw button turns this on, for one stroke.
+pub var can_finger_draw = false
 
 // The browser goes on moving a slider that's held, even once its drag has been called off.
 var is_slider_held = false
@@ -34,8 +38,11 @@ pub live stroke: List<Point> = if @gesture is some(it) and it.tool is :pencil {
   []
 }
 
-// A drag may end anywhere on the page.
+pub fn toggle_drawing() { @can_finger_draw = not @can_finger_draw }
+
+// A drag may be ended from anywhere on the page.
 task hear_endings {
+  window.on_touchstart(land, passive: false)
   window.on_pointerup(event => release(event.pointer_id))
   window.on_pointercancel(_ => cancel())
   window.on_mouseup(_ => @is_slider_held = false)
@@ -47,11 +54,17 @@ task hear_endings {
   window.on_focus(_ => @is_slider_held = false)
 }
 
+// A finger presses before this is heard. It means no edit if it's part of a pinch, or if it lands
+// on a page that's still scrolling, in which case the browser doesn't let its touch be canceled.
+fn land(event: TouchEvent) {
+  if (event.touches.size > 1 or not event.cancelable) and @gesture?.has_moved == false { cancel() }
+}
+
 fn lift(event: TouchEvent) {
   if event.touches.is_empty() { @is_slider_held = false }
 }
 
-// A second finger is ignored while the first is down.
+// A second finger doesn't take over from the first.
 fn make_way_for(pointer: Int) -> Bool {
   if @gesture is some(other) and other.pointer != pointer { return false }
   cancel()
@@ -74,10 +87,10 @@ pub fn slide(index: Size, width: Width, tilt: Tilt) {
   if dragging is none { workshop.keep(changed) } else { workshop.try_out(changed) }
 }
 
-pub fn press(pointer: Int, spot: Point, held: Int?) {
+pub fn press(pointer: Int, spot: Point, held: Int?, is_finger: Bool) {
   if not make_way_for(pointer) { return }
 
-  var tool = Tool.pencil
+  var tool: Tool = if is_finger and not @can_finger_draw { :bare_finger } else { :pencil }
   if held is some(index) {
     bend = workshop.kept.bends.get(index) else return
     tool = :handle(index, workshop.camera.project(point(bend.x, bend.y)) - spot)
@@ -92,19 +105,27 @@ pub fn drag(pointer: Int, spot: Point) {
   if current.tool == :slider { return }
   current.spots.push(spot)
   if spot.distance_to(current.spots[0]) > click_radius { current.has_moved = true }
-  if current.has_moved { workshop.try_out(current.outcome(spot)) }
+  if current.has_moved and current.tool != :bare_finger { workshop.try_out(current.outcome(spot)) }
   @gesture = current
 }
 
 pub fn release(pointer: Int) {
   finished = gesture_of(pointer) else return
-  @gesture = none
   workshop.keep_draft()
-  if finished.tool is :pencil and not finished.has_moved { add_bend(finished.spots[0]) }
+  end(finished)
+  if finished.tool is :pencil | :bare_finger and not finished.has_moved {
+    add_bend(finished.spots[0])
+  }
 }
 
 pub fn cancel() {
-  if @gesture.take() is not none { workshop.drop_draft() }
+  end(@gesture else return)
+  workshop.drop_draft()
+}
+
+fn end(ended: Gesture) {
+  if ended.tool == :pencil and ended.has_moved { @can_finger_draw = false }
+  @gesture = none
 }
 
 // A gesture is over if the course has been changed under it, as by Undo.

@@ -96,9 +96,11 @@ test "whatever happens during a drag, only its end is saved, as one step to undo
   var dice = random.new(u64(10 * Int(midway) + seed)), grips = Grip.all.list()
   dice.shuffle(edit grips)
   tab = open_game()
+  tab.set_reduced_motion(true)
   var steps: List<Course> = [saved_course(tab)]
   for grip in grips {
-    by_finger = midway == :lose_touch or (grip != :slope and dice.below(2) == 0)
+    by_finger = midway == :lose_touch or dice.below(2) == 0
+    if by_finger and grip == :slope { tab.click("Draw") }
     before = saved_course(tab)
     wanted = drawn_drag(tab, grip, before, edit dice).make(tab, before, midway, by_finger)
     expect saved_course(tab) == wanted and shows(tab, wanted)
@@ -145,6 +147,7 @@ test "no pinch changes the course, wherever its fingers land" {
   first = each(Landing.all)
   var dice = random.new(u64(Int(first)))
   tab = open_on_a_phone(height: 1000)
+  if each(false, true) { tab.tap("Draw") }
   for second in Landing.all {
     fingers = [drawn_landing(tab, first, edit dice), drawn_landing(tab, second, edit dice)]
     tab.scroll_by(css(".transport"), 0.0, -1000.0)
@@ -162,7 +165,10 @@ test "no swipe changes the course, however short it is or whichever way it goes"
   for length in if landing == :slope { [11, 14, 20, 60, 150] } else { [20, 30, 45, 60, 90] } {
     for is_upward in [true, false] {
       (target, from) = drawn_landing(tab, landing, edit dice)
-      angle = (dice.float() - 0.5) * if landing == :slope { 3.1 } else { 1.0 }
+
+      // It leans toward the middle, so as to stay on the screen.
+      lean = dice.float() * if landing == :slope { 1.57 } else { 0.5 }
+      angle = if from.x < 183.0 { lean } else { -lean }
       way = Point { x: angle.sin(), y: if is_upward { -angle.cos() } else { angle.cos() } }
       tab.scroll_by(css(".transport"), 0.0, -1000.0)
       swipe(tab, target, from, way * F64(length))

@@ -6,6 +6,7 @@
   margin: -12px;
   border-radius: 50%;
   cursor: grab;
+  touch-action: pinch-zoom;
 }
 
 /* This makes the target larger than the button looks, for a finger. */

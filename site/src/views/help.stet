@@ -36,6 +36,9 @@ pub view HelpDialog(on.close) {
         </li>
       </ul>
       <p class="muted">
+        "A finger draws only after you press “Draw”, under the hill. That lasts for one stroke, or until you press it again. Otherwise a swipe scrolls and a pinch zooms, and neither changes the course. Tapping to add a bend and dragging a number need no button, and nor does a mouse."
+      </p>
+      <p class="muted">
         "The arrow keys move a bend whose number has the focus, and Shift moves it further."
       </p>
       <shortcuts.Sheet commands={commands}/>

@@ -7,6 +7,13 @@
   outline: none;
   background: #2b1c22;
   cursor: crosshair;
-  touch-action: none;
   user-select: none;
+
+  /* A tap adds a bend, so a double tap mustn't zoom. */
+  touch-action: manipulation;
+}
+
+.drawing {
+  outline: 3px solid var(--gold);
+  touch-action: pinch-zoom;
 }

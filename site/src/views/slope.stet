@@ -12,11 +12,12 @@ pub view Slope() {
 
   fn press(event: PointerEvent) {
     held = @grabbed.take()
-    if event.button == 0 { carving.press(event.id, spot_of(event), held) }
+    if event.button == 0 { carving.press(event.id, spot_of(event), held, event.touch) }
   }
 
   <div
     class="slope"
+    class.drawing={carving.can_finger_draw}
     tabindex="-1"
     on.pointerdown={press(event)}
     on.pointermove={carving.drag(event.id, spot_of(event))}

@@ -1,7 +1,7 @@
 import test_tabs { BrowserTab, css, open_blank_tab }
 import ../helpers {
   drag_through, handles, hill_top, is_untouched, open_game, open_on_a_phone, pinch, pixel_of,
-  point_to, shape, swipe,
+  point_to, saved_course, shows, shape, swipe,
 }
 import ../rules/point { Point, point }
 
@@ -108,6 +108,60 @@ test "a pinch on the hill leaves the course alone" {
   tab = open_on_a_phone()
   pinch(tab, [(css(".slope"), point(80, 180)), (css(".slope"), point(80, 220))], point(0, -70))
   expect is_untouched(tab)
+}
+
+fn is_draw_on(tab: BrowserTab) -> Bool { tab.attribute("Draw", "aria-pressed") == "true" }
+
+test "after Draw, a finger draws one stroke as a mouse would, and the next swipe scrolls" {
+  set_time_limit(120s)
+  tab = open_on_a_phone()
+  tab.point_at(css(".slope"), 80.0, 300.0)
+  tab.pointer_down()
+  tab.point_at(css(".slope"), 80.0, 100.0)
+  tab.pointer_up()
+  drawn = saved_course(tab)
+  expect drawn.bends.size == 1
+  tab.tap("Undo")
+  expect is_untouched(tab) and not is_draw_on(tab)
+
+  before = hill_top(tab)
+  tab.tap("Draw")
+  expect is_draw_on(tab)
+  swipe_up_the_hill(tab)
+  expect saved_course(tab) == drawn and shows(tab, drawn)
+  expect hill_top(tab) == before and not is_draw_on(tab)
+  swipe(tab, css(".slope"), point(300, 300), point(0, -200))
+  expect saved_course(tab) == drawn and hill_top(tab) < before - 100.0
+  tab.tap("Undo")
+  expect is_untouched(tab)
+}
+
+test "Draw goes off if it's pressed again, or if its stroke is canceled" {
+  set_time_limit(120s)
+  tab = open_on_a_phone()
+  tab.tap("Draw")
+  if each(true, false) {
+    tab.tap("Draw")
+  } else {
+    tab.finger_down(css(".slope"), 80.0, 300.0)
+    tab.finger_move(css(".slope"), 80.0, 100.0)
+    tab.cancel_touch()
+  }
+
+  expect not is_draw_on(tab)
+  swipe_up_the_hill(tab)
+  expect is_untouched(tab)
+}
+
+test "a finger taps the slope or drags a number with or without Draw, and leaves it as it was" {
+  set_time_limit(120s)
+  (tab, is_on) = (open_on_a_phone(), each(false, true))
+  if is_on { tab.tap("Draw") }
+  swipe(tab, css(".slope"), pixel_of(tab, point(-40, 88)), point(0, 0))
+  from = pixel_of(tab, point(-12, 130))
+  swipe(tab, css(".slope"), from, pixel_of(tab, point(-12, 115)) - from)
+  expect handles(tab) == [(11, 44), (-15, 72), (-40, 88), (19, 102), (-12, 115)]
+  expect is_draw_on(tab) == is_on
 }
 
 fn on_a_phone(code: Str) -> BrowserTab {

@@ -5,6 +5,14 @@
   gap: 6px 10px;
 }
 
+.draw { height: 40px }
+
+.draw[aria-pressed="true"] {
+  border-color: transparent;
+  background: var(--gold);
+  color: #24140c;
+}
+
 .primary {
   min-width: 11.5em;
   height: 40px;
@@ -26,6 +34,6 @@ input {
 }
 
 @media (max-width: 520px) {
-  .primary { flex: 1 0 50% }
-  .clock, input, .pace { order: 1 }
+  .primary { flex: 1 0 55% }
+  input { flex-basis: 60px }
 }

@@ -1,10 +1,15 @@
-// The controls that send the riders down, and move through their day.
+// The controls under the hill. They let a finger draw, send the riders down, and move through their
+// day.
 import icons { Icon }
 import ../rules/timetable { clock_face }
+import ../state/carving
 import ../state/replay
 
 pub view Transport() {
   <div class="transport">
+    <button class="draw" aria-pressed={carving.can_finger_draw} on.click={carving.toggle_drawing()}>
+      <Icon name={icons.pencil}/>"Draw"
+    </button>
     <button class="primary" on.click={replay.play_or_pause()}>
       if replay.is_playing {
         <Icon name={icons.pause}/>"Pause"
