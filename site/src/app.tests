@@ -1,5 +1,7 @@
 import test_tabs { BrowserTab, css, role }
-import ./helpers { at_sunset, color_on, handles, nearly_won, open_game, pixel_of, shape }
+import ./helpers {
+  at_sunset, color_on, handles, nearly_won, open_game, open_on_a_phone, pixel_of, shape,
+}
 import ./rules/link { read_code }
 import ./rules/point { Point, point }
 
@@ -161,6 +163,33 @@ test "the page fits a phone and a small laptop, at the end of a day" {
       expect is_clear_of_the_gate(tab)
     }
   }
+}
+
+fn hill_size(tab: BrowserTab) -> Point {
+  box = tab.bounding_box(css(".slope"))
+  Point { x: box.width.round(), y: box.height.round() }
+}
+
+test "on a phone on its side, the hill fits the window and every control can be reached" {
+  set_time_limit(120s)
+  (width, height) = each((844, 390), (667, 375), (932, 430))
+  tab = open_on_a_phone(width: width, height: height)
+  expect hill_size(tab).y <= F64(height)
+  controls = [
+    "Old Smoky", "Draw", "Bend 1", "Bend 3", "Send the riders", "Time of day", css(".pace"),
+    "Skip to sunset", "Packed ground", "Edit bend 2", "Width", "Tilt", "Add a bend", "Remove",
+    role(:tab, "Speeds"), role(:button, "Undo"), role(:button, "How to play"), "Got it",
+  ]
+
+  for control in controls {
+    tab.tap(control)
+    expect not tab.overflows_horizontally(css("html"))
+  }
+}
+
+test "a laptop and an upright phone show the hill at its full size" {
+  expect hill_size(open_game()) == point(738, 664)
+  expect hill_size(open_on_a_phone()) == point(366, 329)
 }
 
 fn is_clear_of_the_gate(tab: BrowserTab) -> Bool {
