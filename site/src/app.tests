@@ -187,6 +187,23 @@ test "on a phone on its side, the hill fits the window and every control can be 
   }
 }
 
+// The hill may give up room to the heading and the buttons, but no more.
+test "in any window, the hill fits, keeps its shape and isn't much smaller than it could be" {
+  set_time_limit(240s)
+  tab = open_on_a_phone()
+  tab.click("Skip to sunset")
+  for width in [320, 568, 601, 740, 860, 861, 1024, 1920] {
+    for height in [280, 375, 430, 600, 1080] {
+      tab.resize(width, height)
+      hill = hill_size(tab)
+      expect hill.y <= F64(height) and (hill.x * 0.9 - hill.y).abs() <= 1.0
+      room = tab.bounding_box(css(".hillside")).width
+      expect hill.x >= room - 1.0 or hill.y >= F64(height - 136)
+      expect not tab.overflows_horizontally(css("html")) and is_clear_of_the_gate(tab)
+    }
+  }
+}
+
 test "a laptop and an upright phone show the hill at its full size" {
   expect hill_size(open_game()) == point(738, 664)
   expect hill_size(open_on_a_phone()) == point(366, 329)
