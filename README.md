@@ -306,6 +306,8 @@ short, whether by a stall or a spill.
 - A day is worked out one rider at a time, and then replayed as a time-lapse with several on the
   hill. No sled in the replay catches up with an earlier one.
 - Changing the course ends the day that's playing. Its whole record stays on show, marked as old.
+- The hill is never taller than the window. In a short one it shrinks, keeping its shape, until the
+  first row of buttons under it fits too.
 - A straight counts as a very gentle bend, so a timid rider brakes there too if it's fast enough.
 - A rider who goes over an edge on the finish line has spilled.
 - A bend's neighbors decide which way it's banked, so one that hardly turns can lean out of the

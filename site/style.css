@@ -20,8 +20,9 @@
   padding: 12px 20px;
 }
 
-/* The hill stays in view while a short window scrolls through the riders. */
-@media (min-width: 861px) {
+/* The hill stays in view while a short window scrolls through the riders, unless that would hold
+   its controls out of sight. */
+@media (min-width: 861px) and (min-height: 550px) {
   .hillside {
     position: sticky;
     top: 12px;

@@ -1,6 +1,10 @@
 .slope {
   position: relative;
   aspect-ratio: 10 / 9;
+
+  /* A short window has room for the whole hill, and for the row of buttons under it. */
+  max-width: calc((100svh - 78px) * 10 / 9);
+  margin-inline: auto;
   overflow: hidden;
   isolation: isolate;
   border-radius: 14px;
