@@ -33,7 +33,7 @@ pub view BendEditor() {
       <div class="bar"><h2>"No bends yet"</h2><div class="end"><AddButton/></div></div>
     }
     <p class="muted">
-      "Drag on the slope to draw, click or tap it to add a bend, or drag a number. A finger draws only after you press Draw, for one stroke. Otherwise a swipe scrolls and a pinch zooms."
+      "Drag on the slope to draw, click it to add a bend, or drag a number. A finger draws only after you press Draw, for one stroke. Swipes scroll."
     </p>
   </section>
 }

@@ -34,6 +34,6 @@ input {
 }
 
 @media (max-width: 520px) {
-  .primary { flex: 1 0 55% }
-  input { flex-basis: 60px }
+  .primary { flex: 1 0 calc(100% - 170px); min-width: 0 }
+  .clock, input, .skip { order: 1 }
 }

@@ -40,7 +40,7 @@ pub view Transport() {
       "{replay.pace}×"
     </button>
     <button
-      class="ghost"
+      class="ghost skip"
       disabled={replay.is_current and replay.is_over}
       on.click={replay.skip_to_evening()}
     >
