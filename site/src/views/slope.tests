@@ -164,6 +164,23 @@ test "a finger taps the slope or drags a number with or without Draw, and leaves
   expect is_draw_on(tab) == is_on
 }
 
+test "a tap on the slope that slips 8 px adds a bend where it landed" {
+  set_time_limit(120s)
+  tab = open_on_a_phone()
+  swipe(tab, css(".slope"), pixel_of(tab, point(-30, 88)), point(8, 0))
+  expect handles(tab) == [(11, 44), (-15, 72), (-30, 88), (19, 102), (-12, 130)]
+}
+
+// On this screen, 30 px is 11 m.
+test "a tap on a number that slips 8 px only selects it, and a drag of 30 px moves it" {
+  set_time_limit(120s)
+  tab = open_on_a_phone()
+  swipe(tab, css(".slope"), middle_of(tab, 2), point(8, 0))
+  expect shape(tab) == ["8 m", "18°"] and is_untouched(tab)
+  swipe(tab, css(".slope"), middle_of(tab, 2), point(30, 0))
+  expect handles(tab)[1].0 == -4
+}
+
 fn on_a_phone(code: Str) -> BrowserTab {
   tab = open_blank_tab()
   tab.resize(390, 800)
