@@ -1,7 +1,8 @@
 import random
 import test_tabs { BrowserTab, css, role }
 import ../helpers {
-  is_untouched, open_game, open_on_a_phone, pinch, pixel_of, pixel_on, saved_course, shows, swipe,
+  handles, is_untouched, open_game, open_on_a_phone, pinch, pixel_of, pixel_on, saved_course, shape,
+  shows, swipe,
 }
 import ../rules/course { Course }
 import ../rules/point { Point, point }
@@ -174,5 +175,27 @@ test "no swipe changes the course, however short it is or whichever way it goes"
       swipe(tab, target, from, way * F64(length))
       expect is_untouched(tab)
     }
+  }
+}
+
+test "on a screen of any size, a finger taps if it strays up to 10 px, and not if it strays 11" {
+  set_time_limit(240s)
+  (width, height) = each((320, 640), (844, 390), (820, 1180), (2560, 1440))
+  var dice = random.new(u64(width))
+  tab = open_on_a_phone(width: width, height: height)
+  for stray in [1.0 + 9.0 * dice.float(), 10.0, 11.0] {
+    angle = 6.28 * dice.float()
+    way = Point { x: angle.cos(), y: angle.sin() } * stray
+    (x, y) = (-30 - dice.below(20), 82 + dice.below(10))
+    swipe(tab, css(".slope"), pixel_of(tab, point(x, y)), way)
+    if stray <= 10.0 {
+      expect handles(tab).get(2) == (x, y) and handles(tab).size == 5
+      tab.press("ctrl+z")
+    }
+
+    expect is_untouched(tab)
+    tab.click("Edit bend 1")
+    swipe(tab, css(".slope"), pixel_of(tab, point(-15, 72)), way)
+    expect shape(tab) == ["8 m", "18°"] and is_untouched(tab) == (stray <= 10.0)
   }
 }
