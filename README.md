@@ -128,9 +128,13 @@ if it leaves the course as it was.
 - A pinch changes nothing, even with Draw on or a finger on a number or a slider. Chromium won't
   zoom from a slider. Once a number or a stroke is on the move, a second finger is ignored.
 - A finger that lands while the page is still gliding only stops it.
+- A finger that strays 10 px or less on the hill taps where it landed, on a screen of any size. But
+  once the browser starts to scroll, it's no tap. Some do that after 8 px, which costs a tap on the
+  open slope that slips further.
 - A double tap on the hill is two taps, and doesn't zoom.
 - A pen counts as a mouse. Where the browser scrolls with a pen, it needs Draw too.
-- Only tested: drawn swipes and pinches, from the slope, the numbers and the sliders.
+- Only tested: drawn swipes and pinches, from the slope, the numbers and the sliders, and drawn taps
+  on four sizes of screen.
 - Not tested: that a pinch zooms, and the finger that stops a glide. Both were tried by hand. All
   touch was emulated in Chromium, and no real phone or pen was tried.
 

@@ -6,8 +6,11 @@ import ../rules/point { Point, point }
 import ../rules/sketch
 import ./workshop
 
-// A press that strays less than this is a click.
+// A press that strays no further than this is a click.
 const click_radius = 8.0
+
+// The same for a finger, in the screen's pixels. The fraction allows for the browser's rounding.
+const tap_radius = 10.01
 
 // `grip` is the way from the pointer to the middle of the bend's handle. A bare finger can tap the
 // slope, but leaves a swipe to the browser.
@@ -18,6 +21,7 @@ type Gesture {
   tool: Tool,
   before: Course,
   spots: List<Point> = [],
+  radius: F64 = click_radius,
   has_moved: Bool = false,
 }
 
@@ -87,7 +91,8 @@ pub fn slide(index: Size, width: Width, tilt: Tilt) {
   if dragging is none { workshop.keep(changed) } else { workshop.try_out(changed) }
 }
 
-pub fn press(pointer: Int, spot: Point, held: Int?, is_finger: Bool) {
+// `pixel` is the size of one of the screen's pixels.
+pub fn press(pointer: Int, spot: Point, held: Int?, is_finger: Bool, pixel: F64) {
   if not make_way_for(pointer) { return }
 
   var tool: Tool = if is_finger and not @can_finger_draw { :bare_finger } else { :pencil }
@@ -97,14 +102,15 @@ pub fn press(pointer: Int, spot: Point, held: Int?, is_finger: Bool) {
     workshop.select(index)
   }
 
-  @gesture = Gesture { pointer, tool, before: workshop.kept, spots: [spot] }
+  radius = if is_finger { tap_radius * pixel } else { click_radius }
+  @gesture = Gesture { pointer, tool, before: workshop.kept, spots: [spot], radius }
 }
 
 pub fn drag(pointer: Int, spot: Point) {
   var current = gesture_of(pointer) else return
   if current.tool == :slider { return }
   current.spots.push(spot)
-  if spot.distance_to(current.spots[0]) > click_radius { current.has_moved = true }
+  if spot.distance_to(current.spots[0]) > current.radius { current.has_moved = true }
   if current.has_moved and current.tool != :bare_finger { workshop.try_out(current.outcome(spot)) }
   @gesture = current
 }

@@ -12,7 +12,9 @@ pub view Slope() {
 
   fn press(event: PointerEvent) {
     held = @grabbed.take()
-    if event.button == 0 { carving.press(event.id, spot_of(event), held, event.touch) }
+    if event.button == 0 {
+      carving.press(event.id, spot_of(event), held, event.touch, pixel_size(event))
+    }
   }
 
   <div
@@ -28,6 +30,7 @@ pub view Slope() {
   </div>
 }
 
-fn spot_of(event: PointerEvent) -> Point {
-  Point { x: event.x, y: event.y } * (picture_width / event.width)
-}
+fn spot_of(event: PointerEvent) -> Point { Point { x: event.x, y: event.y } * pixel_size(event) }
+
+// In the picture's units.
+fn pixel_size(event: PointerEvent) -> F64 { picture_width / event.width }
