@@ -104,6 +104,16 @@ test "widening is mentioned only where it's a cure" {
   expect suggestion(smoky, "Bruno", 2) == "Tilt it more, or widen it."
 }
 
+test "each form of the advice on a slider names its settings" {
+  expect words_for(code_for(:ember, Volcano.ember.first_course()))
+    == "Bruno flew off bend 2 at 56 km/h. Tilt it more, to 29°."
+  expect words_for(code_for(:smoky, Volcano.smoky.first_course()))
+    .ends_with(". Tilt it more, to 25°, or widen it to 14 m.")
+  expect words_for("ember_-20.52.8.35_20.92.7.26_-21.121.8.35")
+    .ends_with(". Tilt it less, to 29°, or widen it to 10 m.")
+  expect words_for("ember_-5.47.12.21_14.85.11.29_-13.119.5.23").ends_with(". Widen it to 13 m.")
+}
+
 test "tilting isn't mentioned where no tilt is a cure" {
   expect suggestion("step_22.58.5.31_-12.108.5.26", "Pip", 2) == "Widen it."
 }

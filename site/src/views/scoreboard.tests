@@ -219,6 +219,20 @@ test "a bank that's too steep leads to the tilt, and less of it cures the spill"
   expect tab.texts(css(".result"))[8].starts_with("Finished")
 }
 
+// Going a degree at a time, a player would be sent from 5° to 6° and back.
+test "the advice names the tilt that cures, from either side of a circle" {
+  set_time_limit(120s)
+  tab = at_sunset("ember_15.59.13.29_16.88.14.5")
+  expect remark(tab) == "Mo flew off after bend 2 at 53 km/h. Tilt it more, to 22°. Fix bend 2"
+  tab.click("Fix bend 2")
+  slide(tab, "Tilt", 22)
+  send(tab)
+  expect tab.texts(css(".result")).count(result => result.starts_with("Finished")) == 10
+  slide(tab, "Tilt", 6)
+  send(tab)
+  expect remark(tab).ends_with(". Tilt it less, to 5°. Fix bend 2")
+}
+
 test "while the advice is worked out, neither an earlier day's nor a perfect day is shown" {
   set_time_limit(120s)
   tab = at_sunset("ember_-9.65.5.14_8.105.8.32")
