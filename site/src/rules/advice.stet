@@ -1,5 +1,5 @@
 // What to tell the player about a day that's over.
-import ./course { Course, is_reshaped }
+import ./course { Course, Tilt, Width, is_reshaped }
 import ./cure { Mishap, Tilting, comes_before, is_content, is_whole_day }
 import ./day { Day, later_riders_change_nothing }
 import ./goals { Goal }
@@ -208,6 +208,19 @@ pub fn advise_on(fall: Mishap) -> Advice {
   // The button never leads to a slider that can't cure the spill.
   claim (result.control == :tilt) == fall.has_curing_tilt()
   claim if result.control == :width { fall.is_cured_by_widening() }
+
+  // Nobody has to guess how far. The words give a cure for the slider that the button leads to.
+  claim if result.control == :tilt {
+    any tilt: Tilt {
+      fall.is_cured_by(fall.bend().width, tilt) and result.text.contains(", to {tilt}°")
+    }
+  }
+
+  claim if result.control == :width {
+    any width: Width {
+      fall.is_cured_by(width, fall.bend().tilt) and result.text.ends_with(" to {width} m.")
+    }
+  }
 
   // It makes a move just when no slider can, and some move helps.
   claim match move_for(fall) {

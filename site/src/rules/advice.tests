@@ -342,6 +342,11 @@ fn Case.does_better_on(self, day: Day) -> Bool {
   after.last().along > before.last().along and not spills_there
 }
 
+// Each number that the words say to go to, in this unit.
+fn settings_in(words: Str, unit: Str) -> List<Int> {
+  words.split_text(" to ").list()[1..].filter_map(part => part.cut_text(unit).0.to_int())
+}
+
 test "the advice for going off an edge agrees with trying every setting" (
   layout: Layout,
   seed: u64,
@@ -351,7 +356,8 @@ test "the advice for going off an edge agrees with trying every setting" (
   bend = case.course.bends[case.bend]
   tilts = List.filled_by(56, i => i - 10).filter(tilt => case.is_cured_by(bend.width, tilt))
   widths = List.filled_by(11, i => i + 4).filter(width => width > bend.width)
-  can_widen = widths.any(width => case.is_cured_by(width, bend.tilt))
+  least = widths.first_where(width => case.is_cured_by(width, bend.tilt))
+  can_widen = least is not none
   nearest = tilts.min_by(tilt => ((tilt - bend.tilt).abs(), tilt))
 
   advice = advice_for(case.volcano, case.course) else panic("there's no advice")
@@ -362,6 +368,8 @@ test "the advice for going off an edge agrees with trying every setting" (
   expect words.contains("tilt it less") == (nearest is some(tilt) and tilt < bend.tilt)
   expect words.contains("tilt it more") == (nearest is some(tilt) and tilt > bend.tilt)
   expect words.contains("widen") == can_widen
+  expect settings_in(words, "°") == [nearest].filter_map(it => it)
+  expect settings_in(words, " m") == [least].filter_map(it => it)
   expect words.contains("bend {case.bend + 1}")
   expect advice.nudge is not none or advice.bend == case.bend
   expect words.contains("move") == (nearest is none and not can_widen)
