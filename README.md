@@ -177,9 +177,10 @@ gets further down the course and doesn't spill at that bend, and everyone who co
 that order still finishes. If Bruno is among those, he still needs enough thrill. A cure may harm
 those who come after.
 
-- If some tilt is a cure, it says "Tilt it more" or "Tilt it less", toward the cure that's nearest
-  to the present tilt. On a tie, it says less.
-- It mentions widening when some greater width is a cure, and not otherwise.
+- If some tilt is a cure, it names the one that's nearest to the present tilt, or the lesser on a
+  tie, as in "Tilt it more, to 22°."
+- If some greater width is a cure, it names the least, as in "Widen it to 13 m." or "Tilt it less,
+  to 29°, or widen it to 10 m." Each is a cure by itself, and the two aren't tried together.
 - If there's no such tilt or width, it says to move a bend, as "The advice on moving a bend" tells.
   It never suggests narrowing, even if only that would be a cure.
 - The button after it goes to the control that's suggested first. On a day that wins a hill, the
@@ -197,20 +198,20 @@ The proofs about advice, here and in the next two sections, share these gaps:
 - The words that name a nudge or a move, such as "Move bend 1 left by 2 m", are only tested.
 - Trials run as Wasm. That they agree with the day that the page then sends is only tested.
 
-**Advice never sends you to a slider that can't cure the spill that way.**
+**Any setting that the advice names for a spill is a cure.**
 
 - Proved: the advice is about the rider described above, and there's none just when no goal was
   spoiled. The trials get that rider, the whole queue, the thrill that's wanted and the day's track.
   Advice that needs no trials never leads to a slider.
 - Proved: a trial's verdict is what a whole day would show, with only that bend's sliders changed. A
   finish always counts as getting further.
-- Proved: the search over tilts finds the way to the nearest cure, less on a tie, and finds none
-  only if no other tilt is a cure. The search over widths succeeds just when a greater width is a
-  cure. The advice picks Tilt for its button just when some tilt is a cure, and Width just when only
-  a greater width is.
+- Proved: the search over tilts finds the nearest cure, the lesser on a tie, and finds none only if
+  no other tilt is a cure. The search over widths finds the least greater width that's a cure,
+  whenever there is one. The advice picks Tilt for its button just when some tilt is a cure, and
+  Width just when only a greater width is.
 - Proved: after a stall or a spill, the words start with that rider's name. After the search for a
-  cure, they name the bend, and end by suggesting just what was found. They never open with "flew
-  off" when the cure is less tilt, or "too slow" when it's more.
+  cure, they name the bend, and end with just the settings that were found, and the way to tilt.
+  They never open with "flew off" when the cure is less tilt, or "too slow" when it's more.
 - Proved: after that search, the steam is blamed just when the rule above says so. Its trial has the
   same course, slope, boulders and lava, and no steam anywhere.
 - Only tested: which bend a mishap is blamed on, both on the day and in a trial, and whether it's
@@ -296,9 +297,9 @@ short, whether by a stall or a spill.
 **Taking the advice again and again, cures and nudges in any mix, never brings back a course.**
 
 - Proved: that holds as long as each step is the advised nudge or move, or sets the sliders to a
-  cure. It relies on Bruno being the only daredevil, which is tested.
-- Not covered: a slider that's left short of a cure or past it. The advice doesn't say how far to
-  tilt, and going a degree at a time can circle, as on `ember_15.59.13.29_16.88.14.5`.
+  cure, such as the one that's named. It relies on Bruno being the only daredevil, which is tested.
+- Not covered: a slider that's left short of the named setting or past it, or taking both the tilt
+  and the width where the advice offers either.
 - Not covered: "Move the bend", "Point that stretch" and steering round an obstacle, which say only
   where to look.
 

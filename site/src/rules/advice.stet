@@ -207,7 +207,6 @@ fn last_speed(run: Run) -> Text { "{kilometers_an_hour(run.last().speed)} km/h" 
 pub fn advise_on(fall: Mishap) -> Advice {
   // The button never leads to a slider that can't cure the spill.
   claim (result.control == :tilt) == fall.has_curing_tilt()
-  claim if result.control == :width { fall.is_cured_by_widening() }
 
   // Nobody has to guess how far. The words give a cure for the slider that the button leads to.
   claim if result.control == :tilt {
@@ -232,37 +231,39 @@ pub fn advise_on(fall: Mishap) -> Advice {
   claim result.text.starts_with("{fall.run.rider.name} ")
   claim result.text.contains("bend {fall.index + 1}")
   claim result.text.ends_with(suggestion_for(fall))
-  claim (result.control == :width) == (not fall.has_curing_tilt() and fall.is_cured_by_widening())
+  claim (result.control == :width)
+    == (not fall.has_curing_tilt() and fall.curing_width() is not none)
 
   // Steam gets the blame just when it caused the spill.
   claim result.text.ends_with(". The steam is to blame" + suggestion_for(fall))
     == fall.is_caused_by_steam()
 
   // What's said to have happened never points away from the cure.
-  claim match fall.tilting_that_cures() {
-    :less => not result.text.starts_with("{fall.run.rider.name} flew off")
-    :more => not result.text.starts_with("{fall.run.rider.name} was too slow")
-    :neither => true
+  claim if fall.curing_tilt() is some(tilt) {
+    if tilt < fall.bend().tilt {
+      not result.text.starts_with("{fall.run.rider.name} flew off")
+    } else {
+      not result.text.starts_with("{fall.run.rider.name} was too slow")
+    }
   }
 
-  tilting = fall.tilting_that_cures()
+  cure = fall.curing_tilt()
   blame = if fall.is_caused_by_steam() { " The steam is to blame." } else { "" }
-  (opening, suggested) = (account(fall, tilting), suggest(fall, tilting))
-  prove not opening.ends_with("blame.") and opening.ends_with(".")
+  (opening, suggested) = (account(fall, fall.way_to(cure)), suggest(fall, cure))
   Advice { ..suggested, text: "{opening}{blame} {suggested.text}" }
 }
 
 // The advice's last sentence, and its button.
-fn suggest(fall: Mishap, tilting: Tilting) -> Advice {
-  proved require fall.tilting_that_cures() returns _, tilting == fall.tilting_that_cures()
+fn suggest(fall: Mishap, cure: Tilt?) -> Advice {
+  proved require fall.curing_tilt() returns _, cure == fall.curing_tilt()
   claim ". " + result.text == suggestion_for(fall)
-  claim result.control == remedy(tilting, fall.is_cured_by_widening()).1
+  claim result.control == remedy(fall, cure, fall.curing_width()).1
   claim match move_for(fall) {
     some(move) => result.bend == some(move.index) and result.nudge == some(move.nudge)
     none => result.bend == some(fall.index) and result.nudge is none
   }
 
-  (words, control) = remedy(tilting, fall.is_cured_by_widening())
+  (words, control) = remedy(fall, cure, fall.curing_width())
   if control == :handle and best_move(fall) is some(move) {
     return suggest_move(move, fall.run.rider.name)
   }
@@ -271,19 +272,19 @@ fn suggest(fall: Mishap, tilting: Tilting) -> Advice {
 }
 
 spec fn move_for(fall: Mishap) -> Move? {
-  if fall.tilting_that_cures() != :neither or fall.is_cured_by_widening() { return none }
+  if fall.curing_tilt() is not none or fall.curing_width() is not none { return none }
   best_move(fall)
 }
 
 // How the advice ends, from the full stop before its last sentence.
 spec fn suggestion_for(fall: Mishap) -> [u8] {
   if move_for(fall) is some(move) { return suggestion_to(move, fall.run.rider.name) }
-  can_widen = fall.is_cured_by_widening()
-  or_widen = if can_widen { ", or widen it." } else { "." }
-  match fall.tilting_that_cures() {
-    :less => ". Tilt it less" + or_widen
-    :more => ". Tilt it more" + or_widen
-    :neither => if can_widen { ". Widen it." } else { ". Move the bend." }
+  wider = fall.curing_width()
+  or_widen = if wider is some(width) { ", or widen it to {width} m." } else { "." }
+  match fall.curing_tilt() {
+    some(tilt) if tilt < fall.bends[fall.index].tilt => ". Tilt it less, to {tilt}°" + or_widen
+    some(tilt) => ". Tilt it more, to {tilt}°" + or_widen
+    none => if wider is some(width) { ". Widen it to {width} m." } else { ". Move the bend." }
   }
 }
 
@@ -298,6 +299,12 @@ spec fn suggestion_to(move: Move, name: Str) -> [u8] {
 // Flying off sounds like too little tilt, and sliding in like too much, so neither is said where
 // the cure is the other way.
 fn account(fall: Mishap, tilting: Tilting) -> Text {
+  claim result.starts_with("{fall.run.rider.name} ") and result.contains("bend {fall.index + 1}")
+  claim result.ends_with(".") and not result.ends_with("blame.")
+  claim result.starts_with("{fall.run.rider.name} went over")
+    or (tilting != :less and result.starts_with("{fall.run.rider.name} flew off"))
+    or (tilting != :more and result.starts_with("{fall.run.rider.name} was too slow"))
+
   Mishap { run, track, index, .. } = fall
   (name, speed) = (run.rider.name, last_speed(run))
   match (run.outcome, tilting) {
@@ -310,13 +317,14 @@ fn account(fall: Mishap, tilting: Tilting) -> Text {
   }
 }
 
-table remedy(tilting: Tilting, can_widen: Bool) -> (Str, Control) {
-  :less    | false => ("Tilt it less.", :tilt)
-  :less    | true  => ("Tilt it less, or widen it.", :tilt)
-  :more    | false => ("Tilt it more.", :tilt)
-  :more    | true  => ("Tilt it more, or widen it.", :tilt)
-  :neither | true  => ("Widen it.", :width)
-  :neither | false => ("Move the bend.", :handle)
+fn remedy(fall: Mishap, curing_tilt: Tilt?, curing_width: Width?) -> (Text, Control) {
+  way = if fall.way_to(curing_tilt) == :less { "less" } else { "more" }
+  match (curing_tilt, curing_width) {
+    (some(tilt), none) => ("Tilt it {way}, to {tilt}°.", :tilt)
+    (some(tilt), some(width)) => ("Tilt it {way}, to {tilt}°, or widen it to {width} m.", :tilt)
+    (none, some(width)) => ("Widen it to {width} m.", :width)
+    (none, none) => ("Move the bend.", :handle)
+  }
 }
 
 // A player who presses "Try it" and sends the riders gets the thrill that the advice names, which

@@ -56,7 +56,8 @@ test "a straight course is dull, or runs into something" {
 
 test "steam is blamed for a spill that wouldn't happen without it" {
   expect advice_at("smoky_24.60.5.0_-14.92.8.20_20.128.8.15") == Advice {
-    text: "Pip flew off bend 1 at 25 km/h. The steam is to blame. Tilt it more, or widen it.",
+    text: "Pip flew off bend 1 at 25 km/h. The steam is to blame. "
+      + "Tilt it more, to 1°, or widen it to 6 m.",
     bend: 0,
     control: :tilt,
   }
@@ -70,7 +71,8 @@ test "steam is still blamed before a move" {
 
 test "steam isn't blamed where the rider would fly off the bend anyway" {
   code = "smoky_23.67.8.17_-19.111.12.24"
-  expect words_for(code) == "Bruno flew off bend 1 at 66 km/h. Tilt it more, or widen it."
+  expect words_for(code)
+    == "Bruno flew off bend 1 at 66 km/h. Tilt it more, to 21°, or widen it to 14 m."
   expect cures_at(code) == ([14], [21, 22, 23, 24, 25, 26])
 }
 
@@ -90,18 +92,18 @@ fn suggestion(code: Str, name: Str, bend: Int) -> Text {
 }
 
 test "a bank that's too steep for the rider is to be tilted less" {
-  expect suggestion("ember_-9.65.5.14_8.105.8.32", "Mo", 2) == "Tilt it less."
-  expect suggestion("step_15.66.12.19_-10.111.6.24", "Mo", 2) == "Tilt it less."
-  expect suggestion(code_for(:ember, slalom(40)), "Pip", 4) == "Tilt it less."
+  expect suggestion("ember_-9.65.5.14_8.105.8.32", "Mo", 2) == "Tilt it less, to 16°."
+  expect suggestion("step_15.66.12.19_-10.111.6.24", "Mo", 2) == "Tilt it less, to 23°."
+  expect suggestion(code_for(:ember, slalom(40)), "Pip", 4) == "Tilt it less, to 32°."
 }
 
 test "widening is mentioned only where it's a cure" {
   ember = code_for(:ember, Volcano.ember.first_course())
-  expect suggestion(ember, "Bruno", 2) == "Tilt it more."
+  expect suggestion(ember, "Bruno", 2) == "Tilt it more, to 29°."
 
   // Only 14 m will do here.
   smoky = code_for(:smoky, Volcano.smoky.first_course())
-  expect suggestion(smoky, "Bruno", 2) == "Tilt it more, or widen it."
+  expect suggestion(smoky, "Bruno", 2) == "Tilt it more, to 25°, or widen it to 14 m."
 }
 
 test "each form of the advice on a slider names its settings" {
@@ -115,7 +117,7 @@ test "each form of the advice on a slider names its settings" {
 }
 
 test "tilting isn't mentioned where no tilt is a cure" {
-  expect suggestion("step_22.58.5.31_-12.108.5.26", "Pip", 2) == "Widen it."
+  expect suggestion("step_22.58.5.31_-12.108.5.26", "Pip", 2) == "Widen it to 9 m."
 }
 
 test "a bend that neither slider can cure is to be moved" {
@@ -126,23 +128,24 @@ test "a bend that neither slider can cure is to be moved" {
 
 test "with cures on both sides, the nearer one wins, and less on a tie" {
   // At 26°, the nearest cures are 19° and 30°.
-  expect suggestion("ember_19.62.4.11_-16.106.10.26", "Pip", 2) == "Tilt it more."
+  expect suggestion("ember_19.62.4.11_-16.106.10.26", "Pip", 2) == "Tilt it more, to 30°."
 
   // At 29°, they're 23° and 35°.
-  expect suggestion("step_-21.48.6.3_6.85.14.26_-6.117.7.29", "Pip", 3) == "Tilt it less."
+  expect suggestion("step_-21.48.6.3_6.85.14.26_-6.117.7.29", "Pip", 3) == "Tilt it less, to 23°."
 }
 
 test "a cure is found at the far end of the slider" {
   // At -10°, the only cure is 45°.
   code = "step_12.42.14.-10_-16.71.12.19_15.96.7.-8_-18.127.5.23"
-  expect suggestion(code, "Pip", 1) == "Tilt it more."
+  expect suggestion(code, "Pip", 1) == "Tilt it more, to 45°."
 }
 
 test "the sentence about what happened doesn't point away from the cure" {
   expect words_for("ember_-9.65.5.14_8.105.8.32")
-    == "Mo went over the edge after bend 2 at 47 km/h. Tilt it less."
+    == "Mo went over the edge after bend 2 at 47 km/h. Tilt it less, to 16°."
   expect words_for("step_14.64.4.33_-6.108.8.1")
-    == "Pip was too slow for the bank at bend 1, and slid off the inside. Tilt it less, or widen it."
+    == "Pip was too slow for the bank at bend 1, and slid off the inside. "
+      + "Tilt it less, to 17°, or widen it to 7 m."
 
   // Mo slides off the inside here, and yet needs more tilt.
   expect words_for("step_16.60.11.18_-6.114.12.-1")
@@ -151,13 +154,16 @@ test "the sentence about what happened doesn't point away from the cure" {
 
 // More tilt would keep Bruno on, but Mo would spill, and be told to tilt it less.
 test "a tilt that helps Bruno and spills Mo is no cure" {
-  expect advice_at("step_21.70.8.21_-16.112.9.26")
-    == Advice { text: "Bruno flew off bend 1 at 61 km/h. Widen it.", bend: 0, control: :width }
+  expect advice_at("step_21.70.8.21_-16.112.9.26") == Advice {
+    text: "Bruno flew off bend 1 at 61 km/h. Widen it to 9 m.",
+    bend: 0,
+    control: :width,
+  }
 }
 
 // 35° would help Mo, and is nearer than 14°, but then Pip doesn't finish.
 test "a tilt that helps Mo and spills Pip is no cure" {
-  expect suggestion("ember_14.66.13.14_-8.108.11.32", "Mo", 2) == "Tilt it less."
+  expect suggestion("ember_14.66.13.14_-8.108.11.32", "Mo", 2) == "Tilt it less, to 14°."
 }
 
 test "nothing that loses the hill is a cure for Kofi, though Mo and Bruno start after him" {
@@ -191,7 +197,7 @@ test "a bend in steam gets the usual advice and the usual button" {
   }
 
   expect advice_at("smoky_21.64.4.5_-14.92.8.20_20.128.8.15") == Advice {
-    text: "Mo flew off bend 1 at 31 km/h. The steam is to blame. Widen it.",
+    text: "Mo flew off bend 1 at 31 km/h. The steam is to blame. Widen it to 9 m.",
     bend: 0,
     control: :width,
   }

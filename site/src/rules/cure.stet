@@ -193,41 +193,49 @@ pub spec fn Mishap.has_curing_tilt(self) -> Bool {
   }
 }
 
-pub type Tilting = less | more | neither
-
-// The way to the cure that's nearest to the present tilt. On a tie, it's less.
-pub fn Mishap.tilting_that_cures(self) -> Tilting {
-  claim (result == :neither) == not @has_curing_tilt()
-
-  claim if result == :less {
-    any gap in 1..=tilt_span {
-      @is_cured_by_tilting(-gap) and every nearer in 1..gap { not @is_cured_by_tilting(nearer) }
+// The cure that's nearest to the present tilt. On a tie, it's the lesser.
+pub fn Mishap.curing_tilt(self) -> Tilt? {
+  spec now = @bends[@index].tilt
+  claim (result is none) == not @has_curing_tilt()
+  claim if result is some(tilt) { tilt != now and @is_cured_by(@bends[@index].width, tilt) }
+  claim if result is some(tilt) {
+    every gap in 1..(tilt - now).abs() {
+      not @is_cured_by_tilting(-gap) and not @is_cured_by_tilting(gap)
     }
   }
 
-  claim if result == :more {
-    any gap in 1..=tilt_span {
-      @is_cured_by_tilting(gap) and every as_near in 1..=gap { not @is_cured_by_tilting(-as_near) }
-    }
-  }
+  claim if result is some(tilt) and tilt > now { not @is_cured_by_tilting(now - tilt) }
 
   for gap in 1..=tilt_span {
-    if @is_cured_by_tilting(-gap) { return :less }
-    if @is_cured_by_tilting(gap) { return :more }
+    if @is_cured_by_tilting(-gap) { return Tilt.of(@bend().tilt - gap) }
+    if @is_cured_by_tilting(gap) { return Tilt.of(@bend().tilt + gap) }
   }
 
-  :neither
+  none
 }
 
-pub fn Mishap.is_cured_by_widening(self) -> Bool {
-  claim result == any wider: Width {
-    wider > @bends[@index].width and @is_cured_by(wider, @bends[@index].tilt)
+// The least greater width that's a cure.
+pub fn Mishap.curing_width(self) -> Width? {
+  spec now = @bends[@index]
+  claim if result is some(width) { width > now.width and @is_cured_by(width, now.tilt) }
+  claim every wider: Width {
+    if wider > now.width and @is_cured_by(wider, now.tilt) {
+      result is some(width) and width <= wider
+    }
   }
 
   Bend { width, tilt, .. } = @bend()
   for wider in width + 1..=widest {
-    if @is_cured_by(wider, tilt) { return true }
+    if @is_cured_by(wider, tilt) { return wider }
   }
 
-  false
+  none
+}
+
+pub type Tilting = less | more | neither
+
+// The way from the present tilt to a cure, if there is one.
+pub fn Mishap.way_to(self, cure: Tilt?) -> Tilting {
+  tilt = cure else return :neither
+  if tilt < @bend().tilt { :less } else { :more }
 }

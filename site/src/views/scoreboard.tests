@@ -125,7 +125,7 @@ test "no move is named for a boulder, or for a spill that a slider cures" {
     ("step_0.58.8.10", "Pip hit a boulder near bend 1. Steer the course round it. Move bend 1"),
     (
       "ember_11.44.8.24_-15.72.8.18_19.102.7.6_-12.130.7.6",
-      "Bruno flew off bend 2 at 56 km/h. Tilt it more. Fix bend 2",
+      "Bruno flew off bend 2 at 56 km/h. Tilt it more, to 29°. Fix bend 2",
     ),
   )
 
@@ -135,7 +135,7 @@ test "no move is named for a boulder, or for a spill that a slider cures" {
 test "a spill that only widening cures leads to the width" {
   set_time_limit(120s)
   tab = at_sunset("step_22.58.5.31_-12.108.5.26")
-  expect tab.has_text(css(".remark"), "Widen it.")
+  expect tab.has_text(css(".remark"), "Widen it to 9 m.")
   tab.click("Fix bend 2")
   expect shape(tab) == ["5 m", "26°"] and tab.is_focused("Width")
 }
@@ -162,7 +162,8 @@ test "a spill that no slider or move helps leads to the bend's handle" {
 test "where more tilt would spill Mo, the advice for Bruno leads to a width that keeps both on" {
   set_time_limit(120s)
   tab = at_sunset("step_21.70.8.21_-16.112.9.26")
-  expect tab.texts(css(".remark")) == ["Bruno flew off bend 1 at 61 km/h. Widen it. Fix bend 1"]
+  expect tab.texts(css(".remark"))
+    == ["Bruno flew off bend 1 at 61 km/h. Widen it to 9 m. Fix bend 1"]
   tab.click("Fix bend 1")
   expect tab.is_focused("Width")
   slide(tab, "Width", 9)
@@ -183,7 +184,8 @@ test "steam is blamed before the suggestion, and the button follows the suggesti
   set_time_limit(120s)
   tab = at_sunset("smoky_24.60.5.0_-14.92.8.20_20.128.8.15")
   expect tab.texts(css(".remark")) == [
-    "Pip flew off bend 1 at 25 km/h. The steam is to blame. Tilt it more, or widen it. Fix bend 1",
+    "Pip flew off bend 1 at 25 km/h. The steam is to blame. "
+      + "Tilt it more, to 1°, or widen it to 6 m. Fix bend 1",
   ]
   tab.click("Fix bend 1")
   expect shape(tab) == ["5 m", "0°"] and tab.is_focused("Tilt")
@@ -196,7 +198,7 @@ test "a spill that's far past its bend is after it, in the table and the advice"
   results = tab.texts(css(".result"))
   expect results[0] == "Spilled after bend 1" and results[8] == "Spilled after bend 1"
   expect tab.texts(css(".remark"))
-    == ["Pip flew off after bend 1 at 47 km/h. Tilt it more. Fix bend 1"]
+    == ["Pip flew off after bend 1 at 47 km/h. Tilt it more, to 28°. Fix bend 1"]
 }
 
 // Mo is 26 m short of it.
@@ -211,7 +213,7 @@ test "a bank that's too steep leads to the tilt, and less of it cures the spill"
   set_time_limit(120s)
   tab = at_sunset("ember_-9.65.5.14_8.105.8.32")
   expect tab.texts(css(".remark"))
-    == ["Mo went over the edge after bend 2 at 47 km/h. Tilt it less. Fix bend 2"]
+    == ["Mo went over the edge after bend 2 at 47 km/h. Tilt it less, to 16°. Fix bend 2"]
   tab.click("Fix bend 2")
   expect shape(tab) == ["8 m", "32°"] and tab.is_focused("Tilt")
   slide(tab, "Tilt", 30)
