@@ -297,7 +297,7 @@ short, whether by a stall or a spill.
 **Taking the advice again and again, cures and nudges in any mix, never brings back a course.**
 
 - Proved: that holds as long as each step is the advised nudge or move, or sets the sliders to a
-  cure, such as the one that's named. It relies on Bruno being the only daredevil, which is tested.
+  cure, such as one that's named. It relies on Bruno being the only daredevil, which is tested.
 - Not covered: a slider that's left short of the named setting or past it, or taking both the tilt
   and the width where the advice offers either.
 - Not covered: "Move the bend", "Point that stretch" and steering round an obstacle, which say only
@@ -311,6 +311,9 @@ short, whether by a stall or a spill.
 - A day is worked out one rider at a time, and then replayed as a time-lapse with several on the
   hill. No sled in the replay catches up with an earlier one.
 - Changing the course ends the day that's playing. Its whole record stays on show, marked as old.
+  Undo picks that day up again from where it was.
+- Flying off is blamed on the bend where the rider was 0.75 s before, since a skid takes a while to
+  reach the edge. So the mark may be beside the next bend.
 - The hill is never taller than the window. In a short one it shrinks, keeping its shape, until the
   first row of buttons under it fits too.
 - A straight counts as a very gentle bend, so a timid rider brakes there too if it's fast enough.

@@ -104,3 +104,8 @@ The first review's seven questions are still open. These are new.
    adds no bend and says nothing. On a bend's number, the same slip moves the bend by 1 m.
 10. **Should Add stay in one place?** On `ember`, which has no bends, click Add twice without moving
     the mouse. The second click lands on Remove, which leaves no bends again.
+
+## Since these reviews
+
+The ticket "My course changes when I didn't mean it to" fixed the slider's bug, and settled questions
+1 to 9. README.md has the rules. Question 10 is still open.

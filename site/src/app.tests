@@ -139,6 +139,7 @@ test "the help explains the advice on moving a bend" {
   tab = open_game()
   tab.click("How to play")
   expect tab.has_text(role(:dialog), "the 2 m move that gets that rider closest to the finish")
+  expect tab.has_text(role(:dialog), "a spill that neither tilting nor widening cures by itself")
 }
 
 test "the hint and the help both say when a finger draws" {

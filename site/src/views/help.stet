@@ -31,8 +31,12 @@ pub view HelpDialog(on.close) {
           "the advice names the small change that gives him most, with everyone who finished still finishing. “Try it” makes the change, and then you send the riders. Undo takes it back."
         </li>
         <li>
+          <b>"If a rider goes over an edge, "</b>
+          "the advice names the nearest tilt that cures it, and the least greater width, if there are any. It doesn't try narrowing, or both sliders together."
+        </li>
+        <li>
           <b>"If a bend needs moving, "</b>
-          "after a stall or a spill that no slider cures, the advice names the 2 m move that gets that rider closest to the finish, if one will do. “Try it” moves the bend."
+          "after a stall, or a spill that neither tilting nor widening cures by itself, the advice names the 2 m move that gets that rider closest to the finish, if one will do. “Try it” moves the bend."
         </li>
       </ul>
       <p class="muted">
