@@ -16,9 +16,9 @@ It's written in Stet, whose pages are experimental. It has been tried only in Ch
 - **Shape the course.** Drag on the slope to draw, click it to add a bend, or drag a bend's number.
   Add puts a bend in the longest gap, and the arrow keys move a number that has the focus. Two
   sliders set each bend's width and tilt.
-- **On a touch screen,** a finger draws only after you press Draw, under the hill. That lasts for one
-  stroke, or until you press it again. Otherwise a swipe scrolls and a pinch zooms. Tapping to add a
-  bend and dragging a number need no button, and nor does a mouse.
+- **On a touch screen,** a finger draws only after you press Draw, under the hill. That lasts for
+  one stroke, or until you press it again. Otherwise a swipe scrolls and a pinch zooms. Tapping to
+  add a bend and dragging a number need no button, and nor does a mouse.
 - **Send the riders,** and watch or skip to sunset. The slider under the hill goes back and forth
   through the day.
 - **Read the day.** Tracks run from blue in the morning to red in the evening, with a mark at each
@@ -116,9 +116,11 @@ if it leaves the course as it was.
 
 **Between drags, the course that you see is saved, unless you're told that saving failed.**
 
-- Checked by the compiler: no key, press or change of focus can save a drag as it stands.
+- Checked by the compiler: nothing but letting go calls for a drag to be saved. That each other edit
+  starts from the saved course is only tested.
 - Only tested: the rule itself, after every event of every page test. One test draws drags of each
   kind, by mouse and finger, with a key or a cancel midway, and reads back the save and Undo.
+- Not tested: the window losing the focus. It was tried by hand.
 
 **Scrolling and zooming never change the course.**
 

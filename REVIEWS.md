@@ -107,5 +107,5 @@ The first review's seven questions are still open. These are new.
 
 ## Since these reviews
 
-The ticket "My course changes when I didn't mean it to" fixed the slider's bug, and settled questions
-1 to 9. README.md has the rules. Question 10 is still open.
+The ticket "My course changes when I didn't mean it to" fixed the slider's bug, and settled
+questions 1 to 9. README.md has the rules. Question 10 is still open.
