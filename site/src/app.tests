@@ -1,6 +1,7 @@
 import test_tabs { BrowserTab, css, role }
 import ./helpers {
-  at_sunset, color_on, handles, nearly_won, open_game, open_on_a_phone, pixel_of, shape,
+  at_sunset, color_on, handles, nearly_won, open_game, open_on_a_phone, pixel_of, remark, send,
+  shape, slide, stars_shown,
 }
 import ./rules/link { read_code }
 import ./rules/point { Point, point }
@@ -32,6 +33,36 @@ test "each volcano has its own obstacles" {
   tab.click("Giant's Step")
   expect color_on(tab, "course", point(38, 106), volcano: :step).a == 0
   expect color_on(tab, "course", point(-30, 88), volcano: :step).a == 255
+}
+
+// README.md gives these six days as its example.
+test "a new player who does what the advice says wins Little Ember on the sixth day" {
+  set_time_limit(120s)
+  tab = open_game()
+  for (bend, tilt, advice) in [
+    (2, 29, "Bruno flew off bend 2 at 56 km/h. Tilt it more, to 29°."),
+    (3, 19, "Bruno flew off bend 3 at 51 km/h. Tilt it more, to 19°."),
+    (4, 12, "Bruno flew off bend 4 at 46 km/h. Tilt it more, to 12°, or widen it to 14 m."),
+  ] {
+    send(tab)
+    expect remark(tab) == "{advice} Fix bend {bend}"
+    tab.click("Fix bend {bend}")
+    slide(tab, "Tilt", tilt)
+  }
+
+  for advice in [
+    "Bruno wanted 3 more thrill. Narrow bend 1 by 1 m, and he gets 68.",
+    "Bruno wanted 2 more thrill. Tilt bend 4 by 3° more, and he gets 70.",
+  ] {
+    send(tab)
+    expect remark(tab) == "{advice} Try it"
+    tab.click("Try it")
+  }
+
+  send(tab)
+  expect remark(tab)
+    == "Little Ember is yours! A perfect day. Bruno's record here is 70 thrill. On to Giant's Step"
+  expect stars_shown(tab) == [3, 0, 0]
 }
 
 test "the keys send and skip, but do nothing behind the help" {

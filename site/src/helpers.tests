@@ -28,13 +28,34 @@ pub fn open_on_a_phone(width: Int = 390, height: Int = 750) -> BrowserTab {
   tab
 }
 
-// The advice has a second in which to show.
 pub fn at_sunset(code: Str) -> BrowserTab {
   tab = open_tab("/?run={code}")
   tab.set_frame_rate(10)
+  send(tab)
+  tab
+}
+
+// Sends the riders and skips to sunset. The advice then has a second in which to show.
+pub fn send(tab: BrowserTab) {
   tab.click("Skip to sunset")
   wait(1s)
-  tab
+}
+
+// The line under the goals, with its button if it has one.
+pub fn remark(tab: BrowserTab) -> Text { tab.texts(css(".remark")).join("") }
+
+// The code in Share's link.
+pub fn code_of(tab: BrowserTab) -> Text {
+  tab.click(role(:button, "Share"))
+  (_, code) = tab.value(css("#link")).cut('=')
+  found = "{code else panic("the link has no code")}"
+  tab.click("Close")
+  found
+}
+
+// One count for each volcano.
+pub fn stars_shown(tab: BrowserTab) -> List<Int> {
+  tab.texts(css(".earned")).map(it => it.char_count())
 }
 
 // Where a place on the hill is on the screen, in pixels from the picture's corner.

@@ -1,11 +1,7 @@
-import test_tabs { BrowserTab, css }
-import ../helpers { bank_the_bends, open_game, shape, slide }
+import test_tabs { css }
+import ../helpers { bank_the_bends, open_game, shape, slide, stars_shown }
 
 with test_tabs
-
-fn stars_shown(tab: BrowserTab) -> List<Int> {
-  tab.texts(css(".earned")).map(it => it.char_count())
-}
 
 test "each volcano keeps its own course, and the page reopens where it was" {
   set_time_limit(120s)
@@ -82,4 +78,23 @@ test "the game can be played when what was saved is damaged, or nothing more can
   tab.set_storage_full(true)
   slide(tab, "Width", 5)
   expect shape(tab) == ["5 m", "24°"]
+}
+
+test "a change that can't be saved is still shown, and the page says so" {
+  (tab, warning) = (open_game(), "Your changes couldn't be saved on this device.")
+  tab.set_storage_full(true)
+  expect not tab.is_visible(warning)
+  slide(tab, "Width", 5)
+  expect shape(tab) == ["5 m", "24°"] and tab.is_visible(warning)
+}
+
+test "the keys undo and redo, and a reload keeps the course but not its steps" {
+  tab = open_game()
+  slide(tab, "Width", 5)
+  tab.press("ctrl+z")
+  expect shape(tab) == ["8 m", "24°"]
+  tab.press("ctrl+shift+z")
+  expect shape(tab) == ["5 m", "24°"]
+  tab.reload()
+  expect shape(tab) == ["5 m", "24°"] and tab.is_disabled("Undo") and tab.is_disabled("Redo")
 }

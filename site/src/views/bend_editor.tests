@@ -1,8 +1,8 @@
 import random
 import test_tabs { css, open_tab, wait }
 import ../helpers {
-  color_on, handles, hill_top, is_untouched, open_game, open_on_a_phone, pixel_on, shape, slide,
-  slide_through, swipe,
+  code_of, color_on, handles, hill_top, is_untouched, open_game, open_on_a_phone, pixel_on, shape,
+  sixteen_bends, slide, slide_through, swipe,
 }
 import ../rules/course { Bend, bend_near, laid_out }
 import ../rules/hill { little_ember }
@@ -130,6 +130,16 @@ test "the keyboard adds a bend halfway along the longest stretch, and can move i
   expect handles(tab) == [(11, 44), (-15, 72), (2, 87), (19, 102), (-12, 130)]
   tab.press("left")
   expect handles(tab)[2] == (1, 87) and shape(tab) == ["8 m", "20°"]
+}
+
+test "Add is disabled on a full hill, and fills the only gap that there is" {
+  tab = open_tab("/?run={sixteen_bends}")
+  expect tab.is_disabled("Add a bend")
+  tab.click("Edit bend 9")
+  tab.click("Remove")
+  tab.click("Add a bend")
+  expect code_of(tab) == sixteen_bends.replace("_0.90.12.5_", "_0.90.8.20_")
+  expect tab.is_disabled("Add a bend")
 }
 
 test "a bend on a straight is high on the same side in its cross-section as on the hill" {

@@ -1,7 +1,10 @@
 import json
 import test_tabs { BrowserTab, css, open_tab, role, wait }
 import ../rules/progress { Best, Progress }
-import ../helpers { at_sunset, bank_the_bends, nearly_won, open_game, shape, sixteen_bends, slide }
+import ../helpers {
+  at_sunset, bank_the_bends, code_of, nearly_won, open_game, remark, send, shape, sixteen_bends,
+  slide, stars_shown,
+}
 
 with test_tabs
 
@@ -36,6 +39,23 @@ test "banking the first course wins the hill, and leads to the next" {
   tab.click("On to Giant's Step")
   expect verdicts(tab) == ["open", "open", "open"]
   expect tab.is_visible("Bruno finishes with 100 thrill")
+}
+
+test "a perfect day on the last volcano has no button after it" {
+  set_time_limit(120s)
+  tab = at_sunset("smoky_21.43.5.26_-3.88.4.31_19.126.4.34")
+  expect remark(tab) == "Old Smoky is yours! A perfect day. Bruno's record here is 146 thrill."
+  expect stars_shown(tab) == [0, 0, 3]
+}
+
+test "a course through lava spills everyone, and the advice leads to the bend's handle" {
+  set_time_limit(120s)
+  tab = at_sunset("smoky_0.62.8.10")
+  expect tab.texts(css(".result")) == List.filled(10, "Spilled at bend 1")
+  expect remark(tab)
+    == "Pip bailed out at the lava near bend 1. Steer the course round it. Move bend 1"
+  tab.click("Move bend 1")
+  expect tab.is_focused("Bend 1")
 }
 
 test "a stall names a move that can be tried, and one Undo puts it back" {
@@ -302,23 +322,8 @@ test "an old day's advice and results keep their bends, after those have been re
   expect tab.texts(css(".result")) == results
 }
 
-fn remark(tab: BrowserTab) -> Text { tab.texts(css(".remark")).join("") }
-
-fn code_of(tab: BrowserTab) -> Text {
-  tab.click(role(:button, "Share"))
-  (_, code) = tab.value(css("#link")).cut('=')
-  found = "{code else panic("the link has no code")}"
-  tab.click("Close")
-  found
-}
-
 fn saved_best(tab: BrowserTab) -> Best {
   json.decode<Progress>(tab.stored(:local, "cinder-run") else "").best_on(:ember)
-}
-
-fn send(tab: BrowserTab) {
-  tab.click("Skip to sunset")
-  wait(1s)
 }
 
 test "two nudges win the hill, each as promised, and two Undos take them back" {

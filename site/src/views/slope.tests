@@ -103,10 +103,15 @@ test "a swipe up the hill scrolls the page, and leaves the course alone" {
   expect is_untouched(tab) and hill_top(tab) < before - 100.0
 }
 
+// Both fingers are clear of the numbers.
+fn pinch_the_hill(tab: BrowserTab) {
+  pinch(tab, [(css(".slope"), point(80, 180)), (css(".slope"), point(80, 220))], point(0, -70))
+}
+
 test "a pinch on the hill leaves the course alone" {
   set_time_limit(120s)
   tab = open_on_a_phone()
-  pinch(tab, [(css(".slope"), point(80, 180)), (css(".slope"), point(80, 220))], point(0, -70))
+  pinch_the_hill(tab)
   expect is_untouched(tab)
 }
 
@@ -151,6 +156,14 @@ test "Draw goes off if it's pressed again, or if its stroke is canceled" {
   expect not is_draw_on(tab)
   swipe_up_the_hill(tab)
   expect is_untouched(tab)
+}
+
+test "a pinch on the open slope draws nothing, and leaves Draw on" {
+  set_time_limit(120s)
+  tab = open_on_a_phone()
+  tab.tap("Draw")
+  pinch_the_hill(tab)
+  expect is_untouched(tab) and is_draw_on(tab)
 }
 
 test "a finger taps the slope or drags a number with or without Draw, and leaves it as it was" {

@@ -1,5 +1,5 @@
 import test_tabs { css, wait }
-import ../helpers { clock, color_on, first_day, open_game, slide }
+import ../helpers { clock, color_on, first_day, open_game, slide, stars_shown }
 
 with test_tabs
 
@@ -54,6 +54,20 @@ test "changing the course ends the day, and the next starts from the morning" {
   expect color_on(tab, "sleds", first_day().runs[0].trail[300].place).a == 0
   tab.click("Send the riders")
   expect tab.value("Time of day") == "0"
+}
+
+test "an edit shows the whole day and earns its stars, and Undo picks it up where it was" {
+  tab = open_game()
+  tab.click("Send the riders")
+  slide(tab, "Time of day", 300)
+  expect clock(tab) == "8:34"
+  slide(tab, "Tilt", 30)
+  results = tab.texts(css(".result"))
+  expect results.count(it => it.starts_with("Finished") or it.starts_with("Spilled")) == 10
+  tab.click("Undo")
+  expect clock(tab) == "8:34" and tab.is_visible("Carry on")
+  expect tab.texts(css(".result")) == ["On the way…"] + List<Text>.filled(9, "Waiting")
+  expect stars_shown(tab) == [1, 0, 0]
 }
 
 test "the course is lit for the 14 m that Pip can see, and no further" {
