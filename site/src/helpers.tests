@@ -167,7 +167,7 @@ pub fn first_day() -> Day {
 
 pub fn clock(tab: BrowserTab) -> Text { tab.texts(css(".clock")).join("") }
 
-// These are the tilts that the advice leads to, which is all that it takes to win the first hill.
+// These tilts are steeper than the advice names, and win the first hill with no other change.
 pub fn bank_the_bends(tab: BrowserTab) {
   for (bend, tilt) in [(2, 32), (3, 27), (4, 20)] {
     tab.click("Edit bend {bend}")

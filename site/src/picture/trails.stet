@@ -141,7 +141,7 @@ fn Mark.is_in_line_with(self, other: Mark, tag_width: F64) -> Bool {
 pub fn resting_spot(camera: Camera, track: Track, run: Run) -> Point {
   last = run.last()
   heading = track.stations[track.meter_at(last.along)].heading
-  tumble = if run.outcome is :spilled(:flew_off) | :spilled(:slid_in) {
+  tumble = if run.went_off_an_edge() {
     heading * (0.4 * last.speed) + heading.sideways() * (3.5 * last.offset.sign())
   } else {
     Point {}

@@ -112,7 +112,7 @@ pub fn examine(day: Day, course: Course, thrill_wanted: Int) -> Finding {
     }
 
     bend = trouble_spot(run, day.track)
-    if run.outcome is :stalled | :spilled(:flew_off) | :spilled(:slid_in) and bend is some(index) {
+    if (run.outcome == :stalled or run.went_off_an_edge()) and bend is some(index) {
       (riders, track, bends) = (day.riders, day.track, course.bends)
       found = Mishap { run, riders, position, thrill_wanted, track, bends, index }
       return if run.outcome == :stalled { :stall(found) } else { :fall(found) }
@@ -159,7 +159,7 @@ fn mishap(run: Run, track: Track, bend: Size?) -> Text {
   }
 
   match run.outcome {
-    :spilled(:flew_off) | :spilled(:slid_in) =>
+    :spilled(_) if run.went_off_an_edge() =>
       "{name} flew off the straight at {last_speed(run)}. Add a bend to slow things down."
     :spilled(:hit_boulder) => "{name} hit a boulder {place}. Steer the course round it."
     :spilled(:hit_lava) => "{name} bailed out at the lava {place}. Steer the course round it."

@@ -32,15 +32,15 @@ pub spec fn Hill.has(self, feature: Feature, place: Point) -> Bool {
   }
 }
 
-// The boulder or the lava that's within `margin` of a place.
-pub fn Hill.obstacle_at(self, place: Point, margin: F64 = 0.0) -> Feature? {
-  @patches.first_where(patch => patch.feature != :steam and patch.covers(place, margin))?.feature
+// The boulder or the lava that's at a place.
+pub fn Hill.obstacle_at(self, place: Point) -> Feature? {
+  @patches.first_where(patch => patch.feature != :steam and patch.covers(place))?.feature
 }
 
 pub fn Hill.is_steamy(self, place: Point) -> Bool {
   claim result == @has(:steam, place)
 
-  @patches.any(patch => patch.feature == :steam and patch.covers(place, 0.0))
+  @patches.any(patch => patch.feature == :steam and patch.covers(place))
 }
 
 pub fn Hill.without_steam(self) -> Hill {
@@ -54,9 +54,7 @@ pub fn Hill.without_steam(self) -> Hill {
   Hill { ..self, patches: @patches.filter(patch => patch.feature != :steam) }
 }
 
-fn Patch.covers(self, place: Point, margin: F64) -> Bool {
-  @center.distance_to(place) < @radius + margin
-}
+fn Patch.covers(self, place: Point) -> Bool { @center.distance_to(place) < @radius }
 
 fn patch(feature: Feature, x: Int, y: Int, radius: Int) -> Patch {
   Patch { feature, center: point(x, y), radius: F64(radius) }

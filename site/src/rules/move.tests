@@ -109,7 +109,7 @@ fn drawn_advice(layout: Layout, seed: u64) -> (Text, Advice) {
   }
 }
 
-// The meters short, as the ticket words it, and -1 for a finish. It's none if the code isn't a
+// The meters left along the track, rounded up, and -1 for a finish. It's none if the code isn't a
 // course, or the day is spoiled for someone whom the advice takes before this rider.
 fn plain_short(code: Str, name: Str) -> Int? {
   (volcano, course) = try read_code(code)

@@ -150,6 +150,8 @@ pub spec fn Run.has_crossed(self, cell: Cell) -> Bool {
 
 pub fn Run.last(self) -> Sled { @trail[@trail.size - 1] }
 
+pub fn Run.went_off_an_edge(self) -> Bool { @outcome is :spilled(:flew_off) | :spilled(:slid_in) }
+
 pub fn Run.seconds(self) -> F64 { F64(@trail.size - 1) / F64(ticks_per_second) }
 
 pub fn Run.top_speed(self) -> F64 {

@@ -38,8 +38,8 @@ fn earnings_of(run: Run, track: Track) -> List<F64> {
   earned
 }
 
-// The bend whose number is nearest along the track, or the upper one on a tie. `Track.bend_at`
-// won't do, since it changes bends halfway through a leg's curve, and not halfway along it.
+// The bend whose number is nearest along the track, or the upper one on a tie. That isn't
+// always the one that `Track.bend_at` gives.
 fn nearest(numbers: [F64], along: F64) -> Size {
   require numbers.size > 0
   claim result < numbers.size

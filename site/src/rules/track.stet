@@ -138,7 +138,8 @@ pub fn Track.place_at(self, along: F64, offset: F64) -> Point {
 
 pub fn Station.beside(self, offset: F64) -> Point { @place + @heading.sideways() * offset }
 
-// The index of the bend that's nearest along the track, or none if the course has no bends.
+// The index of the bend that a sled is in, or none if the course has no bends. One bend gives way
+// to the next halfway through the curve that joins them, which needn't be halfway along the track.
 pub fn Track.bend_at(self, along: F64) -> Size? {
   if @bend_count == 0 { return none }
   @stations[@meter_at(along)].progress.round().to_int_clamped(1, @bend_count) - 1
