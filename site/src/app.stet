@@ -15,7 +15,7 @@ import ./views/sharing
 import ./views/slope { Slope }
 import ./views/transport { Transport }
 
-const config = site.Config { wasm: ["site/src/rules/trials"] }
+const config = site.Config { wasm: ["site/src/rules/advice_wasm"] }
 
 // A drag is saved when it's let go, and by nothing that happens on the way.
 claim never uses workshop.keep_draft except [carving.release, workshop.keep]

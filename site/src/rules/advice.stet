@@ -1,9 +1,12 @@
 // What to tell the player about a day that's over.
 import ./course { Course, Tilt, Width, is_reshaped }
-import ./cure { Mishap, Tilting, comes_before, is_content, is_whole_day }
-import ./day { Day, later_riders_change_nothing }
+import ./cure {
+  Tilting, curing_tilt, curing_width, has_curing_tilt, is_caused_by_steam, is_cured_by, way_to,
+}
+import ./day { Day, is_whole_day, later_riders_change_nothing }
 import ./goals { Goal }
 import ./hill { Hill }
+import ./mishap { Mishap, comes_before, is_content }
 import ./move { Move, best_move, is_gained_on, meters_short }
 import ./nudge { Nudge, is_nudged }
 import ./report { kilometers_an_hour, place_of, trouble_spot }
@@ -118,7 +121,7 @@ pub fn examine(day: Day, course: Course, thrill_wanted: Int) -> Finding {
       return if run.outcome == :stalled { :stall(found) } else { :fall(found) }
     }
 
-    return :plain(Advice { text: mishap(run, day.track, bend), bend })
+    return :plain(Advice { text: words_without_trials(run, day.track, bend), bend })
   }
 
   :perfect
@@ -150,7 +153,7 @@ table control_for(nudge: Nudge) -> Control {
 }
 
 // A run that went off an edge only comes here if the course has no bends, and so no bank.
-fn mishap(run: Run, track: Track, bend: Size?) -> Text {
+fn words_without_trials(run: Run, track: Track, bend: Size?) -> Text {
   name = run.rider.name
   place = if bend is some(index) {
     place_of(run, track, index, "near ")
@@ -181,7 +184,8 @@ pub fn advise_on_stall(stall: Mishap) -> Advice {
   }
 
   Mishap { run, track, index, .. } = stall
-  move = best_move(stall) else return Advice { text: mishap(run, track, index), bend: index }
+  move = best_move(stall)
+    else return Advice { text: words_without_trials(run, track, index), bend: index }
   name = run.rider.name
   opening = account_of_stall(name, place_of(run, track, index, "near "))
   suggested = suggest_move(move, name)
@@ -206,18 +210,18 @@ fn last_speed(run: Run) -> Text { "{kilometers_an_hour(run.last().speed)} km/h" 
 
 pub fn advise_on(fall: Mishap) -> Advice {
   // The button never leads to a slider that can't cure the spill.
-  claim (result.control == :tilt) == fall.has_curing_tilt()
+  claim (result.control == :tilt) == has_curing_tilt(fall)
 
   // Nobody has to guess how far. The words give a cure for the slider that the button leads to.
   claim if result.control == :tilt {
     any tilt: Tilt {
-      fall.is_cured_by(fall.bend().width, tilt) and result.text.contains(", to {tilt}°")
+      is_cured_by(fall, fall.bend().width, tilt) and result.text.contains(", to {tilt}°")
     }
   }
 
   claim if result.control == :width {
     any width: Width {
-      fall.is_cured_by(width, fall.bend().tilt) and result.text.ends_with(" to {width} m.")
+      is_cured_by(fall, width, fall.bend().tilt) and result.text.ends_with(" to {width} m.")
     }
   }
 
@@ -231,15 +235,14 @@ pub fn advise_on(fall: Mishap) -> Advice {
   claim result.text.starts_with("{fall.run.rider.name} ")
   claim result.text.contains("bend {fall.index + 1}")
   claim result.text.ends_with(suggestion_for(fall))
-  claim (result.control == :width)
-    == (not fall.has_curing_tilt() and fall.curing_width() is not none)
+  claim (result.control == :width) == (not has_curing_tilt(fall) and curing_width(fall) is not none)
 
   // Steam gets the blame just when it caused the spill.
   claim result.text.ends_with(". The steam is to blame" + suggestion_for(fall))
-    == fall.is_caused_by_steam()
+    == is_caused_by_steam(fall)
 
   // What's said to have happened never points away from the cure.
-  claim if fall.curing_tilt() is some(tilt) {
+  claim if curing_tilt(fall) is some(tilt) {
     if tilt < fall.bend().tilt {
       not result.text.starts_with("{fall.run.rider.name} flew off")
     } else {
@@ -247,23 +250,23 @@ pub fn advise_on(fall: Mishap) -> Advice {
     }
   }
 
-  cure = fall.curing_tilt()
-  blame = if fall.is_caused_by_steam() { " The steam is to blame." } else { "" }
-  (opening, suggested) = (account(fall, fall.way_to(cure)), suggest(fall, cure))
+  cure = curing_tilt(fall)
+  blame = if is_caused_by_steam(fall) { " The steam is to blame." } else { "" }
+  (opening, suggested) = (account(fall, way_to(fall, cure)), suggest(fall, cure))
   Advice { ..suggested, text: "{opening}{blame} {suggested.text}" }
 }
 
 // The advice's last sentence, and its button.
 fn suggest(fall: Mishap, cure: Tilt?) -> Advice {
-  proved require fall.curing_tilt() returns _, cure == fall.curing_tilt()
+  proved require curing_tilt(fall) returns _, cure == curing_tilt(fall)
   claim ". " + result.text == suggestion_for(fall)
-  claim result.control == remedy(fall, cure, fall.curing_width()).1
+  claim result.control == remedy(fall, cure, curing_width(fall)).1
   claim match move_for(fall) {
     some(move) => result.bend == some(move.index) and result.nudge == some(move.nudge)
     none => result.bend == some(fall.index) and result.nudge is none
   }
 
-  (words, control) = remedy(fall, cure, fall.curing_width())
+  (words, control) = remedy(fall, cure, curing_width(fall))
   if control == :handle and best_move(fall) is some(move) {
     return suggest_move(move, fall.run.rider.name)
   }
@@ -272,16 +275,16 @@ fn suggest(fall: Mishap, cure: Tilt?) -> Advice {
 }
 
 spec fn move_for(fall: Mishap) -> Move? {
-  if fall.curing_tilt() is not none or fall.curing_width() is not none { return none }
+  if curing_tilt(fall) is not none or curing_width(fall) is not none { return none }
   best_move(fall)
 }
 
 // How the advice ends, from the full stop before its last sentence.
 spec fn suggestion_for(fall: Mishap) -> [u8] {
   if move_for(fall) is some(move) { return suggestion_to(move, fall.run.rider.name) }
-  wider = fall.curing_width()
+  wider = curing_width(fall)
   or_widen = if wider is some(width) { ", or widen it to {width} m." } else { "." }
-  match fall.curing_tilt() {
+  match curing_tilt(fall) {
     some(tilt) if tilt < fall.bends[fall.index].tilt => ". Tilt it less, to {tilt}°" + or_widen
     some(tilt) => ". Tilt it more, to {tilt}°" + or_widen
     none => if wider is some(width) { ". Widen it to {width} m." } else { ". Move the bend." }
@@ -317,9 +320,9 @@ fn account(fall: Mishap, tilting: Tilting) -> Text {
   }
 }
 
-fn remedy(fall: Mishap, curing_tilt: Tilt?, curing_width: Width?) -> (Text, Control) {
-  way = if fall.way_to(curing_tilt) == :less { "less" } else { "more" }
-  match (curing_tilt, curing_width) {
+fn remedy(fall: Mishap, cure: Tilt?, wider: Width?) -> (Text, Control) {
+  way = if way_to(fall, cure) == :less { "less" } else { "more" }
+  match (cure, wider) {
     (some(tilt), none) => ("Tilt it {way}, to {tilt}°.", :tilt)
     (some(tilt), some(width)) => ("Tilt it {way}, to {tilt}°, or widen it to {width} m.", :tilt)
     (none, some(width)) => ("Widen it to {width} m.", :width)
@@ -418,8 +421,8 @@ spec fn takes_a_cure(day: Day, course: Course, changed: Course, thrill_wanted: I
   :fall(fall) = examine(day, course, thrill_wanted) else return false
   bend = changed.bends.get(fall.index) else return false
   is_reshaped(changed.bends, course.bends, fall.index, bend.width, bend.tilt)
-    and fall.is_cured_by(bend.width, bend.tilt) returns _
-    and fall.is_cured_by(bend.width, bend.tilt)
+    and is_cured_by(fall, bend.width, bend.tilt) returns _
+    and is_cured_by(fall, bend.width, bend.tilt)
 }
 
 // The day's advice names a nudge, and `changed` is what its button makes of the course.

@@ -176,8 +176,8 @@ fn cures_at(code: Str) -> (List<Int>, List<Int>) {
   (volcano, course) = read_code(code) else panic("the link is damaged")
   :fall(fall) =
     examine(day_on(volcano, course), course, volcano.thrill_wanted) else panic("nobody fell")
-  widths = List.filled_by(11, i => i + 4).filter(it => fall.is_cured_by(it, fall.bend().tilt))
-  tilts = List.filled_by(56, i => i - 10).filter(it => fall.is_cured_by(fall.bend().width, it))
+  widths = List.filled_by(11, i => i + 4).filter(it => is_cured_by(fall, it, fall.bend().tilt))
+  tilts = List.filled_by(56, i => i - 10).filter(it => is_cured_by(fall, fall.bend().width, it))
   (widths, tilts)
 }
 
@@ -247,7 +247,7 @@ test "each other mishap is told as before, near or after its bend" {
 
   for (past, side) in [(-21.0, "before"), (20.0, "near"), (21.0, "after")] {
     fall = staged(outcome, past)
-    expect mishap(fall.run, fall.track, 0).starts_with("{opening} {side} bend 1. ")
+    expect words_without_trials(fall.run, fall.track, 0).starts_with("{opening} {side} bend 1. ")
   }
 }
 

@@ -1,8 +1,10 @@
 // A day on the hill: the queue goes down one at a time, each on the ground that the others left.
+import ./course { Course }
 import ./ground { Cell, Ground }
+import ./hill { Hill }
 import ./rider { Rider }
 import ./run { Run, feels_only_its_own_line, ride, rides_agree }
-import ./track { Track }
+import ./track { Track, survey }
 
 pub type Day {
   pub readonly track: Track,
@@ -28,6 +30,13 @@ spec fn is_left_by(ground: Ground, runs: [Run]) -> Bool {
 
 spec fn weight_on(cell: Cell, run: Run) -> Int {
   if run.has_crossed(cell) { run.rider.weight } else { 0 }
+}
+
+// All these riders have gone down this course, as the player would see it.
+pub spec fn is_whole_day(day: Day, riders: [Rider], hill: Hill, course: Course) -> Bool {
+  day.riders == riders
+    and day.runs.size == riders.size
+    and identical(day.track, survey(hill, course))
 }
 
 // Sends the whole queue down, starting on loose cinders.

@@ -1,8 +1,8 @@
 // Finds the move of a bend that gets a rider closest to the finish, by running the day again with
 // each.
 import ./course { Course }
-import ./cure { Mishap, is_whole_day }
-import ./day { Day, later_riders_change_nothing }
+import ./day { Day, is_whole_day, later_riders_change_nothing }
+import ./mishap { Mishap }
 import ./nudge { Nudge, is_nudged }
 import ./run { Run }
 import ./track { Track }

@@ -1,7 +1,6 @@
 // Finds the nudge that gives the daredevil the most thrill, by running the day again with each.
 import ./course { Bend, Course }
-import ./cure { is_whole_day }
-import ./day { Day, later_riders_change_nothing, send_down }
+import ./day { Day, is_whole_day, later_riders_change_nothing, send_down }
 import ./hill { Hill }
 import ./nudge { Nudge, is_nudged }
 import ./rider { Rider }

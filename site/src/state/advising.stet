@@ -1,7 +1,7 @@
 // The advice on the latest day. Its trials are run in a worker, starting as the hill opens.
 import worker
 import ../rules/advice { Advice, Finding, advise_on, advise_on_stall, advise_on_thrill, examine }
-import ../rules/trials
+import ../rules/advice_wasm
 import ./replay
 
 live finding: Finding? = replay.recording.map(shown => {
@@ -26,11 +26,11 @@ task run_trials {
 
   // If no worker can be loaded, the page has to pause and do the work itself.
   found = match asked {
-    :fall(fall) => await worker.run(() => trials.advise_on(fall)) else advise_on(fall)
+    :fall(fall) => await worker.run(() => advice_wasm.advise_on(fall)) else advise_on(fall)
     :stall(stall) =>
-      await worker.run(() => trials.advise_on_stall(stall)) else advise_on_stall(stall)
-    :shortfall(shortfall) =>
-      await worker.run(() => trials.advise_on_thrill(shortfall)) else advise_on_thrill(shortfall)
+      await worker.run(() => advice_wasm.advise_on_stall(stall)) else advise_on_stall(stall)
+    :shortfall(shortfall) => await worker.run(() => advice_wasm.advise_on_thrill(shortfall))
+      else advise_on_thrill(shortfall)
     :plain(_) | :perfect => return
   }
 

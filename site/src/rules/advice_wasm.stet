@@ -1,7 +1,7 @@
-// This module is built as Wasm, which runs trial days about three times as fast. Only a worker may
-// call it, or the page would have to download it before starting.
+// The advice's entry points in Wasm, which runs trial days about three times as fast. Only a worker
+// may call them, or the page would have to download the Wasm before starting.
 import ./advice { Advice }
-import ./cure { Mishap }
+import ./mishap { Mishap }
 import ./shortfall { Shortfall }
 
 export fn advise_on(fall: Mishap) -> Advice { advice.advise_on(fall) }
