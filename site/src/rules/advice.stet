@@ -12,7 +12,7 @@ import ./nudge { Nudge, is_nudged }
 import ./report { kilometers_an_hour, place_of, trouble_spot }
 import ./rider { Rider }
 import ./run { Run }
-import ./shortfall { Shortfall, Tip }
+import ./shortfall { Shortfall, Tip, best_tip }
 import ./track { Track, sliders_keep_the_line, survey }
 
 part proofs/advice
@@ -129,7 +129,7 @@ pub fn examine(day: Day, course: Course, thrill_wanted: Int) -> Finding {
 
 pub fn advise_on_thrill(shortfall: Shortfall) -> Advice {
   // The words and the button are both the best tip's. With no tip, there's no button.
-  claim match shortfall.best_tip() {
+  claim match best_tip(shortfall) {
     some(tip) => result.bend == some(tip.index)
       and result.nudge == some(tip.nudge)
       and result.text.ends_with(". {tip.nudge.words(tip.index)}, and he gets {tip.thrill}.")
@@ -139,7 +139,7 @@ pub fn advise_on_thrill(shortfall: Shortfall) -> Advice {
 
   name = shortfall.riders[shortfall.position].name
   wish = "{name} wanted {shortfall.thrill_wanted - shortfall.thrill} more thrill."
-  Tip { index, nudge, thrill } = shortfall.best_tip()
+  Tip { index, nudge, thrill } = best_tip(shortfall)
     else return Advice { text: "{wish} No small change adds any safely. Try another line." }
 
   text = "{wish} {nudge.words(index)}, and he gets {thrill}."
@@ -349,7 +349,7 @@ pub proof fn a_nudge_keeps_its_promise(
 
   claim if examine(day, course, thrill_wanted) is :shortfall(shortfall) {
     thrill = next.runs[shortfall.position].thrill
-    shortfall.best_tip()?.thrill == some(thrill) and thrill > day.runs[shortfall.position].thrill
+    best_tip(shortfall)?.thrill == some(thrill) and thrill > day.runs[shortfall.position].thrill
   }
 }
 
@@ -428,7 +428,7 @@ spec fn takes_a_cure(day: Day, course: Course, changed: Course, thrill_wanted: I
 // The day's advice names a nudge, and `changed` is what its button makes of the course.
 spec fn takes_the_nudge(day: Day, course: Course, changed: Course, thrill_wanted: Int) -> Bool {
   :shortfall(shortfall) = examine(day, course, thrill_wanted) else return false
-  tip = shortfall.best_tip() else return false
+  tip = best_tip(shortfall) else return false
   is_nudged(changed.bends, course.bends, tip.index, tip.nudge)
 }
 

@@ -30,7 +30,7 @@ pub fn is_cured_by(fall: Mishap, width: Width, tilt: Tilt) -> Bool {
     later_riders_change_nothing(day, seen, day.runs.size)
   }
 
-  fall.is_harmless_on(day) and is_helped_on(fall, day)
+  fall.is_harmless_on(day) and gets_past_the_spill_on(fall, day)
 }
 
 // Whether the rider would do better on the same course, with no steam all day.
@@ -54,10 +54,10 @@ pub fn is_caused_by_steam(fall: Mishap) -> Bool {
     later_riders_change_nothing(day, seen, day.runs.size)
   }
 
-  is_helped_on(fall, day)
+  gets_past_the_spill_on(fall, day)
 }
 
-fn is_helped_on(fall: Mishap, day: Day) -> Bool {
+fn gets_past_the_spill_on(fall: Mishap, day: Day) -> Bool {
   retry = day.runs[fall.position]
   if retry.outcome is :spilled(_) and trouble_spot(retry, day.track) == fall.index { return false }
 

@@ -42,7 +42,7 @@ pub fn gain_from(mishap: Mishap, index: Size, nudge: Nudge) -> Gain? {
         if result is some(gain) {
           is_gained_on(mishap, seen, gain)
         } else {
-          not is_helped_on(mishap, seen)
+          not gets_closer_safely_on(mishap, seen)
         }
       }
     }
@@ -75,7 +75,7 @@ spec fn is_retried_on(mishap: Mishap, day: Day, changed: Course, index: Int, nud
 }
 
 // On this day the rider gets closer, and everyone who comes before them is still content.
-spec fn is_helped_on(mishap: Mishap, day: Day) -> Bool {
+spec fn gets_closer_safely_on(mishap: Mishap, day: Day) -> Bool {
   retry = day.runs.get(mishap.position) else return false
   mishap.spares_the_earlier_on(day)
     and (retry.outcome == :finished
@@ -85,7 +85,7 @@ spec fn is_helped_on(mishap: Mishap, day: Day) -> Bool {
 // They're helped by just this much.
 pub spec fn is_gained_on(mishap: Mishap, day: Day, gain: Gain) -> Bool {
   retry = day.runs.get(mishap.position) else return false
-  is_helped_on(mishap, day) and match gain {
+  gets_closer_safely_on(mishap, day) and match gain {
     :finishes => retry.outcome == :finished
     :closer(meters) => retry.outcome != :finished
       and meters_short(retry, day.track) + meters == meters_short(mishap.run, mishap.track)
@@ -94,7 +94,7 @@ pub spec fn is_gained_on(mishap: Mishap, day: Day, gain: Gain) -> Bool {
 
 // Tries the mishap's bend and the one above. A tie goes to the upper, and then the earlier nudge.
 pub fn best_move(mishap: Mishap) -> Move? {
-  claim is_true(mishap, result)
+  claim gains_what_it_says(mishap, result)
   claim every index in 0..mishap.bends.size {
     every nudge: Nudge { is_covered_by(mishap, result, index, nudge) }
   }
@@ -102,7 +102,7 @@ pub fn best_move(mishap: Mishap) -> Move? {
   var best: Move? = none
   for index in max(mishap.index - 1, 0)..=mishap.index {
     for done, nudge in Nudge.all {
-      invariant is_true(mishap, best) and is_best_before(mishap, best, index, done)
+      invariant gains_what_it_says(mishap, best) and is_best_before(mishap, best, index, done)
 
       if not nudge.is_a_move() { continue }
       gain = gain_from(mishap, index, nudge) else continue
@@ -121,7 +121,7 @@ spec fn is_tried(mishap: Mishap, index: Int, nudge: Nudge) -> Bool {
 }
 
 // The move is one of those to try, and gains just that much.
-spec fn is_true(mishap: Mishap, best: Move?) -> Bool {
+spec fn gains_what_it_says(mishap: Mishap, best: Move?) -> Bool {
   move = best else return true
   is_tried(mishap, move.index, move.nudge)
     and gain_from(mishap, move.index, move.nudge) == some(move.gain)

@@ -22,69 +22,77 @@ pub data Shortfall {
 pub data Tip { index: Size, nudge: Nudge, thrill: Int }
 
 // The rider's new thrill, or none if the nudge can't be made or doesn't help.
-pub fn Shortfall.thrill_after(self, index: Size, nudge: Nudge) -> Int? {
-  require index < @bends.size
+pub fn thrill_after(shortfall: Shortfall, index: Size, nudge: Nudge) -> Int? {
+  require index < shortfall.bends.size
 
   // The verdict is what the player would see, on making the nudge and sending everyone again.
   claim every course: Course {
     every seen: Day {
-      if @is_retried_on(seen, course, index, nudge) {
-        result == if @is_helped_on(seen) { some(seen.runs[@position].thrill) } else { none }
+      if is_retried_on(shortfall, seen, course, index, nudge) {
+        if gains_thrill_safely_on(shortfall, seen) {
+          result == some(seen.runs[shortfall.position].thrill)
+        } else {
+          result is none
+        }
       }
     }
   }
 
-  claim if result is not none { nudge.applied_to(@bends, index) is not none }
+  claim if result is not none { nudge.applied_to(shortfall.bends, index) is not none }
 
-  changed = try nudge.applied_to(@bends, index)
-  day = send_down(@riders, survey(@hill, changed))
+  changed = try nudge.applied_to(shortfall.bends, index)
+  day = send_down(shortfall.riders, survey(shortfall.hill, changed))
   prove every course: Course {
     every seen: Day {
-      if @is_retried_on(seen, course, index, nudge) { identical(seen.runs[..], day.runs[..]) }
+      if is_retried_on(shortfall, seen, course, index, nudge) {
+        identical(seen.runs[..], day.runs[..])
+      }
     }
   } by {
     later_riders_change_nothing(day, seen, day.runs.size)
   }
 
   for position, run in day.runs {
-    if @finished[position] and run.outcome != :finished { return none }
+    if shortfall.finished[position] and run.outcome != :finished { return none }
   }
 
-  thrill = day.runs[@position].thrill
-  if thrill > @thrill { thrill } else { none }
+  thrill = day.runs[shortfall.position].thrill
+  if thrill > shortfall.thrill { thrill } else { none }
 }
 
 // Everyone has gone down again, with only that nudge made.
-pub spec fn Shortfall.is_retried_on(
-  self,
+spec fn is_retried_on(
+  shortfall: Shortfall,
   day: Day,
   changed: Course,
   index: Int,
   nudge: Nudge,
 ) -> Bool {
-  is_nudged(changed.bends, @bends, index, nudge) and is_whole_day(day, @riders, @hill, changed)
+  is_nudged(changed.bends, shortfall.bends, index, nudge)
+    and is_whole_day(day, shortfall.riders, shortfall.hill, changed)
 }
 
-pub spec fn Shortfall.is_helped_on(self, day: Day) -> Bool {
-  retry = day.runs.get(@position) else return false
-  retry.thrill > @thrill and every position, has_finished in @finished {
+// On this day the rider has more thrill, and everyone who finished still finishes.
+spec fn gains_thrill_safely_on(shortfall: Shortfall, day: Day) -> Bool {
+  retry = day.runs.get(shortfall.position) else return false
+  retry.thrill > shortfall.thrill and every position, has_finished in shortfall.finished {
     if has_finished { day.runs.get(position)?.outcome == :finished }
   }
 }
 
 // The helping nudge that gives most. On a tie it's the upper bend's, and then the earlier nudge.
-pub fn Shortfall.best_tip(self) -> Tip? {
-  claim @is_true(result)
-  claim every index in 0..@bends.size {
-    every nudge: Nudge { @is_covered_by(result, index, nudge) }
+pub fn best_tip(shortfall: Shortfall) -> Tip? {
+  claim gives_what_it_says(shortfall, result)
+  claim every index in 0..shortfall.bends.size {
+    every nudge: Nudge { is_covered_by(shortfall, result, index, nudge) }
   }
 
   var best: Tip? = none
-  for index in 0..@bends.size {
+  for index in 0..shortfall.bends.size {
     for done, nudge in Nudge.all {
-      invariant @is_true(best) and @is_best_before(best, index, done)
+      invariant gives_what_it_says(shortfall, best) and is_best_before(shortfall, best, index, done)
 
-      thrill = @thrill_after(index, nudge) else continue
+      thrill = thrill_after(shortfall, index, nudge) else continue
       if best is some(tip) and tip.thrill >= thrill { continue }
       best = Tip { index, nudge, thrill }
     }
@@ -94,30 +102,31 @@ pub fn Shortfall.best_tip(self) -> Tip? {
 }
 
 // The tip's nudge helps, and gives just that thrill.
-spec fn Shortfall.is_true(self, best: Tip?) -> Bool {
+spec fn gives_what_it_says(shortfall: Shortfall, best: Tip?) -> Bool {
   tip = best else return true
-  tip.index < @bends.size and @thrill_after(tip.index, tip.nudge) == some(tip.thrill)
+  tip.index < shortfall.bends.size
+    and thrill_after(shortfall, tip.index, tip.nudge) == some(tip.thrill)
 }
 
 // The search has tried the bends above `next`, and the first `done` nudges of that one.
-spec fn Shortfall.is_best_before(self, best: Tip?, next: Int, done: Int) -> Bool {
+spec fn is_best_before(shortfall: Shortfall, best: Tip?, next: Int, done: Int) -> Bool {
   (if best is some(tip) {
     tip.index < next or (tip.index == next and Int(tip.nudge) < done)
   })
-    and every index in 0..@bends.size {
+    and every index in 0..shortfall.bends.size {
       every nudge: Nudge {
         if index < next or (index == next and Int(nudge) < done) {
-          @is_covered_by(best, index, nudge)
+          is_covered_by(shortfall, best, index, nudge)
         }
       }
     }
 }
 
 // If this nudge helps, there's a tip. It gives more, or as much and comes no later in the order.
-spec fn Shortfall.is_covered_by(self, best: Tip?, index: Size, nudge: Nudge) -> Bool {
-  require index < @bends.size
+spec fn is_covered_by(shortfall: Shortfall, best: Tip?, index: Size, nudge: Nudge) -> Bool {
+  require index < shortfall.bends.size
 
-  thrill = @thrill_after(index, nudge) else return true
+  thrill = thrill_after(shortfall, index, nudge) else return true
   tip = best else return false
   comes_first = tip.index < index or (tip.index == index and Int(tip.nudge) <= Int(nudge))
   tip.thrill > thrill or (tip.thrill == thrill and comes_first)

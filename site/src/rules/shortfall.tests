@@ -12,7 +12,7 @@ fn shortfall_at(code: Str) -> Shortfall? {
 }
 
 fn thrill_with(code: Str, bend: Int, nudge: Nudge) -> Int? {
-  (shortfall_at(code) else panic("Bruno isn't short of thrill")).thrill_after(bend - 1, nudge)
+  thrill_after(shortfall_at(code) else panic("Bruno isn't short of thrill"), bend - 1, nudge)
 }
 
 test "of nudges that give as much, the advice takes the upper bend's" {
