@@ -91,46 +91,35 @@ spec fn does_better_on(fall: Mishap, day: Day) -> Bool {
   }
 }
 
-// `change` is in degrees from the present tilt.
-pub fn is_cured_by_tilting(fall: Mishap, change: Int) -> Bool {
-  // The searches' claims are stated in this, so it has to say which way is more.
-  claim result == any tilt: Tilt {
-    tilt - fall.bends[fall.index].tilt == change
-      and is_cured_by(fall, fall.bends[fall.index].width, tilt)
-  }
-
-  Tilt.of(fall.bend().tilt + change) is some(tilt) and is_cured_by(fall, fall.bend().width, tilt)
-}
-
 pub spec fn has_curing_tilt(fall: Mishap) -> Bool {
-  any tilt: Tilt {
-    tilt != fall.bends[fall.index].tilt
-      and is_cured_by_tilting(fall, tilt - fall.bends[fall.index].tilt)
-  }
+  now = fall.bends[fall.index]
+  any tilt: Tilt { tilt != now.tilt and is_cured_by(fall, now.width, tilt) }
 }
 
 // The cure that's nearest to the present tilt. On a tie, it's the lesser.
 pub fn curing_tilt(fall: Mishap) -> Tilt? {
-  spec now = fall.bends[fall.index].tilt
+  spec now = fall.bends[fall.index]
   claim (result is none) == not has_curing_tilt(fall)
-  claim if result is some(tilt) {
-    tilt != now and is_cured_by(fall, fall.bends[fall.index].width, tilt)
-  }
-
-  claim if result is some(tilt) {
-    every gap in 1..(tilt - now).abs() {
-      not is_cured_by_tilting(fall, -gap) and not is_cured_by_tilting(fall, gap)
+  claim if result is some(tilt) { tilt != now.tilt and is_cured_by(fall, now.width, tilt) }
+  claim every other: Tilt {
+    if other != now.tilt and is_cured_by(fall, now.width, other) {
+      result is some(tilt) and is_preferred_to(tilt, other, now.tilt)
     }
   }
 
-  claim if result is some(tilt) and tilt > now { not is_cured_by_tilting(fall, now - tilt) }
-
+  Bend { width, tilt, .. } = fall.bend()
   for gap in 1..=tilt_span {
-    if is_cured_by_tilting(fall, -gap) { return Tilt.of(fall.bend().tilt - gap) }
-    if is_cured_by_tilting(fall, gap) { return Tilt.of(fall.bend().tilt + gap) }
+    if Tilt.of(tilt - gap) is some(less) and is_cured_by(fall, width, less) { return less }
+    if Tilt.of(tilt + gap) is some(more) and is_cured_by(fall, width, more) { return more }
   }
 
   none
+}
+
+// `tilt` is nearer to the present one than `other` is, or as near and no greater.
+spec fn is_preferred_to(tilt: Int, other: Int, present: Int) -> Bool {
+  (gap, other_gap) = ((tilt - present).abs(), (other - present).abs())
+  gap < other_gap or (gap == other_gap and tilt <= other)
 }
 
 // The least greater width that's a cure.
