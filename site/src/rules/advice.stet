@@ -1,8 +1,6 @@
 // What to tell the player about a day that's over.
-import ./course { Course, Tilt, Width, is_reshaped }
-import ./cure {
-  Tilting, curing_tilt, curing_width, has_curing_tilt, is_caused_by_steam, is_cured_by, way_to,
-}
+import ./course { Course, Tilt, is_reshaped }
+import ./cure { curing_tilt, curing_width, has_curing_tilt, is_caused_by_steam, is_cured_by }
 import ./day { Day, is_whole_day, later_riders_change_nothing }
 import ./goals { Goal }
 import ./hill { Hill }
@@ -24,7 +22,7 @@ pub type Control = handle | tilt | width
 pub data Advice { text: Text, bend: Size? = none, control: Control = :handle, nudge: Nudge? = none }
 
 // The advice on a fall, a stall or a shortfall takes trial days to work out, so it's left to
-// `advise_on`, `advise_on_stall` and `advise_on_thrill`. A fall is a spill off an edge.
+// `advise_on_fall`, `advise_on_stall` and `advise_on_thrill`. A fall is a spill off an edge.
 pub type Finding = perfect | plain(Advice) | fall(Mishap) | stall(Mishap) | shortfall(Shortfall)
 
 // How much a run matters to the advice. It's 0 if the run spoiled nothing.
@@ -121,10 +119,114 @@ pub fn examine(day: Day, course: Course, thrill_wanted: Int) -> Finding {
       return if run.outcome == :stalled { :stall(found) } else { :fall(found) }
     }
 
-    return :plain(Advice { text: words_without_trials(run, day.track, bend), bend })
+    return :plain(advise_without_trials(run, day.track))
   }
 
   :perfect
+}
+
+pub fn advise_on_fall(fall: Mishap) -> Advice {
+  // The button never leads to a slider that can't cure the spill.
+  claim (result.control == :tilt) == has_curing_tilt(fall)
+  claim (result.control == :width) == (not has_curing_tilt(fall) and curing_width(fall) is not none)
+
+  // It makes a move just when no slider can, and some move helps.
+  claim match move_for(fall) {
+    some(move) => result.bend == some(move.index) and result.nudge == some(move.nudge)
+    none => result.bend == some(fall.index) and result.nudge is none
+  }
+
+  // It names the rider and the bend, and then suggests just what was found.
+  claim result.text.starts_with("{fall.run.rider.name} ")
+  claim result.text.contains("bend {fall.index + 1}")
+  claim result.text.ends_with(suggestion_for(fall))
+
+  // Steam gets the blame just when it caused the spill.
+  claim result.text.ends_with(". The steam is to blame" + suggestion_for(fall))
+    == is_caused_by_steam(fall)
+
+  // What's said to have happened never points away from the cure.
+  claim if curing_tilt(fall) is some(tilt) {
+    if tilt < fall.bend().tilt {
+      not result.text.starts_with("{fall.run.rider.name} flew off")
+    } else {
+      not result.text.starts_with("{fall.run.rider.name} was too slow")
+    }
+  }
+
+  (new_tilt, new_width, bend) = (curing_tilt(fall), curing_width(fall), fall.index)
+  suggested = if new_tilt is some(tilt) {
+    way = if tilt < fall.bend().tilt { "less" } else { "more" }
+    or_widen = if new_width is some(width) { ", or widen it to {width} m" } else { "" }
+    Advice { text: "Tilt it {way}, to {tilt}°{or_widen}.", bend, control: :tilt }
+  } else if new_width is some(width) {
+    Advice { text: "Widen it to {width} m.", bend, control: :width }
+  } else {
+    suggest_move(fall) else Advice { text: "Move the bend.", bend }
+  }
+
+  prove ". " + suggested.text == suggestion_for(fall)
+  account = account_of_fall(fall, new_tilt)
+  blame = if is_caused_by_steam(fall) { " The steam is to blame." } else { "" }
+  Advice { ..suggested, text: "{account}{blame} {suggested.text}" }
+}
+
+// Flying off sounds like too little tilt, and sliding in like too much, so neither is said where
+// the cure is the other way.
+fn account_of_fall(fall: Mishap, new_tilt: Tilt?) -> Text {
+  claim result.starts_with("{fall.run.rider.name} ") and result.contains("bend {fall.index + 1}")
+  claim result.ends_with(".") and not result.ends_with("blame.")
+  claim result.starts_with("{fall.run.rider.name} went over")
+    or (result.starts_with("{fall.run.rider.name} flew off")
+      and if new_tilt is some(tilt) { tilt >= fall.bend().tilt })
+    or (result.starts_with("{fall.run.rider.name} was too slow")
+      and if new_tilt is some(tilt) { tilt <= fall.bend().tilt })
+
+  Mishap { run, track, index, .. } = fall
+  (name, speed) = (run.rider.name, last_speed(run))
+  present = fall.bend().tilt
+  wanted = new_tilt else present
+  match run.outcome {
+    :spilled(:flew_off) if wanted >= present =>
+      "{name} flew off {place_of(run, track, index, "")} at {speed}."
+    :spilled(:slid_in) if wanted <= present =>
+      "{name} was too slow for the bank {place_of(run, track, index, "at ")}, "
+        + "and slid off the inside."
+    else => "{name} went over the edge {place_of(run, track, index, "of ")} at {speed}."
+  }
+}
+
+pub fn advise_on_stall(stall: Mishap) -> Advice {
+  // The words and the button are both the best move's. With none, the button goes to the bend.
+  claim result.control == :handle
+  claim result.text.starts_with("{stall.run.rider.name} ")
+  claim match best_move(stall) {
+    some(move) => result.bend == some(move.index)
+      and result.nudge == some(move.nudge)
+      and result.text.ends_with(suggestion_to(move, stall.run.rider.name))
+    none => result.bend == some(stall.index) and result.nudge is none
+  }
+
+  Mishap { run, track, index, .. } = stall
+  account = account_of_stall(run.rider.name, place_of(run, track, index, "near "))
+  suggested = suggest_move(stall) else Advice { text: steepen_it, bend: index }
+  Advice { ..suggested, text: "{account} {suggested.text}" }
+}
+
+const steepen_it = "Point that stretch more steeply downhill."
+
+fn account_of_stall(name: Str, place: Str) -> Text { "{name} ran out of speed {place}." }
+
+// The advice's last sentence and its button, or none if no move helps.
+fn suggest_move(mishap: Mishap) -> Advice? {
+  Move { index, nudge, gain } = try best_move(mishap)
+  promise = match gain {
+    :finishes => "finishes"
+    :closer(meters) => "gets {meters} m closer to the finish"
+  }
+
+  name = mishap.run.rider.name
+  Advice { text: "{nudge.words(index)}, and {name} {promise}.", bend: index, nudge }
 }
 
 pub fn advise_on_thrill(shortfall: Shortfall) -> Advice {
@@ -152,127 +254,26 @@ table control_for(nudge: Nudge) -> Control {
   else                     => :handle
 }
 
-// A run that went off an edge only comes here if the course has no bends, and so no bank.
-fn words_without_trials(run: Run, track: Track, bend: Size?) -> Text {
-  name = run.rider.name
-  place = if bend is some(index) {
-    place_of(run, track, index, "near ")
-  } else {
-    "near the straight"
-  }
-
-  match run.outcome {
-    :spilled(_) if run.went_off_an_edge() =>
-      "{name} flew off the straight at {last_speed(run)}. Add a bend to slow things down."
+// No trials are run for a boulder or lava. A fall or a stall only comes here if the course has no
+// bends, and so no bank to slide down.
+pub fn advise_without_trials(run: Run, track: Track) -> Advice {
+  (name, bend) = (run.rider.name, trouble_spot(run, track))
+  place = bend.map(index => place_of(run, track, index, "near ")) else "near the straight"
+  text = match run.outcome {
     :spilled(:hit_boulder) => "{name} hit a boulder {place}. Steer the course round it."
     :spilled(:hit_lava) => "{name} bailed out at the lava {place}. Steer the course round it."
-    else => "{account_of_stall(name, place)} Point that stretch more steeply downhill."
-  }
-}
-
-fn account_of_stall(name: Str, place: Str) -> Text { "{name} ran out of speed {place}." }
-
-pub fn advise_on_stall(stall: Mishap) -> Advice {
-  // The words and the button are both the best move's. With none, the button goes to the bend.
-  claim result.control == :handle
-  claim result.text.starts_with("{stall.run.rider.name} ")
-  claim match best_move(stall) {
-    some(move) => result.bend == some(move.index)
-      and result.nudge == some(move.nudge)
-      and result.text.ends_with(suggestion_to(move, stall.run.rider.name))
-    none => result.bend == some(stall.index) and result.nudge is none
+    :spilled(_) if run.went_off_an_edge() =>
+      "{name} flew off the straight at {last_speed(run)}. Add a bend to slow things down."
+    :stalled => "{account_of_stall(name, place)} {steepen_it}"
+    else => panic("the rider finished")
   }
 
-  Mishap { run, track, index, .. } = stall
-  move = best_move(stall)
-    else return Advice { text: words_without_trials(run, track, index), bend: index }
-  name = run.rider.name
-  opening = account_of_stall(name, place_of(run, track, index, "near "))
-  suggested = suggest_move(move, name)
-  Advice { ..suggested, text: "{opening} {suggested.text}" }
-}
-
-fn suggest_move(move: Move, name: Str) -> Advice {
-  claim ". " + result.text == suggestion_to(move, name)
-  claim result.bend == some(move.index) and result.nudge == some(move.nudge)
-  claim result.control == :handle
-
-  Move { index, nudge, gain } = move
-  promise = match gain {
-    :finishes => "finishes"
-    :closer(meters) => "gets {meters} m closer to the finish"
-  }
-
-  Advice { text: "{nudge.words(index)}, and {name} {promise}.", bend: index, nudge }
+  Advice { text, bend }
 }
 
 fn last_speed(run: Run) -> Text { "{kilometers_an_hour(run.last().speed)} km/h" }
 
-pub fn advise_on(fall: Mishap) -> Advice {
-  // The button never leads to a slider that can't cure the spill.
-  claim (result.control == :tilt) == has_curing_tilt(fall)
-
-  // Nobody has to guess how far. The words give a cure for the slider that the button leads to.
-  claim if result.control == :tilt {
-    any tilt: Tilt {
-      is_cured_by(fall, fall.bend().width, tilt) and result.text.contains(", to {tilt}°")
-    }
-  }
-
-  claim if result.control == :width {
-    any width: Width {
-      is_cured_by(fall, width, fall.bend().tilt) and result.text.ends_with(" to {width} m.")
-    }
-  }
-
-  // It makes a move just when no slider can, and some move helps.
-  claim match move_for(fall) {
-    some(move) => result.bend == some(move.index) and result.nudge == some(move.nudge)
-    none => result.bend == some(fall.index) and result.nudge is none
-  }
-
-  // It names the rider and the bend, and then suggests just what was found.
-  claim result.text.starts_with("{fall.run.rider.name} ")
-  claim result.text.contains("bend {fall.index + 1}")
-  claim result.text.ends_with(suggestion_for(fall))
-  claim (result.control == :width) == (not has_curing_tilt(fall) and curing_width(fall) is not none)
-
-  // Steam gets the blame just when it caused the spill.
-  claim result.text.ends_with(". The steam is to blame" + suggestion_for(fall))
-    == is_caused_by_steam(fall)
-
-  // What's said to have happened never points away from the cure.
-  claim if curing_tilt(fall) is some(tilt) {
-    if tilt < fall.bend().tilt {
-      not result.text.starts_with("{fall.run.rider.name} flew off")
-    } else {
-      not result.text.starts_with("{fall.run.rider.name} was too slow")
-    }
-  }
-
-  cure = curing_tilt(fall)
-  blame = if is_caused_by_steam(fall) { " The steam is to blame." } else { "" }
-  (opening, suggested) = (account(fall, way_to(fall, cure)), suggest(fall, cure))
-  Advice { ..suggested, text: "{opening}{blame} {suggested.text}" }
-}
-
-// The advice's last sentence, and its button.
-fn suggest(fall: Mishap, cure: Tilt?) -> Advice {
-  proved require curing_tilt(fall) returns _, cure == curing_tilt(fall)
-  claim ". " + result.text == suggestion_for(fall)
-  claim result.control == remedy(fall, cure, curing_width(fall)).1
-  claim match move_for(fall) {
-    some(move) => result.bend == some(move.index) and result.nudge == some(move.nudge)
-    none => result.bend == some(fall.index) and result.nudge is none
-  }
-
-  (words, control) = remedy(fall, cure, curing_width(fall))
-  if control == :handle and best_move(fall) is some(move) {
-    return suggest_move(move, fall.run.rider.name)
-  }
-
-  Advice { text: words, bend: fall.index, control }
-}
+// The rest is for claims.
 
 spec fn move_for(fall: Mishap) -> Move? {
   if curing_tilt(fall) is not none or curing_width(fall) is not none { return none }
@@ -296,37 +297,6 @@ spec fn suggestion_to(move: Move, name: Str) -> [u8] {
   match move.gain {
     :finishes => ". {words}, and {name} finishes."
     :closer(meters) => ". {words}, and {name} gets {meters} m closer to the finish."
-  }
-}
-
-// Flying off sounds like too little tilt, and sliding in like too much, so neither is said where
-// the cure is the other way.
-fn account(fall: Mishap, tilting: Tilting) -> Text {
-  claim result.starts_with("{fall.run.rider.name} ") and result.contains("bend {fall.index + 1}")
-  claim result.ends_with(".") and not result.ends_with("blame.")
-  claim result.starts_with("{fall.run.rider.name} went over")
-    or (tilting != :less and result.starts_with("{fall.run.rider.name} flew off"))
-    or (tilting != :more and result.starts_with("{fall.run.rider.name} was too slow"))
-
-  Mishap { run, track, index, .. } = fall
-  (name, speed) = (run.rider.name, last_speed(run))
-  match (run.outcome, tilting) {
-    (:spilled(:flew_off), :more | :neither) =>
-      "{name} flew off {place_of(run, track, index, "")} at {speed}."
-    (:spilled(:slid_in), :less | :neither) =>
-      "{name} was too slow for the bank {place_of(run, track, index, "at ")}, "
-        + "and slid off the inside."
-    else => "{name} went over the edge {place_of(run, track, index, "of ")} at {speed}."
-  }
-}
-
-fn remedy(fall: Mishap, cure: Tilt?, wider: Width?) -> (Text, Control) {
-  way = if way_to(fall, cure) == :less { "less" } else { "more" }
-  match (cure, wider) {
-    (some(tilt), none) => ("Tilt it {way}, to {tilt}°.", :tilt)
-    (some(tilt), some(width)) => ("Tilt it {way}, to {tilt}°, or widen it to {width} m.", :tilt)
-    (none, some(width)) => ("Widen it to {width} m.", :width)
-    (none, none) => ("Move the bend.", :handle)
   }
 }
 

@@ -19,7 +19,7 @@ pub fn advice_for(volcano: Volcano, course: Course) -> Advice? {
   match examine(day_on(volcano, course), course, volcano.thrill_wanted) {
     :perfect => none
     :plain(advice) => advice
-    :fall(fall) => advise_on(fall)
+    :fall(fall) => advise_on_fall(fall)
     :stall(stall) => advise_on_stall(stall)
     :shortfall(shortfall) => advise_on_thrill(shortfall)
   }
@@ -203,7 +203,8 @@ test "a bend in steam gets the usual advice and the usual button" {
   }
 }
 
-// Pip's run ends like this, at 36 km/h and `past` meters beyond the course's only bend.
+// Pip's run ends like this, at 36 km/h and `past` meters beyond the course's only bend, which is
+// tilted 20°.
 fn staged(outcome: Outcome, past: F64) -> Mishap {
   course = laid_out([(16, 86, 8, 20)])
   track = survey(Volcano.ember.hill(), course)
@@ -221,20 +222,14 @@ fn staged(outcome: Outcome, past: F64) -> Mishap {
 }
 
 test "each way of going off an edge is told as before, at or after its bend" {
-  (outcome, tilting, opening, nearby, ending) = each(
-    (Outcome.spilled(:flew_off), Tilting.more, "Pip flew off", " ", " at 36 km/h."),
-    (:spilled(:flew_off), :less, "Pip went over the edge", " of ", " at 36 km/h."),
-    (
-      :spilled(:slid_in),
-      :less,
-      "Pip was too slow for the bank",
-      " at ",
-      ", and slid off the inside.",
-    ),
+  (outcome, curing, opening, nearby, ending) = each(
+    (Outcome.spilled(:flew_off), 21, "Pip flew off", " ", " at 36 km/h."),
+    (:spilled(:flew_off), 19, "Pip went over the edge", " of ", " at 36 km/h."),
+    (:spilled(:slid_in), 19, "Pip was too slow for the bank", " at ", ", and slid off the inside."),
   )
 
   for (past, side) in [(-21.0, " before "), (20.0, nearby), (21.0, " after ")] {
-    expect account(staged(outcome, past), tilting) == "{opening}{side}bend 1{ending}"
+    expect account_of_fall(staged(outcome, past), Tilt(curing)) == "{opening}{side}bend 1{ending}"
   }
 }
 
@@ -247,7 +242,7 @@ test "each other mishap is told as before, near or after its bend" {
 
   for (past, side) in [(-21.0, "before"), (20.0, "near"), (21.0, "after")] {
     fall = staged(outcome, past)
-    expect words_without_trials(fall.run, fall.track, 0).starts_with("{opening} {side} bend 1. ")
+    expect advise_without_trials(fall.run, fall.track).text.starts_with("{opening} {side} bend 1. ")
   }
 }
 

@@ -4,7 +4,7 @@ import ./advice { Advice }
 import ./mishap { Mishap }
 import ./shortfall { Shortfall }
 
-export fn advise_on(fall: Mishap) -> Advice { advice.advise_on(fall) }
+export fn advise_on_fall(fall: Mishap) -> Advice { advice.advise_on_fall(fall) }
 
 export fn advise_on_stall(stall: Mishap) -> Advice { advice.advise_on_stall(stall) }
 

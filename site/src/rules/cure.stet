@@ -139,11 +139,3 @@ pub fn curing_width(fall: Mishap) -> Width? {
 
   none
 }
-
-pub type Tilting = less | more | neither
-
-// The way from the present tilt to a cure, if there is one.
-pub fn way_to(fall: Mishap, cure: Tilt?) -> Tilting {
-  tilt = cure else return :neither
-  if tilt < fall.bend().tilt { :less } else { :more }
-}

@@ -1,6 +1,8 @@
 // The advice on the latest day. Its trials are run in a worker, starting as the hill opens.
 import worker
-import ../rules/advice { Advice, Finding, advise_on, advise_on_stall, advise_on_thrill, examine }
+import ../rules/advice {
+  Advice, Finding, advise_on_fall, advise_on_stall, advise_on_thrill, examine,
+}
 import ../rules/advice_wasm
 import ./replay
 
@@ -26,7 +28,8 @@ task run_trials {
 
   // If no worker can be loaded, the page has to pause and do the work itself.
   found = match asked {
-    :fall(fall) => await worker.run(() => advice_wasm.advise_on(fall)) else advise_on(fall)
+    :fall(fall) =>
+      await worker.run(() => advice_wasm.advise_on_fall(fall)) else advise_on_fall(fall)
     :stall(stall) =>
       await worker.run(() => advice_wasm.advise_on_stall(stall)) else advise_on_stall(stall)
     :shortfall(shortfall) => await worker.run(() => advice_wasm.advise_on_thrill(shortfall))
