@@ -1,129 +1,21 @@
-// What to tell the player about a day that's over.
-import ./course { Course, Tilt, is_reshaped }
-import ./cure { curing_tilt, curing_width, has_curing_tilt, is_caused_by_steam, is_cured_by }
-import ./day { Day, is_whole_day, later_riders_change_nothing }
-import ./goals { Goal }
-import ./hill { Hill }
-import ./mishap { Mishap, comes_before, is_content }
-import ./move { Move, best_move, is_gained_on, meters_short }
-import ./nudge { Nudge, is_nudged }
+// Words the advice for each kind of finding, and picks the button that follows it.
+import ./course { Tilt }
+import ./cure { curing_tilt, curing_width, has_curing_tilt, is_caused_by_steam }
+import ./mishap { Mishap }
+import ./move { Move, best_move }
+import ./nudge { Nudge }
 import ./report { kilometers_an_hour, place_of, trouble_spot }
-import ./rider { Rider }
 import ./run { Run }
 import ./shortfall { Shortfall, Tip, best_tip }
-import ./track { Track, sliders_keep_the_line, survey }
+import ./track { Track }
 
-part proofs/advice
+part promises, proofs/promises
 
 // What a player changes a bend with. Its handle moves it.
 pub type Control = handle | tilt | width
 
 // `control` is where the button after the advice leads, and `nudge` is what it does to the bend.
 pub data Advice { text: Text, bend: Size? = none, control: Control = :handle, nudge: Nudge? = none }
-
-// The advice on a fall, a stall or a shortfall takes trial days to work out, so it's left to
-// `advise_on_fall`, `advise_on_stall` and `advise_on_thrill`. A fall is a spill off an edge.
-pub type Finding = perfect | plain(Advice) | fall(Mishap) | stall(Mishap) | shortfall(Shortfall)
-
-// How much a run matters to the advice. It's 0 if the run spoiled nothing.
-spec fn urgency(run: Run, thrill_wanted: Int) -> Int {
-  match run.rider.role {
-    :beginner if run.outcome != :finished => 3
-    :daredevil if run.outcome != :finished or run.thrill < thrill_wanted => 2
-    :regular if run.outcome != :finished => 1
-    else => 0
-  }
-}
-
-// This is the first of the runs that matter most.
-spec fn is_most_urgent(position: Int, runs: [Run], thrill_wanted: Int) -> Bool {
-  run = runs.get(position) else return false
-  most = urgency(run, thrill_wanted)
-  most > 0 and every i, other in runs {
-    if i < position {
-      urgency(other, thrill_wanted) < most
-    } else {
-      urgency(other, thrill_wanted) <= most
-    }
-  }
-}
-
-spec fn went_off_an_edge(run: Run) -> Bool {
-  run.outcome is :spilled(:flew_off) | :spilled(:slid_in)
-}
-
-// Looks at the first run that spoiled a goal, taking the goals in order of importance.
-pub fn examine(day: Day, course: Course, thrill_wanted: Int) -> Finding {
-  claim (result is :perfect) == every run in day.runs { urgency(run, thrill_wanted) == 0 }
-
-  // The trials get the rider at fault, and this day's queue, goal, track and bends.
-  claim if result is :fall(found) | :stall(found) {
-    is_most_urgent(found.position, day.runs, thrill_wanted)
-      and identical(found.run, day.runs[found.position])
-      and found.riders == day.riders
-      and found.thrill_wanted == thrill_wanted
-      and identical(found.track, day.track)
-      and found.bends == course.bends
-      and (if result is :fall(_) {
-        went_off_an_edge(found.run)
-      } else {
-        found.run.outcome == :stalled
-      })
-      and trouble_spot(found.run, day.track) == found.index
-  }
-
-  // So do the trials for more thrill, which are for a daredevil who finished. They know who else
-  // did.
-  claim if result is :shortfall(shortfall) {
-    is_most_urgent(shortfall.position, day.runs, thrill_wanted)
-      and day.runs[shortfall.position].rider.role == :daredevil
-      and day.runs[shortfall.position].outcome == :finished
-      and shortfall.thrill == day.runs[shortfall.position].thrill
-      and shortfall.finished == day.runs.map(run => run.outcome == :finished)
-      and shortfall.riders == day.riders[..day.runs.size]
-      and shortfall.thrill_wanted == thrill_wanted
-      and identical(shortfall.hill, day.track.hill)
-      and shortfall.bends == course.bends
-  }
-
-  // Advice that needs no trials names the rider at fault, and never leads to a slider.
-  claim if result is :plain(advice) {
-    advice.control == :handle and advice.nudge is none and any position, run in day.runs {
-      is_most_urgent(position, day.runs, thrill_wanted)
-        and advice.text.starts_with("{run.rider.name} ")
-        and run.outcome != :finished
-        and advice.bend == trouble_spot(run, day.track)
-        and not ((went_off_an_edge(run) or run.outcome == :stalled) and advice.bend is not none)
-    }
-  }
-
-  for goal in Goal.all {
-    position = day.runs.find_where(run => goal.is_spoiled_by(run, thrill_wanted)) else continue
-    run = day.runs[position]
-    if run.outcome == :finished {
-      return :shortfall(Shortfall {
-        riders: day.runs.map(it => it.rider),
-        finished: day.runs.map(it => it.outcome == :finished),
-        position,
-        thrill: run.thrill,
-        thrill_wanted,
-        hill: day.track.hill,
-        bends: course.bends,
-      })
-    }
-
-    bend = trouble_spot(run, day.track)
-    if (run.outcome == :stalled or run.went_off_an_edge()) and bend is some(index) {
-      (riders, track, bends) = (day.riders, day.track, course.bends)
-      found = Mishap { run, riders, position, thrill_wanted, track, bends, index }
-      return if run.outcome == :stalled { :stall(found) } else { :fall(found) }
-    }
-
-    return :plain(advise_without_trials(run, day.track))
-  }
-
-  :perfect
-}
 
 pub fn advise_on_fall(fall: Mishap) -> Advice {
   // The button never leads to a slider that can't cure the spill.
@@ -257,6 +149,10 @@ table control_for(nudge: Nudge) -> Control {
 // No trials are run for a boulder or lava. A fall or a stall only comes here if the course has no
 // bends, and so no bank to slide down.
 pub fn advise_without_trials(run: Run, track: Track) -> Advice {
+  // It names the rider and the bend, and never leads to a slider.
+  claim result.text.starts_with("{run.rider.name} ") and result.bend == trouble_spot(run, track)
+  claim result.control == :handle and result.nudge is none
+
   (name, bend) = (run.rider.name, trouble_spot(run, track))
   place = bend.map(index => place_of(run, track, index, "near ")) else "near the straight"
   text = match run.outcome {
@@ -297,121 +193,5 @@ spec fn suggestion_to(move: Move, name: Str) -> [u8] {
   match move.gain {
     :finishes => ". {words}, and {name} finishes."
     :closer(meters) => ". {words}, and {name} gets {meters} m closer to the finish."
-  }
-}
-
-// A player who presses "Try it" and sends the riders gets the thrill that the advice names, which
-// is more than before. Nobody who finished fails to.
-pub proof fn a_nudge_keeps_its_promise(
-  hill: Hill,
-  thrill_wanted: Int,
-  course: Course,
-  day: Day,
-  changed: Course,
-  next: Day,
-) {
-  require survey(hill, course) returns _, survey(hill, changed) returns _
-  require is_whole_day(day, day.riders, hill, course), is_whole_day(next, day.riders, hill, changed)
-  require takes_the_nudge(day, course, changed, thrill_wanted)
-  claim every i, run in day.runs {
-    if run.outcome == :finished { next.runs[i].outcome == :finished }
-  }
-
-  claim if examine(day, course, thrill_wanted) is :shortfall(shortfall) {
-    thrill = next.runs[shortfall.position].thrill
-    best_tip(shortfall)?.thrill == some(thrill) and thrill > day.runs[shortfall.position].thrill
-  }
-}
-
-// A player who tries the advised move and sends the riders sees that rider finish, or end just as
-// much closer as they were told. Everyone who comes before that rider is still content.
-pub proof fn a_move_keeps_its_promise(
-  hill: Hill,
-  thrill_wanted: Int,
-  course: Course,
-  day: Day,
-  changed: Course,
-  next: Day,
-) {
-  require survey(hill, course) returns _, survey(hill, changed) returns _
-  require is_whole_day(day, day.riders, hill, course), is_whole_day(next, day.riders, hill, changed)
-  require takes_the_move(day, course, changed, thrill_wanted)
-  claim if examine(day, course, thrill_wanted) is :fall(found) | :stall(found) {
-    best_move(found) is some(move) and is_gained_on(found, next, move.gain)
-  }
-}
-
-// However many times a player takes the advice, by its nudge, its move or any cure for its fall,
-// they never come back to the course that they started from.
-pub proof fn advice_never_circles(
-  riders: [Rider],
-  hill: Hill,
-  thrill_wanted: Int,
-  courses: [Course],
-  days: [Day],
-) {
-  require courses.size >= 2, days.size == courses.size
-  require every course in courses { survey(hill, course) returns _ }
-  require every i, day in days { is_whole_day(day, riders, hill, courses[i]) }
-  require every i in 1..days.size {
-    takes_a_cure(days[i - 1], courses[i - 1], courses[i], thrill_wanted)
-      or takes_the_move(days[i - 1], courses[i - 1], courses[i], thrill_wanted)
-      or (has_one_daredevil(riders)
-        and takes_the_nudge(days[i - 1], courses[i - 1], courses[i], thrill_wanted))
-  }
-
-  claim courses[courses.size - 1] != courses[0]
-
-  // Each day improves on the one before, but the same course would give the same day.
-  prove every i in 1..days.size { improves_on(days[i], days[i - 1], thrill_wanted) } by {
-    if takes_a_cure(days[i - 1], courses[i - 1], courses[i], thrill_wanted) {
-      a_cure_improves_the_day(hill, thrill_wanted, courses[i - 1], days[i - 1], courses[i], days[i])
-    } else if takes_the_move(days[i - 1], courses[i - 1], courses[i], thrill_wanted) {
-      a_move_improves_the_day(hill, thrill_wanted, courses[i - 1], days[i - 1], courses[i], days[i])
-    } else {
-      a_nudge_improves_the_day(
-        hill,
-        thrill_wanted,
-        courses[i - 1],
-        days[i - 1],
-        courses[i],
-        days[i],
-      )
-    }
-  }
-
-  the_last_day_is_the_best(days, days.size - 1, thrill_wanted)
-  if courses[courses.size - 1] == courses[0] {
-    later_riders_change_nothing(days[0], days[days.size - 1], riders.size)
-  }
-}
-
-// The day's advice is about a fall, and `changed` has that bend's sliders set to a cure.
-spec fn takes_a_cure(day: Day, course: Course, changed: Course, thrill_wanted: Int) -> Bool {
-  :fall(fall) = examine(day, course, thrill_wanted) else return false
-  bend = changed.bends.get(fall.index) else return false
-  is_reshaped(changed.bends, course.bends, fall.index, bend.width, bend.tilt)
-    and is_cured_by(fall, bend.width, bend.tilt) returns _
-    and is_cured_by(fall, bend.width, bend.tilt)
-}
-
-// The day's advice names a nudge, and `changed` is what its button makes of the course.
-spec fn takes_the_nudge(day: Day, course: Course, changed: Course, thrill_wanted: Int) -> Bool {
-  :shortfall(shortfall) = examine(day, course, thrill_wanted) else return false
-  tip = best_tip(shortfall) else return false
-  is_nudged(changed.bends, course.bends, tip.index, tip.nudge)
-}
-
-// The day's advice is about a fall or a stall, and `changed` has had the best move made.
-spec fn takes_the_move(day: Day, course: Course, changed: Course, thrill_wanted: Int) -> Bool {
-  examine(day, course, thrill_wanted) is :fall(found) | :stall(found)
-    and best_move(found) is some(move)
-    and is_nudged(changed.bends, course.bends, move.index, move.nudge)
-}
-
-// With two, a nudge for one could take thrill from the other.
-spec fn has_one_daredevil(riders: [Rider]) -> Bool {
-  every i, one in riders {
-    every j, other in riders { i == j or one.role != :daredevil or other.role != :daredevil }
   }
 }

@@ -1,10 +1,12 @@
 import random
-import ./course { Course, Tilt, Width, laid_out }
+import ./course { Course, Width, laid_out }
+import ./cure { is_cured_by }
 import ./day { Day, send_down }
+import ./finding { examine }
 import ./goals { is_won }
 import ./link { code_for, read_code }
 import ./point { point }
-import ./report { result_of, trouble_spot }
+import ./report { result_of }
 import ./rider { daredevil_position, queue }
 import ./run { Outcome }
 import ./sled { Sled }
@@ -18,7 +20,7 @@ pub fn day_on(volcano: Volcano, course: Course) -> Day {
 pub fn advice_for(volcano: Volcano, course: Course) -> Advice? {
   match examine(day_on(volcano, course), course, volcano.thrill_wanted) {
     :perfect => none
-    :plain(advice) => advice
+    :plain(run, track) => advise_without_trials(run, track)
     :fall(fall) => advise_on_fall(fall)
     :stall(stall) => advise_on_stall(stall)
     :shortfall(shortfall) => advise_on_thrill(shortfall)

@@ -1,5 +1,6 @@
 import random
-import ./advice { Advice, advice_for, day_on, examine, words_for }
+import ./advice { Advice, advice_for, day_on, words_for }
+import ./finding { examine }
 import ./link { code_for, read_code }
 import ./run { Run }
 import ./volcano { Volcano, solution }

@@ -1,12 +1,13 @@
 // The advice on the latest day. Its trials are run in a worker, starting as the hill opens.
 import worker
 import ../rules/advice {
-  Advice, Finding, advise_on_fall, advise_on_stall, advise_on_thrill, examine,
+  Advice, advise_on_fall, advise_on_stall, advise_on_thrill, advise_without_trials,
 }
 import ../rules/advice_wasm
+import ../rules/finding { Finding, examine }
 import ./replay
 
-live finding: Finding? = replay.recording.map(shown => {
+live latest_finding: Finding? = replay.recording.map(shown => {
   examine(shown.day, shown.course, shown.volcano.thrill_wanted)
 })
 
@@ -14,17 +15,17 @@ live finding: Finding? = replay.recording.map(shown => {
 var worked_out: (Finding, Advice)? = none
 
 // It's none after a perfect day.
-pub live current: Advice? = match @finding {
-  some(:plain(plain)) => plain
+pub live current: Advice? = match @latest_finding {
+  some(:plain(run, track)) => advise_without_trials(run, track)
   some(:perfect) | none => none
   some(asked) if @worked_out is some((tried, found)) and tried == asked => found
   some(_) => Advice { text: "Working out what would help…" }
 }
 
 task run_trials {
-  restart on @finding
+  restart on @latest_finding
 
-  asked = @finding else return
+  asked = @latest_finding else return
 
   // If no worker can be loaded, the page has to pause and do the work itself.
   found = match asked {
@@ -34,7 +35,7 @@ task run_trials {
       await worker.run(() => advice_wasm.advise_on_stall(stall)) else advise_on_stall(stall)
     :shortfall(shortfall) => await worker.run(() => advice_wasm.advise_on_thrill(shortfall))
       else advise_on_thrill(shortfall)
-    :plain(_) | :perfect => return
+    :plain(_, _) | :perfect => return
   }
 
   @worked_out = (asked, found)
