@@ -93,7 +93,7 @@ fn press_times(tab: BrowserTab, count: Int, back: Str, forth: Str) {
   }
 }
 
-fn nudge_by(tab: BrowserTab, meters: Int, back: Str, forth: Str) {
+fn move_by(tab: BrowserTab, meters: Int, back: Str, forth: Str) {
   press_times(tab, meters / 5, "shift+{back}", "shift+{forth}")
   press_times(tab, meters % 5, back, forth)
 }
@@ -119,8 +119,8 @@ test "a course can be built from nothing by the keyboard alone" {
     before = handles(tab)
     for i, bend in wanted.bends {
       tab_to(tab, "Bend {i + 1}")
-      nudge_by(tab, bend.y - handles(tab)[i].1, "up", "down")
-      nudge_by(tab, bend.x - handles(tab)[i].0, "left", "right")
+      move_by(tab, bend.y - handles(tab)[i].1, "up", "down")
+      move_by(tab, bend.x - handles(tab)[i].0, "left", "right")
     }
 
     expect handles(tab) != before

@@ -12,31 +12,29 @@ const click_radius = 8.0
 // The same for a finger, in the screen's pixels. The fraction allows for the browser's rounding.
 const tap_radius = 10.01
 
+// `before` is the course that was saved when the pointer pressed.
+type Drag { pointer: Int, before: Course, target: Target }
+type Target = slider | slope(Gesture)
+
+// A pointer's way over the slope. It has moved once it strays over `radius` from where it began.
+type Gesture { tool: Tool, spots: List<Point>, radius: F64, has_moved: Bool = false }
+
 // `grip` is the way from the pointer to the middle of the bend's handle. A bare finger can tap the
 // slope, but leaves a swipe to the browser.
-type Tool = handle(index: Int, grip: Point) | pencil | bare_finger | slider
+type Tool = handle(index: Int, grip: Point) | pencil | bare_finger
 
-type Gesture {
-  pointer: Int,
-  tool: Tool,
-  before: Course,
-  spots: List<Point> = [],
-  radius: F64 = click_radius,
-  has_moved: Bool = false,
-}
-
-var gesture: Gesture? = none
+var drag: Drag? = none
 
 // The Draw button turns this on, for one stroke.
 pub var can_finger_draw = false
 
-// The browser goes on moving a slider that's held, even once its drag has been called off.
-var is_slider_held = false
+// The browser goes on moving a slider whose drag was called off or refused, until it's let go.
+var is_slider_ignored = false
 
 // Between drags, the course on show is the saved one.
-tested claim if @gesture is none { workshop.course == workshop.kept }
+tested claim if @drag is none { workshop.course == workshop.kept }
 
-pub live stroke: List<Point> = if @gesture is some(it) and it.tool is :pencil {
+pub live stroke: List<Point> = if @drag?.target is some(:slope(it)) and it.tool == :pencil {
   it.spots
 } else {
   []
@@ -49,46 +47,53 @@ task hear_endings {
   window.on_touchstart(land, passive: false)
   window.on_pointerup(event => release(event.pointer_id))
   window.on_pointercancel(_ => cancel())
-  window.on_mouseup(_ => @is_slider_held = false)
+  window.on_mouseup(_ => @is_slider_ignored = false)
   window.on_touchend(lift)
   window.on_touchcancel(lift)
 
   // A button that's let go in another window is never reported.
   window.on_blur(_ => cancel())
-  window.on_focus(_ => @is_slider_held = false)
+  window.on_focus(_ => @is_slider_ignored = false)
 }
 
 // A finger presses before this is heard. It means no edit if it's part of a pinch, or if it lands
 // on a page that's still scrolling, in which case the browser doesn't let its touch be canceled.
+// But a gesture on the slope that's already on the move goes on.
 fn land(event: TouchEvent) {
-  if (event.touches.size > 1 or not event.cancelable) and @gesture?.has_moved == false { cancel() }
+  if @drag?.target is some(:slope(gesture)) and gesture.has_moved { return }
+  if event.touches.size > 1 or not event.cancelable { cancel() }
 }
 
 fn lift(event: TouchEvent) {
-  if event.touches.is_empty() { @is_slider_held = false }
+  if event.touches.is_empty() { @is_slider_ignored = false }
 }
 
 // A second finger doesn't take over from the first.
 fn make_way_for(pointer: Int) -> Bool {
-  if @gesture is some(other) and other.pointer != pointer { return false }
+  if @drag is some(other) and other.pointer != pointer { return false }
   cancel()
   true
 }
 
 pub fn hold_slider(pointer: Int) {
-  @is_slider_held = true
   if make_way_for(pointer) {
-    @gesture = Gesture { pointer, tool: :slider, before: workshop.kept }
+    @drag = Drag { pointer, before: workshop.kept, target: :slider }
+  } else {
+    @is_slider_ignored = true
   }
 }
 
-// A slider that isn't held has been set by a key or a screen reader, which is a whole step.
 pub fn slide(index: Size, width: Width, tilt: Tilt) {
-  dragging = going_on()
-  if dragging?.tool != :slider and (dragging is not none or @is_slider_held) { return }
+  cancel_if_overtaken()
   var changed = copy workshop.kept
   changed.shape(index, width, tilt)
-  if dragging is none { workshop.keep(changed) } else { workshop.try_out(changed) }
+  match @drag?.target {
+    some(:slider) => workshop.try_out(changed)
+    some(:slope(_)) => {}
+
+    // A key or a screen reader sets a slider without a drag, and that's a whole step.
+    none => if not @is_slider_ignored { workshop.keep(changed) }
+  }
 }
 
 // `pixel` is the size of one of the screen's pixels.
@@ -103,55 +108,72 @@ pub fn press(pointer: Int, spot: Point, held: Int?, is_finger: Bool, pixel: F64)
   }
 
   radius = if is_finger { tap_radius * pixel } else { click_radius }
-  @gesture = Gesture { pointer, tool, before: workshop.kept, spots: [spot], radius }
+  gesture = Gesture { tool, spots: [spot], radius }
+  @drag = Drag { pointer, before: workshop.kept, target: :slope(gesture) }
 }
 
-pub fn drag(pointer: Int, spot: Point) {
-  var current = gesture_of(pointer) else return
-  if current.tool == :slider { return }
-  current.spots.push(spot)
-  if spot.distance_to(current.spots[0]) > current.radius { current.has_moved = true }
-  if current.has_moved and current.tool != :bare_finger { workshop.try_out(current.outcome(spot)) }
-  @gesture = current
+pub fn move_to(pointer: Int, spot: Point) {
+  cancel_if_overtaken()
+  var current = drag_by(pointer) else return
+  if edit current.target is :slope(gesture) {
+    gesture.extend_to(spot)
+    if gesture.has_moved and gesture.tool != :bare_finger {
+      workshop.try_out(gesture.outcome(current.before, spot))
+    }
+
+    @drag = current
+  }
 }
 
 pub fn release(pointer: Int) {
-  finished = gesture_of(pointer) else return
+  cancel_if_overtaken()
+  finished = drag_by(pointer) else return
   workshop.keep_draft()
   end(finished)
-  if finished.tool is :pencil | :bare_finger and not finished.has_moved {
-    add_bend(finished.spots[0])
+  if finished.target is :slope(gesture) and gesture.is_click_on_open_slope() {
+    add_bend(gesture.spots[0])
   }
 }
 
 pub fn cancel() {
-  end(@gesture else return)
+  end(@drag else return)
   workshop.drop_draft()
 }
 
-fn end(ended: Gesture) {
-  if ended.tool == :pencil and ended.has_moved { @can_finger_draw = false }
-  @gesture = none
+// A drag is over if the course has been changed under it, as by Undo.
+fn cancel_if_overtaken() {
+  if @drag is some(it) and it.before != workshop.kept { cancel() }
 }
 
-// A gesture is over if the course has been changed under it, as by Undo.
-fn going_on() -> Gesture? {
-  if @gesture is some(it) and it.before != workshop.kept { cancel() }
-  @gesture
+fn end(ended: Drag) {
+  match ended.target {
+    :slider => @is_slider_ignored = true
+    :slope(gesture) => if gesture.tool == :pencil and gesture.has_moved { @can_finger_draw = false }
+  }
+
+  @drag = none
 }
 
-fn gesture_of(pointer: Int) -> Gesture? {
-  current = try going_on()
-  if current.pointer == pointer { current } else { none }
+fn drag_by(pointer: Int) -> Drag? {
+  if @drag?.pointer == pointer { @drag } else { none }
 }
 
-fn Gesture.outcome(self, spot: Point) -> Course {
+fn Gesture.extend_to(edit self, spot: Point) {
+  @spots.push(spot)
+  if spot.distance_to(@spots[0]) > @radius { @has_moved = true }
+}
+
+fn Gesture.is_click_on_open_slope(self) -> Bool {
+  @tool is :pencil | :bare_finger and not @has_moved
+}
+
+fn Gesture.outcome(self, before: Course, spot: Point) -> Course {
   :handle(index, grip) =
-    @tool else return sketch.redraw(@before, @spots.map(it => workshop.camera.place_under(it)))
+    @tool else return sketch.redraw(before, @spots.map(it => workshop.camera.place_under(it)))
 
-  var moved = copy @before
-  target = sketch.bend_at(workshop.camera.place_under(spot + grip))
-  moved.move(index, target.x, target.y)
+  var moved = copy before
+  place = sketch.bend_at(workshop.camera.place_under(spot + grip))
+  moved.move(index, place.x, place.y)
   moved
 }
 

@@ -17,10 +17,10 @@ type Grip = width | tilt | number | slope
 type Midway = nothing | send | skip | escape | lose_touch | delete | arrow_key
 
 // A drag through three pixels of `target`, and the course that it asks for.
-type Drag { target: Text, pixels: List<Point>, wanted: Course }
+type PlannedDrag { target: Text, pixels: List<Point>, wanted: Course }
 
 // The sliders and the number are the first bend's. A third of their drags leave it as it is.
-fn drawn_drag(tab: BrowserTab, grip: Grip, course: Course, edit dice: random.Rng) -> Drag {
+fn drawn_drag(tab: BrowserTab, grip: Grip, course: Course, edit dice: random.Rng) -> PlannedDrag {
   (bend, goes_back) = (course.bends[0], dice.below(3) == 0)
   var wanted = copy course
   (target, pixels) = match grip {
@@ -47,22 +47,28 @@ fn drawn_drag(tab: BrowserTab, grip: Grip, course: Course, edit dice: random.Rng
     }
   }
 
-  Drag { target, pixels, wanted }
+  PlannedDrag { target, pixels, wanted }
 }
 
-fn Drag.begin(self, tab: BrowserTab, by_finger: Bool) {
+fn PlannedDrag.begin(self, tab: BrowserTab, by_finger: Bool) {
   if by_finger { return tab.finger_down(@target, @pixels[0].x, @pixels[0].y) }
   @go_to(tab, 0, false)
   tab.pointer_down()
 }
 
-fn Drag.go_to(self, tab: BrowserTab, stop: Size, by_finger: Bool) {
+fn PlannedDrag.go_to(self, tab: BrowserTab, stop: Size, by_finger: Bool) {
   Point { x, y } = @pixels[stop]
   if by_finger { tab.finger_move(@target, x, y) } else { tab.point_at(@target, x, y) }
 }
 
 // Makes the drag on a course that's saved as `before`, and returns the one that should be saved.
-fn Drag.make(self, tab: BrowserTab, before: Course, midway: Midway, by_finger: Bool) -> Course {
+fn PlannedDrag.make(
+  self,
+  tab: BrowserTab,
+  before: Course,
+  midway: Midway,
+  by_finger: Bool,
+) -> Course {
   @begin(tab, by_finger)
   @go_to(tab, 1, by_finger)
   var wanted = copy before

@@ -92,7 +92,7 @@ pub fn add(bend: Bend) -> Bool {
   true
 }
 
-pub fn nudge(index: Size, across: Int, down: Int) {
+pub fn move_by(index: Size, across: Int, down: Int) {
   bend = @kept.bends.get(index) else return
   var changed = copy @kept
   changed.move(index, bend.x + across, bend.y + down)

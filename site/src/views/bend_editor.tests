@@ -1,8 +1,8 @@
 import random
 import test_tabs { css, open_tab, wait }
 import ../helpers {
-  code_of, color_on, handles, hill_top, is_untouched, open_game, open_on_a_phone, pixel_on, shape,
-  sixteen_bends, slide, slide_through, swipe,
+  code_of, color_on, drag_through, handles, hill_top, is_untouched, open_game, open_on_a_phone,
+  pixel_on, shape, sixteen_bends, slide, slide_through, swipe,
 }
 import ../rules/course { Bend, bend_near, laid_out }
 import ../rules/hill { little_ember }
@@ -95,6 +95,43 @@ test "a slider's drag that the system cancels changes nothing, and the keys work
   tab.press_in("Tilt", "right")
   tab.reload()
   expect shape(tab) == ["8 m", "25°"]
+}
+
+test "Escape calls off a slider's drag, even if another button was let go on the way" {
+  set_time_limit(120s)
+  tab = open_game()
+  slide_through(tab, "Tilt", [24, 40])
+  if each(false, true) { tab.fire_event("Tilt", "mouseup") }
+  tab.press("escape")
+  pixel = pixel_on(tab, "Tilt", 10)
+  tab.point_at("Tilt", pixel.x, pixel.y)
+  tab.pointer_up()
+  expect is_untouched(tab)
+  tab.press_in("Tilt", "right")
+  expect shape(tab) == ["8 m", "25°"]
+}
+
+test "a second finger calls off a slider's drag, even one that's on the move" {
+  set_time_limit(120s)
+  tab = open_on_a_phone()
+  (from, to) = (pixel_on(tab, "Tilt", 24), pixel_on(tab, "Tilt", 44))
+  tab.finger_down("Tilt", from.x, from.y)
+  tab.finger_move("Tilt", to.x, to.y)
+  expect shape(tab) == ["8 m", "44°"]
+  tab.finger_down(css(".cross-section"), 10.0, 10.0, finger: 2)
+  tab.finger_up(finger: 2)
+  tab.finger_move("Tilt", to.x - 40.0, to.y)
+  tab.finger_up()
+  expect is_untouched(tab)
+}
+
+test "a key doesn't set a slider while a number is being dragged" {
+  set_time_limit(120s)
+  tab = open_game()
+  drag_through(tab, [(11, 44), (20, 50)])
+  tab.press_in("Tilt", "right")
+  tab.pointer_up()
+  expect handles(tab)[0] == (20, 50) and shape(tab) == ["8 m", "24°"]
 }
 
 test "a swipe up from a slider scrolls the page, and leaves the course alone" {

@@ -18,7 +18,7 @@ view Handle(index: Int, bend: Bend, on.grab) {
   // A number would hide the sleds, or the brightest part of the Thrill view's line.
   live is_faint = replay.is_current and (not replay.is_over or viewing.overlay == :thrill)
 
-  fn nudge(event: KeyEvent) {
+  fn move_by_key(event: KeyEvent) {
     (across, down) = match event.key {
       "ArrowLeft" => (-1, 0)
       "ArrowRight" => (1, 0)
@@ -30,7 +30,7 @@ view Handle(index: Int, bend: Bend, on.grab) {
     event.prevent_default()
     meters = if event.shift { 5 } else { 1 }
     workshop.select(index)
-    workshop.nudge(index, across * meters, down * meters)
+    workshop.move_by(index, across * meters, down * meters)
   }
 
   <button
@@ -44,7 +44,7 @@ view Handle(index: Int, bend: Bend, on.grab) {
     on.pointerdown={on.grab()}
     on.focus={workshop.select(index)}
     on.click={workshop.select(index)}
-    on.keydown={nudge(event)}
+    on.keydown={move_by_key(event)}
   >
     <span class="number">"{index + 1}"</span>
   </button>

@@ -22,7 +22,7 @@ pub view Slope() {
     class.drawing={carving.can_finger_draw}
     tabindex="-1"
     on.pointerdown={press(event)}
-    on.pointermove={carving.drag(event.id, spot_of(event))}
+    on.pointermove={carving.move_to(event.id, spot_of(event))}
   >
     <Layers/>
     <Plume/>
