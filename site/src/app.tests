@@ -3,7 +3,7 @@ import ./helpers {
   at_sunset, color_on, handles, nearly_won, open_game, open_on_a_phone, pixel_of, remark, send,
   shape, slide, stars_shown,
 }
-import ./rules/link { read_code }
+import ./rules/fixtures { course_at }
 import ./rules/point { Point, point }
 
 with test_tabs
@@ -106,7 +106,7 @@ test "a course can be built from nothing by the keyboard alone" {
     "ember_9.40.7.25_-9.60.8.20_9.80.8.20_-9.100.8.20_9.120.10.18",
   )
 
-  (_, wanted) = read_code(code) else panic("the link is damaged")
+  (_, wanted) = course_at(code)
   tab = open_game()
   for _ in 0..4 { tab.press("delete") }
   for _ in wanted.bends {

@@ -2,12 +2,10 @@ import json
 import test_tabs { BrowserTab, TestColor, css, open_blank_tab, open_tab, role, wait }
 import ./picture/camera { Camera, picture_width }
 import ./rules/course { Course }
-import ./rules/day { Day, send_down }
+import ./rules/fixtures { first_day }
 import ./rules/point { Point, point }
 import ./rules/progress { Progress }
-import ./rules/rider { queue }
 import ./rules/timetable { schedule }
-import ./rules/track { survey }
 import ./rules/volcano { Volcano }
 
 pub fn open_game() -> BrowserTab {
@@ -158,11 +156,6 @@ pub fn handles(tab: BrowserTab) -> List<(Int, Int)> {
     place = Camera(Volcano.ember.hill()).place_under(middle * (picture_width / slope.width))
     (place.x.round().to_int_clamped(), place.y.round().to_int_clamped())
   })
-}
-
-// The day that the rules give for the first course on Little Ember.
-pub fn first_day() -> Day {
-  send_down(queue, survey(Volcano.ember.hill(), Volcano.ember.first_course()))
 }
 
 pub fn clock(tab: BrowserTab) -> Text { tab.texts(css(".clock")).join("") }

@@ -1,7 +1,6 @@
-import ../rules/course { Bend, laid_out }
-import ../rules/day { send_down }
+import ../rules/course { Bend }
+import ../rules/fixtures { course_from, day_on }
 import ../rules/rider { queue }
-import ../rules/track { survey }
 import ../rules/volcano { Volcano }
 
 test "each mishap has a mark and a tag beside it in the picture, and no tag is on another" (
@@ -9,9 +8,7 @@ test "each mishap has a mark and a tag beside it in the picture, and no tag is o
   bends: List<Bend>,
   is_on_phone: Bool,
 ) {
-  var course = laid_out([])
-  for bend in bends { _ = course.add(bend) }
-  day = send_down(queue, survey(volcano.hill(), course))
+  day = day_on(volcano, course_from(bends))
   everyone = List.filled_by(queue.size, i => i)
 
   // Labels are largest on a phone. The longest tag is a little under 100 of their units wide.

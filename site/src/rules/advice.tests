@@ -3,29 +3,19 @@ import ./course { Course, Width, laid_out }
 import ./cure { is_cured_by }
 import ./day { Day, send_down }
 import ./finding { examine }
+import ./fixtures {
+  Layout, advice_at, advice_for, course_at, day_on, drawn_course, order_of_advice, pip, position_of,
+  words_for,
+}
 import ./goals { is_won }
-import ./link { code_for, read_code }
+import ./link { code_for }
 import ./point { point }
 import ./report { result_of }
 import ./rider { daredevil_position, queue }
 import ./run { Outcome }
 import ./sled { Sled }
 import ./track { survey }
-import ./volcano { Volcano, solution }
-
-pub fn day_on(volcano: Volcano, course: Course) -> Day {
-  send_down(queue, survey(volcano.hill(), course))
-}
-
-pub fn advice_for(volcano: Volcano, course: Course) -> Advice? {
-  match examine(day_on(volcano, course), course, volcano.thrill_wanted) {
-    :perfect => none
-    :plain(run, track) => advise_without_trials(run, track)
-    :fall(fall) => advise_on_fall(fall)
-    :stall(stall) => advise_on_stall(stall)
-    :shortfall(shortfall) => advise_on_thrill(shortfall)
-  }
-}
+import ./volcano { Volcano }
 
 fn says(volcano: Volcano, course: Course, words: Str) -> Bool {
   advice_for(volcano, course) is some(advice) and advice.text.contains(words)
@@ -77,13 +67,6 @@ test "steam isn't blamed where the rider would fly off the bend anyway" {
     == "Bruno flew off bend 1 at 66 km/h. Tilt it more, to 21°, or widen it to 14 m."
   expect cures_at(code) == ([14], [21, 22, 23, 24, 25, 26])
 }
-
-fn advice_at(code: Str) -> Advice? {
-  (volcano, course) = read_code(code) else panic("the link is damaged")
-  advice_for(volcano, course)
-}
-
-pub fn words_for(code: Str) -> Text { advice_at(code)?.text else "nothing" }
 
 // The words that follow the sentence about what happened, which has to name this rider and bend.
 fn suggestion(code: Str, name: Str, bend: Int) -> Text {
@@ -175,7 +158,7 @@ test "nothing that loses the hill is a cure for Kofi, though Mo and Bruno start 
 
 // The widths that are cures, and the tilts.
 fn cures_at(code: Str) -> (List<Int>, List<Int>) {
-  (volcano, course) = read_code(code) else panic("the link is damaged")
+  (volcano, course) = course_at(code)
   :fall(fall) =
     examine(day_on(volcano, course), course, volcano.thrill_wanted) else panic("nobody fell")
   widths = List.filled_by(11, i => i + 4).filter(it => is_cured_by(fall, it, fall.bend().tilt))
@@ -211,7 +194,7 @@ fn staged(outcome: Outcome, past: F64) -> Mishap {
   course = laid_out([(16, 86, 8, 20)])
   track = survey(Volcano.ember.hill(), course)
   last = Sled { along: F64(track.meter_of_bend(0)) + past, speed: 10.0, place: point(0, 0) }
-  run = Run { rider: queue[0], outcome, trail: [last], thrill: 0 }
+  run = Run { rider: queue[pip], outcome, trail: [last], thrill: 0 }
   Mishap {
     run,
     riders: queue,
@@ -251,52 +234,6 @@ test "each other mishap is told as before, near or after its bend" {
 // A day whose advice has to explain why the rider at `position` went off an edge at `bend`.
 type Case { volcano: Volcano, course: Course, day: Day, position: Size, bend: Size }
 
-// The rest of the queue only gets advice on a day that wins the hill, which few slaloms do. Steam
-// causes few of their spills, too.
-pub type Layout = slalom | near_a_win | into_steam
-
-// It has two to five bends.
-fn drawn_slalom(edit dice: random.Rng) -> Text {
-  (volcano, count) = (Volcano.all[dice.below(3)], 2 + dice.below(4))
-  var code = "{volcano.name}", side = 2 * dice.below(2) - 1
-  for i in 1..=count {
-    side = -side
-    (x, y) = (side * (4 + dice.below(20)), 14 + i * 138 / (count + 1) + dice.below(9))
-    code.add("_{x}.{y}.{4 + dice.below(11)}.{dice.below(56) - 10}")
-  }
-
-  code
-}
-
-fn drawn_near_a_win(edit dice: random.Rng) -> Text {
-  volcano = Volcano.all[dice.below(3)]
-  var code = "{volcano.name}"
-  for bend in solution(volcano).bends {
-    (x, y) = (bend.x - 2 + dice.below(5), bend.y - 2 + dice.below(5))
-    code.add("_{x}.{y}.{bend.width + dice.below(2)}.{bend.tilt - 6 + dice.below(9)}")
-  }
-
-  code
-}
-
-// Its first bend is narrow, has little tilt, and is in steam or just behind it.
-fn drawn_into_steam(edit dice: random.Rng) -> Text {
-  (x, y) = (20 + dice.below(9), 54 + dice.below(24))
-  "smoky_{x}.{y}.{4 + dice.below(3)}.{dice.below(12) - 4}_-14.92.8.20_20.128.8.15"
-}
-
-pub fn drawn_course(layout: Layout, edit dice: random.Rng) -> (Volcano, Course) {
-  loop {
-    code = match layout {
-      :slalom => drawn_slalom(edit dice)
-      :near_a_win => drawn_near_a_win(edit dice)
-      :into_steam => drawn_into_steam(edit dice)
-    }
-
-    if read_code(code) is some(drawn) { return drawn }
-  }
-}
-
 // Draws courses until one of them makes a Case.
 fn drawn_case(layout: Layout, seed: u64) -> Case {
   var dice = random.new(seed)
@@ -313,10 +250,6 @@ fn drawn_case(layout: Layout, seed: u64) -> Case {
   }
 }
 
-pub const order_of_advice: List<Text> = [
-  "Pip", "Mo", "Bruno", "Hana", "Oskar", "Nell", "Dev", "Greta", "Kofi", "Yuki",
-]
-
 // Does what a player would: sets the bend's sliders, and sends everyone down again.
 fn Case.is_cured_by(self, width: Width, tilt: Tilt) -> Bool {
   var changed = copy @course
@@ -324,7 +257,7 @@ fn Case.is_cured_by(self, width: Width, tilt: Tilt) -> Bool {
   day = day_on(@volcano, changed)
   for name in order_of_advice {
     if name == queue[@position].name { break }
-    run = day.runs.first_where(it => it.rider.name == name) else panic("nobody")
+    run = day.runs[position_of(name)]
     if run.outcome != :finished { return false }
     if name == "Bruno" and run.thrill < @volcano.thrill_wanted { return false }
   }

@@ -1,3 +1,4 @@
+import ./fixtures { bruno, mo, pip }
 import ./point { Point }
 import ./rider { queue }
 import ./run { Outcome }
@@ -13,19 +14,19 @@ fn perfect_day() -> List<Run> { queue.map(rider => run_of(rider, :finished, 70))
 
 test "a goal stays open until the last rider that it concerns is down" {
   expect verdicts([]) == [:open, :open, :open]
-  expect verdicts(perfect_day()[..8]) == [:open, :open, :open]
-  expect verdicts(perfect_day()[..9]) == [:met, :open, :open]
+  expect verdicts(perfect_day()[..mo]) == [:open, :open, :open]
+  expect verdicts(perfect_day()[..bruno]) == [:met, :open, :open]
   expect verdicts(perfect_day()) == [:met, :met, :met]
 }
 
 test "a goal is missed as soon as a run spoils it" {
-  expect verdicts([run_of(queue[0], :stalled, 0)]) == [:missed, :open, :missed]
+  expect verdicts([run_of(queue[pip], :stalled, 0)]) == [:missed, :open, :missed]
   expect verdicts([run_of(queue[1], :stalled, 0)]) == [:open, :open, :missed]
 }
 
 test "a thrill counts only if it's enough, and the daredevil finishes" {
-  expect verdicts([run_of(queue[9], :finished, 69)]) == [:open, :missed, :open]
-  expect verdicts([run_of(queue[9], :spilled(:flew_off), 500)]) == [:open, :missed, :missed]
+  expect verdicts([run_of(queue[bruno], :finished, 69)]) == [:open, :missed, :open]
+  expect verdicts([run_of(queue[bruno], :spilled(:flew_off), 500)]) == [:open, :missed, :missed]
 }
 
 test "a day has a star for each goal that it met" (mishaps: List<(u8, Outcome, u8)>) {

@@ -1,8 +1,7 @@
-import ./course { laid_out }
+import ./fixtures { course_from }
 
 test "any course reads back from its code" (volcano: Volcano, bends: List<Bend>) {
-  var course = laid_out([])
-  for bend in bends { _ = course.add(bend) }
+  course = course_from(bends)
   expect read_code(code_for(volcano, course)) == (volcano, course)
 }
 

@@ -1,18 +1,20 @@
 import random
-import ./advice { Advice, Layout, advice_for, day_on, drawn_course, order_of_advice }
+import ./advice { Advice }
 import ./course { Bend }
+import ./fixtures {
+  Layout, advice_for, course_at, day_on, drawn_course, order_of_advice, position_of, taken,
+}
 import ./goals { is_won }
 import ./link { code_for, read_code }
 import ./point { point }
 import ./report { trouble_spot }
 import ./rider { queue }
-import ./shortfall { taken }
 import ./sled { Sled }
 
 fn mishap_at(code: Str, name: Str) -> Mishap {
-  (volcano, course) = read_code(code) else panic("the link is damaged")
+  (volcano, course) = course_at(code)
   day = day_on(volcano, course)
-  position = queue.find_where(rider => rider.name == name) else panic("nobody")
+  position = position_of(name)
   (run, track) = (day.runs[position], day.track)
   index = trouble_spot(run, track) else panic("there are no bends")
   thrill_wanted = volcano.thrill_wanted
@@ -83,7 +85,7 @@ test "there's no move for Bruno, if the only way to get him closer spills Pip" {
 }
 
 fn wins(code: Str) -> Bool {
-  (volcano, course) = read_code(code) else panic("the link is damaged")
+  (volcano, course) = course_at(code)
   is_won(day_on(volcano, course).runs, volcano.thrill_wanted)
 }
 
@@ -115,7 +117,7 @@ fn plain_short(code: Str, name: Str) -> Int? {
   (volcano, course) = try read_code(code)
   day = day_on(volcano, course)
   for other in order_of_advice {
-    run = day.runs.first_where(it => it.rider.name == other) else panic("nobody")
+    run = day.runs[position_of(other)]
     if other == name {
       if run.outcome == :finished { return -1 }
       return max((day.track.length() - run.last().along).ceil().to_int_clamped(), 0)
@@ -164,7 +166,7 @@ fn plain_move(code: Str, name: Str) -> (Text, Text)? {
 test "the advice on moving a bend agrees with trying every move" (is_near_a_win: Bool, seed: u64) {
   set_time_limit(120s)
   (code, advice) = drawn_advice(if is_near_a_win { :near_a_win } else { :slalom }, seed)
-  (volcano, course) = read_code(code) else panic("the link is damaged")
+  (volcano, course) = course_at(code)
   (name, _) = advice.text.cut(' ')
   Mishap { run, index, .. } = mishap_at(code, name)
   if plain_move(code, name) is some((words, moved)) {

@@ -1,4 +1,5 @@
 import ./course { laid_out }
+import ./fixtures { pip }
 import ./hill { little_ember }
 import ./point { Point }
 import ./rider { queue }
@@ -14,7 +15,7 @@ fn two_bends() -> Track {
 fn ending(outcome: Outcome, ticks: Size) -> Run {
   places = [0, 1].map(bend => Sled { along: F64(two_bends().meter_of_bend(bend)), place: Point {} })
   trail = List.filled(81, places[0]) + List.filled(ticks, places[1])
-  Run { rider: queue[0], outcome, trail, thrill: 0 }
+  Run { rider: queue[pip], outcome, trail, thrill: 0 }
 }
 
 test "flying off is blamed on the bend that the rider was in three quarters of a second before" {
@@ -40,7 +41,7 @@ test "any mishap is at its bend up to 20 m either way, and no further" {
   (past, word) = each((-20.01, "before"), (-20.0, "at"), (20.0, "at"), (20.01, "after"))
   (track, bend) = (two_bends(), each(0, 1))
   last = Sled { along: F64(track.meter_of_bend(bend)) + past, place: Point {} }
-  ended = Run { rider: queue[0], outcome, trail: [last], thrill: 0 }
+  ended = Run { rider: queue[pip], outcome, trail: [last], thrill: 0 }
   expect result_of(ended, track) == "{verb} {word} bend {bend + 1}"
 }
 

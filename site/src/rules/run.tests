@@ -1,12 +1,13 @@
 import ./course { Tilt, Width, laid_out }
+import ./fixtures
 import ./hill { Hill, Patch, little_ember }
 import ./point { point }
 import ./rider { queue }
 import ./track { survey }
 
 const ramp = Hill { top_slope: 0.75, foot_slope: 0.75 }
-const pip = queue[0]
-const bruno = queue[9]
+const pip = queue[fixtures.pip]
+const bruno = queue[fixtures.bruno]
 
 fn slalom(width: Width, tilt: Tilt) -> Track {
   places = [(14, 44), (-18, 72), (20, 102), (-12, 130)]

@@ -1,18 +1,9 @@
 import random
-import ./advice { Layout, drawn_course }
-import ./day { Day, send_down }
-import ./link { read_code }
-import ./rider { queue }
-import ./track { survey }
-
-fn day_at(code: Str) -> Day {
-  (volcano, course) = read_code(code) else panic("the link is damaged")
-  send_down(queue, survey(volcano.hill(), course))
-}
+import ./fixtures { Layout, bruno, day_at, day_on, drawn_course, position_of }
 
 fn shares_at(code: Str, name: Str) -> List<Int> {
   day = day_at(code)
-  shares_of(day.runs.first_where(run => run.rider.name == name) else panic("nobody"), day.track)
+  shares_of(day.runs[position_of(name)], day.track)
 }
 
 test "Bruno's thrill is split among the bends that earned it" {
@@ -29,8 +20,8 @@ test "a rider who spills has no share of the bends that they never came near" {
 
 test "shares that would both round up still add up to the thrill" {
   day = day_at("ember_-7.58.12.17_10.115.11.31")
-  expect earnings_of(day.runs[9], day.track).map(it => it.to_fixed(2)) == ["0.70", "29.65"]
-  expect day.runs[9].thrill == 30 and shares_of(day.runs[9], day.track) == [1, 29]
+  expect earnings_of(day.runs[bruno], day.track).map(it => it.to_fixed(2)) == ["0.70", "29.65"]
+  expect day.runs[bruno].thrill == 30 and shares_of(day.runs[bruno], day.track) == [1, 29]
 }
 
 expect shares_at("ember", "Bruno").is_empty()
@@ -81,7 +72,7 @@ fn halfway_after(bend: Size, track: Track) -> F64 {
 test "every rider's shares agree with a plain version of the rule" (layout: Layout, seed: u64) {
   var dice = random.new(seed)
   (volcano, course) = drawn_course(layout, edit dice)
-  day = send_down(queue, survey(volcano.hill(), course))
+  day = day_on(volcano, course)
   for run in day.runs {
     expect shares_of(run, day.track) == plain_shares(run, day.track)
   }

@@ -1,9 +1,10 @@
 import random
-import ./advice { Advice, advice_for, day_on, words_for }
 import ./finding { examine }
+import ./fixtures {
+  advice_for, bruno, course_at, day_at, day_on, mo, position_of, solution, taken, words_for,
+}
 import ./link { code_for, read_code }
-import ./run { Run }
-import ./volcano { Volcano, solution }
+import ./volcano { Volcano }
 
 fn shortfall_at(code: Str) -> Shortfall? {
   (volcano, course) = try read_code(code)
@@ -32,26 +33,21 @@ test "the advice may be to tilt a bend, or to move it" {
 test "a nudge that would give Bruno more is passed over, if Kofi then wouldn't finish" {
   code = "ember_-13.63.5.14_18.105.10.23"
   expect words_for(code) == "Bruno wanted 15 more thrill. Move bend 2 down by 2 m, and he gets 57."
-  tilted = runs_at("ember_-13.63.5.14_18.105.10.26")
-  expect tilted[9].thrill == 59 and tilted[6].outcome != :finished
+  tilted = day_at("ember_-13.63.5.14_18.105.10.26").runs
+  expect tilted[bruno].thrill == 59 and tilted[position_of("Kofi")].outcome != :finished
   expect thrill_with(code, 2, :tilt_more) is none
 }
 
 test "a nudge that spills Mo is no help, and nor is one that leaves the thrill as it was" {
   expect words_for("step_21.69.8.23_-20.114.5.24")
     == "Bruno wanted 29 more thrill. No small change adds any safely. Try another line."
-  tilted = runs_at("step_21.69.8.26_-20.114.5.24")
-  expect tilted[9].thrill == 80 and tilted[8].outcome is :spilled(_)
-  expect runs_at("step_21.69.9.23_-20.114.5.24")[9].thrill == 71
+  tilted = day_at("step_21.69.8.26_-20.114.5.24").runs
+  expect tilted[bruno].thrill == 80 and tilted[mo].outcome is :spilled(_)
+  expect day_at("step_21.69.9.23_-20.114.5.24").runs[bruno].thrill == 71
 }
 
 expect words_for("ember")
   == "Bruno wanted 70 more thrill. No small change adds any safely. Try another line."
-
-fn runs_at(code: Str) -> List<Run> {
-  (volcano, course) = read_code(code) else panic("the link is damaged")
-  day_on(volcano, course).runs
-}
 
 // Draws courses until Bruno is short of thrill on one. They're gentler than a volcano's solution,
 // and some have a slider near its end, or a bend close to another.
@@ -75,8 +71,8 @@ fn drawn_shortfall(seed: u64) -> Text {
 // the words for the best, and its code.
 fn plain_tip(code: Str) -> (Text, Text)? {
   (_, course) = try read_code(code)
-  before = runs_at(code)
-  var most = before[9].thrill, best: (Text, Text)? = none
+  before = day_at(code).runs
+  var most = before[bruno].thrill, best: (Text, Text)? = none
   for index, Bend { x, y, width, tilt } in course.bends {
     bend = "bend {index + 1}"
     for (words, spelled) in [
@@ -92,12 +88,12 @@ fn plain_tip(code: Str) -> (Text, Text)? {
       var parts: List<Text> = code.split('_').list().map(part => "{part}")
       parts[index + 1] = spelled
       if read_code(parts.join("_")) is none { continue }
-      after = runs_at(parts.join("_"))
+      after = day_at(parts.join("_")).runs
       lost = List
         .filled_by(10, i => i)
         .count(i => before[i].outcome == :finished and after[i].outcome != :finished)
-      if lost == 0 and after[9].thrill > most {
-        most = after[9].thrill
+      if lost == 0 and after[bruno].thrill > most {
+        most = after[bruno].thrill
         best = ("{words}, and he gets {most}.", parts.join("_"))
       }
     }
@@ -109,15 +105,11 @@ fn plain_tip(code: Str) -> (Text, Text)? {
 test "the advice on thrill agrees with trying every nudge" (seed: u64) {
   set_time_limit(120s)
   code = drawn_shortfall(seed)
-  (volcano, course) = read_code(code) else panic("the link is damaged")
+  (volcano, course) = course_at(code)
   advice = advice_for(volcano, course) else panic("there's no advice")
-  wish = "Bruno wanted {volcano.thrill_wanted - runs_at(code)[9].thrill} more thrill."
+  wish = "Bruno wanted {volcano.thrill_wanted - day_at(code).runs[bruno].thrill} more thrill."
   tip = plain_tip(code)
   words = tip?.0 else "No small change adds any safely. Try another line."
   expect advice.text == "{wish} {words}"
   expect taken(advice, course).map(nudged => code_for(volcano, nudged)) == tip?.1
-}
-
-pub fn taken(advice: Advice, course: Course) -> Course? {
-  (try advice.nudge).applied_to(course.bends, try advice.bend)
 }

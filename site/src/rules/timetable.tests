@@ -1,13 +1,9 @@
-import ./course { Bend, laid_out }
-import ./day { send_down }
-import ./rider { queue }
-import ./track { survey }
+import ./course { Bend }
+import ./fixtures { course_from, day_on }
 import ./volcano { Volcano }
 
 test "no sled catches up with an earlier one" (volcano: Volcano, bends: List<Bend>) {
-  var course = if bends.is_empty() { volcano.first_course() } else { laid_out([]) }
-  for bend in bends { _ = course.add(bend) }
-  day = send_down(queue, survey(volcano.hill(), course))
+  day = day_on(volcano, if bends.is_empty() { volcano.first_course() } else { course_from(bends) })
   timetable = schedule(day)
 
   for now in 0..timetable.end by 10 {

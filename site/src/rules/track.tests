@@ -1,4 +1,5 @@
 import ./course { Bend, bend_near, laid_out }
+import ./fixtures { course_from }
 import ./hill { Patch }
 
 const ramp = Hill { top_slope: 0.75, foot_slope: 0.75 }
@@ -59,9 +60,7 @@ test "the part of a track that's in steam is marked" {
 }
 
 test "any course heads down the hill all the way from the gate to the finish" (bends: List<Bend>) {
-  var course = laid_out([])
-  for bend in bends { _ = course.add(bend) }
-  stations = survey(ramp, course).stations
+  stations = survey(ramp, course_from(bends)).stations
   expect stations[0].place == point(0, gate_y)
   expect stations[stations.size - 1].place.distance_to(point(0, finish_y)) <= 1.01
   for i in 1..stations.size { expect stations[i - 1].place.y < stations[i].place.y }

@@ -1,14 +1,11 @@
 import test_tabs { BrowserTab, TestColor, css, open_blank_tab }
-import ../helpers { color_on, first_day, open_game, slide, turn_back_to_noon }
+import ../helpers { color_on, open_game, slide, turn_back_to_noon }
 import ../picture/camera { Camera, picture_width }
 import ../picture/trails { resting_spot }
-import ../rules/course { laid_out }
-import ../rules/day { send_down }
+import ../rules/fixtures { bruno, day_at, first_day, pip }
 import ../rules/ground { Cell }
 import ../rules/point { Point, point }
-import ../rules/rider { queue }
 import ../rules/run { thrill_at }
-import ../rules/track { survey }
 import ../rules/volcano { Volcano }
 
 with test_tabs
@@ -44,12 +41,12 @@ test "going back to the morning takes away the later tracks" {
 test "the daredevil's line and his spill are in his color" {
   tab = open_game()
   tab.click("Skip to sunset")
-  bruno = first_day().runs[9]
-  on_line = color_on(tab, "trails", bruno.trail[bruno.trail.size - 12].place)
+  run = first_day().runs[bruno]
+  on_line = color_on(tab, "trails", run.trail[run.trail.size - 12].place)
   expect on_line.r > 200 and on_line.g < 110
 
   zoom = tab.bounding_box(css(".slope")).width / picture_width
-  cross = resting_spot(Camera(Volcano.ember.hill()), first_day().track, bruno) * zoom
+  cross = resting_spot(Camera(Volcano.ember.hill()), first_day().track, run) * zoom
   expect tab.color_at(css("#trails"), cross.x, cross.y)
     == TestColor { r: 255, g: 79, b: 123, a: 255 }
 }
@@ -71,7 +68,7 @@ test "the Thrill view is dull where Bruno earned nothing, and brighter the faste
 
   day = first_day()
   colors = [0.0, 2.0, 6.0, 12.0].map(rate => {
-    sled = day.runs[9].trail.first_where(it => 40.0 * thrill_at(it, day.track) >= rate)
+    sled = day.runs[bruno].trail.first_where(it => 40.0 * thrill_at(it, day.track) >= rate)
     color_on(tab, "trails", sled?.place else panic("he never earns that fast"))
   })
 
@@ -83,19 +80,21 @@ test "the Thrill view is dull where Bruno earned nothing, and brighter the faste
 test "the Thrill view has only Bruno's line, which ends where he spilled and isn't there at noon" {
   set_time_limit(120s)
   tab = thrill_view()
-  (pip, bruno) = (first_day().runs[0], first_day().runs[9])
-  near_the_end = bruno.trail[bruno.trail.size - 4].place
+  (pips_run, brunos_run) = (first_day().runs[pip], first_day().runs[bruno])
+  near_the_end = brunos_run.trail[brunos_run.trail.size - 4].place
   expect color_on(tab, "trails", near_the_end).a == 255
 
   // What's left is the faint glaze of the packed ground.
-  further_down = pip.trail.filter(sled => sled.along > bruno.last().along + 20.0)
+  further_down = pips_run.trail.filter(sled => sled.along > brunos_run.last().along + 20.0)
   for i in 0..further_down.size by 40 {
     expect color_on(tab, "trails", further_down[i].place).a < 64
   }
 
   turn_back_to_noon(tab)
   expect tab.is_visible("Waiting for Bruno's run to end")
-  expect [bruno.trail[40].place, near_the_end].all(place => color_on(tab, "trails", place).a < 64)
+  expect [brunos_run.trail[40].place, near_the_end].all(
+    place => color_on(tab, "trails", place).a < 64
+  )
 }
 
 test "Pip's whole line is dull in the Thrill view, with no beads for braking" {
@@ -103,7 +102,7 @@ test "Pip's whole line is dull in the Thrill view, with no beads for braking" {
   tab = thrill_view()
   tab.click("Pick out Pip")
   expect tab.is_visible("Where Pip earned thrill") and not tab.is_visible("Where Pip braked")
-  trail = first_day().runs[0].trail
+  trail = first_day().runs[pip].trail
   for tick in 0..trail.size by 30 { expect color_on(tab, "trails", trail[tick].place) == dull }
 }
 
@@ -141,16 +140,17 @@ test "the queue at the gate empties, and the six who finish gather at the bottom
 
 test "the light of Pip's gaze stops at the steam, until its far side is 4 m away" {
   set_time_limit(120s)
-  track = survey(Volcano.smoky.hill(), laid_out([(-14, 70, 6, 19), (9, 107, 9, 29)]))
+  code = "smoky_-14.70.6.19_9.107.9.29"
+  day = day_at(code)
+  (track, trail) = (day.track, day.runs[pip].trail)
   expect track.curves.find_where(curve => curve.is_in_steam) == 41
   expect track.curves.find_last_where(curve => curve.is_in_steam) == 47
-  pip = send_down(queue, track).runs[0]
 
   tab = open_blank_tab()
-  tab.visit("/?run=smoky_-14.70.6.19_9.107.9.29")
+  tab.visit("/?run={code}")
   tab.click("Skip to sunset")
   for (meter, sees_past) in [(36, false), (42, false), (43, true)] {
-    tick = pip.trail.find_where(sled => sled.along >= F64(meter)) else panic("Pip stops short")
+    tick = trail.find_where(sled => sled.along >= F64(meter)) else panic("Pip stops short")
     slide(tab, "Time of day", tick)
     expect is_lit(tab, track.place_at(F64(meter) + 3.5, 0.0))
     expect is_lit(tab, track.place_at(49.5, 0.0)) == sees_past
@@ -171,12 +171,12 @@ fn at_sunset(code: Str, width: Int) -> BrowserTab {
 
 test "a rider who flies off the side of the picture is marked inside it" {
   set_time_limit(120s)
-  hill = Volcano.smoky.hill()
-  day = send_down(queue, survey(hill, laid_out([(-59, 145, 7, 11)])))
-  cross = resting_spot(Camera(hill), day.track, day.runs[9])
-  expect day.runs[9].outcome == :spilled(:flew_off) and cross.x > 0.0
+  code = "smoky_-59.145.7.11"
+  day = day_at(code)
+  cross = resting_spot(Camera(Volcano.smoky.hill()), day.track, day.runs[bruno])
+  expect day.runs[bruno].outcome == :spilled(:flew_off) and cross.x > 0.0
 
-  tab = at_sunset("smoky_-59.145.7.11", 1280)
+  tab = at_sunset(code, 1280)
   pixel = cross * (tab.bounding_box(css(".slope")).width / picture_width)
   expect tab.color_at(css("#trails"), pixel.x, pixel.y)
     == TestColor { r: 255, g: 79, b: 123, a: 255 }

@@ -1,5 +1,6 @@
 import test_tabs { css }
-import ../helpers { at_sunset, color_on, first_day, open_game, slide }
+import ../helpers { at_sunset, color_on, open_game, slide }
+import ../rules/fixtures { bruno, first_day, mo, pip }
 
 with test_tabs
 
@@ -11,8 +12,8 @@ test "the queue is listed before anyone goes" {
   tab = open_game()
   expect tab.texts(css(".rider b")) == names
   expect tab.texts(css(".result")) == List.filled(10, "Waiting")
-  expect tab.texts(css(".rider small"))[9] == "128 kg, fearless, brakes late"
-  expect tab.texts(css(".cell-start"))[9] == "17:00"
+  expect tab.texts(css(".rider small"))[bruno] == "128 kg, fearless, brakes late"
+  expect tab.texts(css(".cell-start"))[bruno] == "17:00"
 }
 
 test "a whole day records each rider once, in starting order, however often it's watched" {
@@ -29,7 +30,7 @@ test "a whole day records each rider once, in starting order, however often it's
 
   // Pip's best is 8.9 m/s, and Bruno's is 16.1.
   speeds = tab.texts(css(".cell-speed"))
-  expect speeds[0] == "32" and speeds[9] == "58"
+  expect speeds[pip] == "32" and speeds[bruno] == "58"
   expect tab.texts(css(".cell-thrill")) == first_day().runs.map(run => "{run.thrill}")
 }
 
@@ -55,13 +56,13 @@ test "a day that's cut short by an edit still records everyone" {
   tab = open_game()
   tab.click("Send the riders")
   slide(tab, "Tilt", 45)
-  expect tab.texts(css(".result"))[9] == "Spilled at bend 2"
+  expect tab.texts(css(".result"))[bruno] == "Spilled at bend 2"
 }
 
 test "picking out a rider shows where they braked, until they're picked again" {
   tab = open_game()
   tab.click("Skip to sunset")
-  trail = first_day().runs[8].trail
+  trail = first_day().runs[mo].trail
   braking = List.filled_by(trail.size / 3, i => trail[3 * i]).first_where(sled => sled.is_braking)
     else panic("Mo never brakes")
   tab.click("Pick out Mo")
@@ -78,7 +79,7 @@ test "the longest result can be read to its end, at any width" {
       + "_-2.90.14.1_0.98.14.5_-1.106.14.1_34.146.4.44"
   )
 
-  expect tab.texts(css(".result"))[0] == "Spilled before bend 12"
+  expect tab.texts(css(".result"))[pip] == "Spilled before bend 12"
   for width in [1280, 360, 500, 860, 1920] {
     tab.resize(width, 800)
     expect not tab.overflows_horizontally(css("tbody tr:first-child .result"))

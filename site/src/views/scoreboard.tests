@@ -1,5 +1,6 @@
 import json
 import test_tabs { BrowserTab, css, open_tab, role, wait }
+import ../rules/fixtures { bruno, mo, pip }
 import ../rules/progress { Best, Progress }
 import ../helpers {
   at_sunset, bank_the_bends, code_of, nearly_won, open_game, remark, send, shape, sixteen_bends,
@@ -64,8 +65,8 @@ test "a stall names a move that can be tried, and one Undo puts it back" {
   tab.click("Giant's Step")
   expect tab.has_text(css(".remark"), "flat terrace")
   tab.click("Skip to sunset")
-  expect tab.texts(css(".result"))[0] == "Stalled after bend 2"
-  expect tab.texts(css(".result"))[9] == "Spilled at bend 2"
+  expect tab.texts(css(".result"))[pip] == "Stalled after bend 2"
+  expect tab.texts(css(".result"))[bruno] == "Spilled at bend 2"
   wait(1s)
   advice = "Pip ran out of speed after bend 2. Move bend 1 left by 2 m, and Pip finishes."
   expect remark(tab) == "{advice} Try it"
@@ -76,7 +77,7 @@ test "a stall names a move that can be tried, and one Undo puts it back" {
   expect remark(tab) == "Before your change: {advice}"
   expect code_of(tab) == "step_17.52.9.25_-17.86.8.15_26.124.8.15"
   send(tab)
-  expect tab.texts(css(".result"))[0].starts_with("Finished")
+  expect tab.texts(css(".result"))[pip].starts_with("Finished")
   tab.click("Undo")
   expect code_of(tab) == "step_19.52.9.25_-17.86.8.15_26.124.8.15" and tab.is_disabled("Undo")
 }
@@ -216,7 +217,7 @@ test "a spill that's far past its bend is after it, in the table and the advice"
   set_time_limit(120s)
   tab = at_sunset("ember_16.86.12.26")
   results = tab.texts(css(".result"))
-  expect results[0] == "Spilled after bend 1" and results[8] == "Spilled after bend 1"
+  expect results[pip] == "Spilled after bend 1" and results[mo] == "Spilled after bend 1"
   expect tab.texts(css(".remark"))
     == ["Pip flew off after bend 1 at 47 km/h. Tilt it more, to 28°. Fix bend 1"]
 }
@@ -225,7 +226,7 @@ test "a spill that's far past its bend is after it, in the table and the advice"
 test "a spill that's well short of its bend is before it, in the table and the advice" {
   set_time_limit(120s)
   tab = at_sunset("step_21.70.8.22_-16.112.9.26")
-  expect tab.texts(css(".result"))[8] == "Spilled before bend 1"
+  expect tab.texts(css(".result"))[mo] == "Spilled before bend 1"
   expect tab.has_text(css(".remark"), "Mo was too slow for the bank before bend 1, and slid off")
 }
 
@@ -238,7 +239,7 @@ test "a bank that's too steep leads to the tilt, and less of it cures the spill"
   expect shape(tab) == ["8 m", "32°"] and tab.is_focused("Tilt")
   slide(tab, "Tilt", 30)
   tab.click("Skip to sunset")
-  expect tab.texts(css(".result"))[8].starts_with("Finished")
+  expect tab.texts(css(".result"))[mo].starts_with("Finished")
 }
 
 // Going a degree at a time, a player would be sent from 5° to 6° and back.
@@ -303,7 +304,7 @@ test "the slowest advice that's known is worked out in full" {
 test "a day is judged by its own volcano's thrill, and its stars go to that volcano" {
   set_time_limit(120s)
   tab = at_sunset("step_-13.61.14.22_3.93.12.30_-26.136.14.37")
-  expect tab.texts(css(".cell-thrill"))[9] == "91"
+  expect tab.texts(css(".cell-thrill"))[bruno] == "91"
   expect verdicts(tab) == ["met", "missed", "met"]
   expect tab.texts(css(".remark"))[0].starts_with("Bruno wanted 9 more thrill.")
   expect tab.texts(css(".earned")) == ["", "★★", ""]
@@ -399,7 +400,7 @@ test "on a long course too, the day that's sent has the thrill that was promised
   (promise, before) = (remark(tab), tab.texts(css(".result")))
   tab.click("Try it")
   send(tab)
-  expect promise.ends_with("and he gets {tab.texts(css(".cell-thrill"))[9]}. Try it")
+  expect promise.ends_with("and he gets {tab.texts(css(".cell-thrill"))[bruno]}. Try it")
   for position, result in tab.texts(css(".result")) {
     expect result.starts_with("Finished") or not before[position].starts_with("Finished")
   }

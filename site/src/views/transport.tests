@@ -1,5 +1,6 @@
 import test_tabs { css, wait }
-import ../helpers { clock, color_on, first_day, open_game, slide, stars_shown }
+import ../helpers { clock, color_on, open_game, slide, stars_shown }
+import ../rules/fixtures { first_day, pip }
 
 with test_tabs
 
@@ -39,7 +40,7 @@ test "the day stops at sunset, and can be watched again" {
 
 test "a sled is drawn where its run has got to" {
   tab = open_game()
-  trail = first_day().runs[0].trail
+  trail = first_day().runs[pip].trail
   tab.click("Send the riders")
   slide(tab, "Time of day", 300)
   expect color_on(tab, "sleds", trail[300].place).a == 255
@@ -51,7 +52,7 @@ test "changing the course ends the day, and the next starts from the morning" {
   tab.click("Send the riders")
   slide(tab, "Time of day", 300)
   slide(tab, "Tilt", 30)
-  expect color_on(tab, "sleds", first_day().runs[0].trail[300].place).a == 0
+  expect color_on(tab, "sleds", first_day().runs[pip].trail[300].place).a == 0
   tab.click("Send the riders")
   expect tab.value("Time of day") == "0"
 }
@@ -73,7 +74,7 @@ test "an edit shows the whole day and earns its stars, and Undo picks it up wher
 test "the course is lit for the 14 m that Pip can see, and no further" {
   tab = open_game()
   day = first_day()
-  along = day.runs[0].trail[300].along
+  along = day.runs[pip].trail[300].along
   tab.click("Send the riders")
   slide(tab, "Time of day", 300)
   expect color_on(tab, "sleds", day.track.place_at(along + 12.0, 0.0)).a > 0
