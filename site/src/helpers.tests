@@ -8,27 +8,31 @@ import ./rules/progress { Progress }
 import ./rules/timetable { schedule }
 import ./rules/volcano { Volcano }
 
-pub fn open_game() -> BrowserTab {
-  tab = open_tab("/")
+fn address_of(code: Str) -> Text {
+  if code.is_empty() { "/" } else { "/?run={code}" }
+}
+
+// With a code, it opens on that course, as a link would.
+pub fn open_game(code: Str = "") -> BrowserTab {
+  tab = open_tab(address_of(code))
   tab.set_frame_rate(10)
   tab
 }
 
-pub fn open_on_a_phone(width: Int = 390, height: Int = 750) -> BrowserTab {
+pub fn open_on_a_phone(code: Str = "", width: Int = 390, height: Int = 750) -> BrowserTab {
   tab = open_blank_tab()
   tab.add_touch_screen()
 
   // A finger's every move waits for a frame, which comes sooner with no smoke to draw.
   tab.set_reduced_motion(true)
   tab.resize(width, height)
-  tab.visit("/")
+  tab.visit(address_of(code))
   tab.set_frame_rate(10)
   tab
 }
 
 pub fn at_sunset(code: Str) -> BrowserTab {
-  tab = open_tab("/?run={code}")
-  tab.set_frame_rate(10)
+  tab = open_game(code: code)
   send(tab)
   tab
 }
@@ -97,8 +101,7 @@ pub fn saved_course(tab: BrowserTab) -> Course {
 
 // Whether the page shows this course on Little Ember, from its numbers to its sliders' knobs.
 pub fn shows(tab: BrowserTab, course: Course) -> Bool {
-  number = tab.texts(css(`.chip[aria-pressed="true"]`))[0].to_int() else panic("a chip is blank")
-  bend = course.bends.get(number - 1) else return false
+  bend = course.bends.get(selected_number(tab) - 1) else return false
   handles(tab) == course.bends.map(it => (Int(it.x), Int(it.y)))
     and shape(tab) == ["{bend.width} m", "{bend.tilt}°"]
     and (tab.value("Width"), tab.value("Tilt")) == ("{bend.width}", "{bend.tilt}")
@@ -108,6 +111,10 @@ pub fn shows(tab: BrowserTab, course: Course) -> Bool {
 pub fn is_untouched(tab: BrowserTab) -> Bool {
   first = Volcano.ember.first_course()
   shows(tab, first) and saved_course(tab) == first and tab.is_disabled(role(:button, "Undo"))
+}
+
+pub fn selected_number(tab: BrowserTab) -> Int {
+  tab.texts(css(`.chip[aria-pressed="true"]`))[0].to_int() else panic("a chip has no number")
 }
 
 // The selected bend's width and tilt.
@@ -147,13 +154,17 @@ pub fn pinch(tab: BrowserTab, fingers: [(Text, Point)], way: Point) {
 // How far down the window the hill is, which falls as the page scrolls.
 pub fn hill_top(tab: BrowserTab) -> F64 { tab.bounding_box(css(".slope")).y }
 
+// Where a bend's handle is, in pixels from the picture's corner.
+pub fn middle_of(tab: BrowserTab, number: Int) -> Point {
+  (box, slope) = (tab.bounding_box("Bend {number}"), tab.bounding_box(css(".slope")))
+  Point { x: box.x + box.width / 2.0 - slope.x, y: box.y + box.height / 2.0 - slope.y }
+}
+
 // Where on Little Ember each bend's handle is, to the nearest meter.
 pub fn handles(tab: BrowserTab) -> List<(Int, Int)> {
-  slope = tab.bounding_box(css(".slope"))
+  zoom = picture_width / tab.bounding_box(css(".slope")).width
   List.filled_by(tab.count(css(".handle")), i => {
-    box = tab.bounding_box("Bend {i + 1}")
-    middle = Point { x: box.x + box.width / 2.0 - slope.x, y: box.y + box.height / 2.0 - slope.y }
-    place = Camera(Volcano.ember.hill()).place_under(middle * (picture_width / slope.width))
+    place = Camera(Volcano.ember.hill()).place_under(middle_of(tab, i + 1) * zoom)
     (place.x.round().to_int_clamped(), place.y.round().to_int_clamped())
   })
 }

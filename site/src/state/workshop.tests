@@ -1,5 +1,5 @@
-import test_tabs { css }
-import ../helpers { bank_the_bends, open_game, shape, slide, stars_shown }
+import test_tabs
+import ../helpers { bank_the_bends, open_game, remark, shape, slide, stars_shown }
 
 with test_tabs
 
@@ -22,7 +22,7 @@ test "stars are earned when the day ends, and a worse day doesn't take them back
   tab.click("Send the riders")
   expect stars_shown(tab) == [0, 0, 0]
   tab.click("Skip to sunset")
-  expect stars_shown(tab) == [3, 0, 0] and tab.has_text(css(".remark"), "record here is 84 thrill")
+  expect stars_shown(tab) == [3, 0, 0] and remark(tab).contains("record here is 84 thrill")
   tab.click("Start over")
   tab.click("Skip to sunset")
   tab.reload()

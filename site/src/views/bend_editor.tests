@@ -1,8 +1,8 @@
 import random
-import test_tabs { css, open_tab, wait }
+import test_tabs { css }
 import ../helpers {
   code_of, color_on, drag_through, handles, hill_top, is_untouched, open_game, open_on_a_phone,
-  pixel_on, shape, sixteen_bends, slide, slide_through, swipe,
+  pixel_on, send, shape, sixteen_bends, slide, slide_through, swipe,
 }
 import ../rules/course { Bend, bend_near, laid_out }
 import ../rules/hill { little_ember }
@@ -69,8 +69,7 @@ test "after the advice has led to one slider, a drag of the other and back saves
   set_time_limit(120s)
   tab = open_game()
   tab.click("Old Smoky")
-  tab.click("Skip to sunset")
-  wait(1s)
+  send(tab)
   tab.click("Fix bend 2")
   slide_through(tab, "Width", [14])
   expect shape(tab) == ["14 m", "20°"]
@@ -170,7 +169,7 @@ test "the keyboard adds a bend halfway along the longest stretch, and can move i
 }
 
 test "Add is disabled on a full hill, and fills the only gap that there is" {
-  tab = open_tab("/?run={sixteen_bends}")
+  tab = open_game(code: sixteen_bends)
   expect tab.is_disabled("Add a bend")
   tab.click("Edit bend 9")
   tab.click("Remove")
@@ -180,7 +179,7 @@ test "Add is disabled on a full hill, and fills the only gap that there is" {
 }
 
 test "a bend on a straight is high on the same side in its cross-section as on the hill" {
-  tab = open_tab("/?run=ember_0.80.8.30")
+  tab = open_game(code: "ember_0.80.8.30")
   expect color_on(tab, "course", point(-5, 80)).a == 255
   expect color_on(tab, "course", point(5, 80)).a == 0
   expect tab.attribute(css(".cross-section g"), "transform") == "rotate(30)"
@@ -195,7 +194,7 @@ test "every bend's cross-section leans as the track does there" {
     _ = course.add(Bend { ..bend_near(x, y), tilt: [-10, 15, 45][dice.below(3)] })
   }
 
-  (tab, track) = (open_tab("/?run={code_for(:ember, course)}"), survey(little_ember, course))
+  (tab, track) = (open_game(code: code_for(:ember, course)), survey(little_ember, course))
   for i, bend in course.bends {
     tab.click("Edit bend {i + 1}")
     is_high_on_left = track.stations[track.meter_of_bend(i)].tilt > 0.0

@@ -1,5 +1,7 @@
 import test_tabs { BrowserTab, TestColor, css, open_blank_tab }
-import ../helpers { color_on, open_game, slide, turn_back_to_noon }
+import ../helpers {
+  at_sunset, color_on, open_game, open_on_a_phone, send, slide, turn_back_to_noon,
+}
 import ../picture/camera { Camera, picture_width }
 import ../picture/trails { resting_spot }
 import ../rules/fixtures { bruno, day_at, first_day, pip }
@@ -146,8 +148,7 @@ test "the light of Pip's gaze stops at the steam, until its far side is 4 m away
   expect track.curves.find_where(curve => curve.is_in_steam) == 41
   expect track.curves.find_last_where(curve => curve.is_in_steam) == 47
 
-  tab = open_blank_tab()
-  tab.visit("/?run={code}")
+  tab = open_game(code: code)
   tab.click("Skip to sunset")
   for (meter, sees_past) in [(36, false), (42, false), (43, true)] {
     tick = trail.find_where(sled => sled.along >= F64(meter)) else panic("Pip stops short")
@@ -161,14 +162,6 @@ fn is_lit(tab: BrowserTab, place: Point) -> Bool {
   color_on(tab, "sleds", place, volcano: :smoky).a > 0
 }
 
-fn at_sunset(code: Str, width: Int) -> BrowserTab {
-  tab = open_blank_tab()
-  tab.resize(width, 800)
-  tab.visit("/?run={code}")
-  tab.click("Skip to sunset")
-  tab
-}
-
 test "a rider who flies off the side of the picture is marked inside it" {
   set_time_limit(120s)
   code = "smoky_-59.145.7.11"
@@ -176,7 +169,7 @@ test "a rider who flies off the side of the picture is marked inside it" {
   cross = resting_spot(Camera(Volcano.smoky.hill()), day.track, day.runs[bruno])
   expect day.runs[bruno].outcome == :spilled(:flew_off) and cross.x > 0.0
 
-  tab = at_sunset(code, 1280)
+  tab = at_sunset(code)
   pixel = cross * (tab.bounding_box(css(".slope")).width / picture_width)
   expect tab.color_at(css("#trails"), pixel.x, pixel.y)
     == TestColor { r: 255, g: 79, b: 123, a: 255 }
@@ -184,7 +177,8 @@ test "a rider who flies off the side of the picture is marked inside it" {
 
 test "ten mishaps at the last bend don't push their tags off the foot of the picture" {
   set_time_limit(120s)
-  tab = at_sunset("ember_11.44.8.30_-14.72.8.30_16.102.8.30_-20.140.4.-10", 390)
+  tab = open_on_a_phone(code: "ember_11.44.8.30_-14.72.8.30_16.102.8.30_-20.140.4.-10", height: 800)
+  send(tab)
   expect tab.count(css(".result.mishap")) == 10
   box = tab.bounding_box(css(".slope"))
   for x in 0..box.width.to_int_clamped() by 10 {

@@ -1,5 +1,5 @@
 import json
-import test_tabs { BrowserTab, css, open_tab, role, wait }
+import test_tabs { BrowserTab, css, role, wait }
 import ../rules/fixtures { bruno, mo, pip }
 import ../rules/progress { Best, Progress }
 import ../helpers {
@@ -17,7 +17,7 @@ test "the first day says what went wrong, and leads to the bend at fault" {
   tab.click("Skip to sunset")
   expect verdicts(tab) == ["met", "missed", "missed"]
   wait(1s)
-  expect tab.has_text(css(".remark"), "Bruno flew off bend 2")
+  expect remark(tab).contains("Bruno flew off bend 2")
   tab.click("Fix bend 2")
   expect shape(tab) == ["8 m", "18°"] and tab.is_focused("Tilt")
 }
@@ -28,7 +28,7 @@ test "a changed course has earned nothing yet, and its old advice says that it's
   slide(tab, "Tilt", 30)
   wait(1s)
   expect verdicts(tab) == ["open", "open", "open"]
-  expect tab.has_text(css(".remark"), "Before your change: Bruno flew off")
+  expect remark(tab).contains("Before your change: Bruno flew off")
 }
 
 test "banking the first course wins the hill, and leads to the next" {
@@ -63,7 +63,7 @@ test "a stall names a move that can be tried, and one Undo puts it back" {
   set_time_limit(120s)
   tab = open_game()
   tab.click("Giant's Step")
-  expect tab.has_text(css(".remark"), "flat terrace")
+  expect remark(tab).contains("flat terrace")
   tab.click("Skip to sunset")
   expect tab.texts(css(".result"))[pip] == "Stalled after bend 2"
   expect tab.texts(css(".result"))[bruno] == "Spilled at bend 2"
@@ -156,7 +156,7 @@ test "no move is named for a boulder, or for a spill that a slider cures" {
 test "a spill that only widening cures leads to the width" {
   set_time_limit(120s)
   tab = at_sunset("step_22.58.5.31_-12.108.5.26")
-  expect tab.has_text(css(".remark"), "Widen it to 9 m.")
+  expect remark(tab).contains("Widen it to 9 m.")
   tab.click("Fix bend 2")
   expect shape(tab) == ["5 m", "26°"] and tab.is_focused("Width")
 }
@@ -183,8 +183,7 @@ test "a spill that no slider or move helps leads to the bend's handle" {
 test "where more tilt would spill Mo, the advice for Bruno leads to a width that keeps both on" {
   set_time_limit(120s)
   tab = at_sunset("step_21.70.8.21_-16.112.9.26")
-  expect tab.texts(css(".remark"))
-    == ["Bruno flew off bend 1 at 61 km/h. Widen it to 9 m. Fix bend 1"]
+  expect remark(tab) == "Bruno flew off bend 1 at 61 km/h. Widen it to 9 m. Fix bend 1"
   tab.click("Fix bend 1")
   expect tab.is_focused("Width")
   slide(tab, "Width", 9)
@@ -195,19 +194,17 @@ test "where more tilt would spill Mo, the advice for Bruno leads to a width that
 test "a winning day's advice doesn't lose the hill, and its button leads to the next" {
   set_time_limit(120s)
   tab = at_sunset("step_-13.60.6.17_3.95.5.29_-25.136.4.36")
-  expect tab.texts(css(".remark")) == [
-    "Giant's Step is yours! Kofi flew off bend 1 at 55 km/h. Move bend 1 down by 2 m, "
-      + "and Kofi gets 2 m closer to the finish. On to Old Smoky",
-  ]
+  expect remark(tab)
+    == "Giant's Step is yours! Kofi flew off bend 1 at 55 km/h. Move bend 1 down by 2 m, "
+      + "and Kofi gets 2 m closer to the finish. On to Old Smoky"
 }
 
 test "steam is blamed before the suggestion, and the button follows the suggestion" {
   set_time_limit(120s)
   tab = at_sunset("smoky_24.60.5.0_-14.92.8.20_20.128.8.15")
-  expect tab.texts(css(".remark")) == [
-    "Pip flew off bend 1 at 25 km/h. The steam is to blame. "
-      + "Tilt it more, to 1°, or widen it to 6 m. Fix bend 1",
-  ]
+  expect remark(tab)
+    == "Pip flew off bend 1 at 25 km/h. The steam is to blame. "
+      + "Tilt it more, to 1°, or widen it to 6 m. Fix bend 1"
   tab.click("Fix bend 1")
   expect shape(tab) == ["5 m", "0°"] and tab.is_focused("Tilt")
 }
@@ -218,8 +215,7 @@ test "a spill that's far past its bend is after it, in the table and the advice"
   tab = at_sunset("ember_16.86.12.26")
   results = tab.texts(css(".result"))
   expect results[pip] == "Spilled after bend 1" and results[mo] == "Spilled after bend 1"
-  expect tab.texts(css(".remark"))
-    == ["Pip flew off after bend 1 at 47 km/h. Tilt it more, to 28°. Fix bend 1"]
+  expect remark(tab) == "Pip flew off after bend 1 at 47 km/h. Tilt it more, to 28°. Fix bend 1"
 }
 
 // Mo is 26 m short of it.
@@ -227,14 +223,14 @@ test "a spill that's well short of its bend is before it, in the table and the a
   set_time_limit(120s)
   tab = at_sunset("step_21.70.8.22_-16.112.9.26")
   expect tab.texts(css(".result"))[mo] == "Spilled before bend 1"
-  expect tab.has_text(css(".remark"), "Mo was too slow for the bank before bend 1, and slid off")
+  expect remark(tab).contains("Mo was too slow for the bank before bend 1, and slid off")
 }
 
 test "a bank that's too steep leads to the tilt, and less of it cures the spill" {
   set_time_limit(120s)
   tab = at_sunset("ember_-9.65.5.14_8.105.8.32")
-  expect tab.texts(css(".remark"))
-    == ["Mo went over the edge after bend 2 at 47 km/h. Tilt it less, to 16°. Fix bend 2"]
+  expect remark(tab)
+    == "Mo went over the edge after bend 2 at 47 km/h. Tilt it less, to 16°. Fix bend 2"
   tab.click("Fix bend 2")
   expect shape(tab) == ["8 m", "32°"] and tab.is_focused("Tilt")
   slide(tab, "Tilt", 30)
@@ -262,27 +258,25 @@ test "while the advice is worked out, neither an earlier day's nor a perfect day
   tab.click("Fix bend 2")
   slide(tab, "Tilt", -10)
   tab.click("Skip to sunset")
-  expect tab.texts(css(".remark")) == ["Working out what would help…"]
+  expect remark(tab) == "Working out what would help…"
   wait(1s)
-  expect tab.has_text(css(".remark"), "Tilt it more")
+  expect remark(tab).contains("Tilt it more")
 }
 
 test "a day that's sent while another's advice is worked out gets its own advice" {
   set_time_limit(120s)
-  tab = open_tab("/?run=ember_-9.65.5.14_8.105.8.32")
-  tab.set_frame_rate(10)
+  tab = open_game(code: "ember_-9.65.5.14_8.105.8.32")
   tab.click("Skip to sunset")
   always(
-    () => not tab.has_text(css(".remark"), "Tilt it less"),
+    () => not remark(tab).contains("Tilt it less"),
     () => {
       tab.click("Edit bend 2")
       slide(tab, "Tilt", -10)
-      tab.click("Skip to sunset")
-      wait(1s)
+      send(tab)
     },
   )
 
-  expect tab.has_text(css(".remark"), "Tilt it more")
+  expect remark(tab).contains("Tilt it more")
 }
 
 // Searches for long days with no cure found these. They take 59 and 66 trials of all ten riders,
@@ -294,10 +288,9 @@ test "the slowest advice that's known is worked out in full" {
     ("ember_24.33.5.26_-17.70.6.24_21.101.6.25_-17.138.4.13", 52, 3),
   )
 
-  expect at_sunset(code).texts(css(".remark")) == [
-    "Bruno flew off bend 4 at {speed} km/h. Move bend 4 right by 2 m, "
-      + "and Bruno gets {meters} m closer to the finish. Try it",
-  ]
+  expect remark(at_sunset(code))
+    == "Bruno flew off bend 4 at {speed} km/h. Move bend 4 right by 2 m, "
+      + "and Bruno gets {meters} m closer to the finish. Try it"
 }
 
 // Everyone finishes here, and Bruno's 91 thrill would be enough on Little Ember.
@@ -306,20 +299,19 @@ test "a day is judged by its own volcano's thrill, and its stars go to that volc
   tab = at_sunset("step_-13.61.14.22_3.93.12.30_-26.136.14.37")
   expect tab.texts(css(".cell-thrill"))[bruno] == "91"
   expect verdicts(tab) == ["met", "missed", "met"]
-  expect tab.texts(css(".remark"))[0].starts_with("Bruno wanted 9 more thrill.")
-  expect tab.texts(css(".earned")) == ["", "★★", ""]
+  expect remark(tab).starts_with("Bruno wanted 9 more thrill.")
+  expect stars_shown(tab) == [0, 2, 0]
 }
 
 test "an old day's advice and results keep their bends, after those have been removed" {
   set_time_limit(120s)
   tab = open_game()
-  tab.click("Skip to sunset")
-  wait(1s)
-  (advice, results) = (tab.texts(css(".remark"))[0], tab.texts(css(".result")))
+  send(tab)
+  (advice, results) = (remark(tab), tab.texts(css(".result")))
   for _ in 0..4 { tab.press("delete") }
   wait(1s)
   expect tab.count(css(".handle")) == 0
-  expect "{tab.texts(css(".remark"))[0]} Fix bend 2" == "Before your change: {advice}"
+  expect "{remark(tab)} Fix bend 2" == "Before your change: {advice}"
   expect tab.texts(css(".result")) == results
 }
 

@@ -1,7 +1,7 @@
 import test_tabs { BrowserTab, css, open_blank_tab }
 import ../helpers {
-  drag_through, handles, hill_top, is_untouched, open_game, open_on_a_phone, pinch, pixel_of,
-  point_to, saved_course, shows, shape, swipe,
+  drag_through, handles, hill_top, is_untouched, middle_of, open_game, open_on_a_phone, pinch,
+  pixel_of, point_to, saved_course, selected_number, shape, shows, swipe,
 }
 import ../rules/point { Point, point }
 
@@ -194,30 +194,17 @@ test "a tap on a number that slips 8 px only selects it, and a drag of 30 px mov
   expect handles(tab)[1].0 == -4
 }
 
-fn on_a_phone(code: Str) -> BrowserTab {
-  tab = open_blank_tab()
-  tab.resize(390, 800)
-  tab.visit("/?run={code}")
-  tab
-}
-
-// In pixels from the picture's corner.
-fn middle_of(tab: BrowserTab, number: Int) -> Point {
-  (box, slope) = (tab.bounding_box("Bend {number}"), tab.bounding_box(css(".slope")))
-  Point { x: box.x + box.width / 2.0 - slope.x, y: box.y + box.height / 2.0 - slope.y }
-}
-
 // Returns the number of the bend that's then selected.
 fn press_at(tab: BrowserTab, pixel: Point) -> Int {
   tab.point_at(css(".slope"), pixel.x, pixel.y)
   tab.pointer_down()
   tab.pointer_up()
-  tab.texts(css(`.chip[aria-pressed="true"]`))[0].to_int() else panic("a chip has no number")
+  selected_number(tab)
 }
 
 test "on a phone, pressing a number takes that bend, and not the next one down" {
   set_time_limit(120s)
-  tab = on_a_phone("step_10.70.8.20_10.82.6.10")
+  tab = open_on_a_phone(code: "step_10.70.8.20_10.82.6.10", height: 800)
   tab.click("Edit bend 2")
   expect press_at(tab, middle_of(tab, 1)) == 1
 }
@@ -225,7 +212,10 @@ test "on a phone, pressing a number takes that bend, and not the next one down" 
 // A number is 24 pixels across. These bends are from 8 m to 20 m apart, so some of them overlap.
 test "a press on a number takes a bend that's drawn there, and the selected one is on top" {
   set_time_limit(240s)
-  tab = on_a_phone("step_10.50.8.20_10.70.8.20_10.78.8.20_12.86.8.20_6.98.8.20")
+  tab = open_on_a_phone(
+    code: "step_10.50.8.20_10.70.8.20_10.78.8.20_12.86.8.20_6.98.8.20",
+    height: 800,
+  )
   if each(false, true) {
     // The numbers are faint while a day is under way.
     tab.click("Send the riders")
