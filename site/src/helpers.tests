@@ -43,6 +43,9 @@ pub fn send(tab: BrowserTab) {
   wait(1s)
 }
 
+// One for each goal.
+pub fn verdicts(tab: BrowserTab) -> List<Text> { tab.texts(css(".verdict")) }
+
 // The line under the goals, with its button if it has one.
 pub fn remark(tab: BrowserTab) -> Text { tab.texts(css(".remark")).join("") }
 
